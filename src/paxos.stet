@@ -5,6 +5,8 @@
 //
 // Sites fill the log one slot at a time, and each slot holds a batch of requests. A promise covers
 // every slot that its site hasn't committed, so a leader only has to ask for promises once.
+part proofs/paxos
+
 import ./request { Request }
 import ./roster { SiteCount, SiteId }
 
@@ -41,14 +43,30 @@ pub type Acceptance {
 pub data Decision { proposal: Proposal, acceptances: List<Acceptance> }
 
 pub fn Decision.is_accepted_by(self, site: SiteId) -> Bool {
+  claim result == has_accepted(self, site)
+
   @acceptances.any(
     each => each.site == site and each.ballot == @proposal.ballot and each.slot == @proposal.slot
   )
 }
 
-fn is_majority(site_count: SiteCount, is_in_favor: fn(SiteId) -> Bool) -> Bool {
+pub spec fn has_accepted(decision: Decision, site: Int) -> Bool {
+  any each in decision.acceptances {
+    each.site == site
+      and each.ballot == decision.proposal.ballot
+      and each.slot == decision.proposal.slot
+  }
+}
+
+pub spec fn has_majority(decision: Decision, site_count: Int) -> Bool {
+  range_list(0, site_count).count(site => has_accepted(decision, site)) * 2 > site_count
+}
+
+inline fn is_majority(site_count: SiteCount, is_in_favor: fn(SiteId) -> Bool) -> Bool {
   var in_favor = 0
   for site in 0..site_count {
+    invariant in_favor == range_list(0, site).count(each => is_in_favor(each))
+
     if is_in_favor(site) { in_favor += 1 }
   }
 
@@ -63,19 +81,61 @@ pub type Member {
   pub readonly log: List<Decision> = [],
   vote: Proposal? = none,        // The last proposal that it accepted for the slot after the log.
   proposed: Ballot = no_ballot,  // The last ballot in which it proposed something for that slot.
+
+  // All that it has ever said.
+  promises: ProofOnly<List<Promise>> = proof_only([]),
+  accepted: ProofOnly<List<Proposal>> = proof_only([]),
+  bids: ProofOnly<List<Bid>> = proof_only([]),
 }
+  // A minority of sites commits nothing.
+  claim every slot, decision in @log {
+    decision.proposal.slot == slot and has_majority(decision, @site_count)
+  }
+
+  // Its promises tell the truth about what it accepted, and it keeps them.
+  claim every promise in @promises {
+    promise.ballot <= @promised and cites_own_vote(promise, @accepted)
+  }
+  claim every promise in @promises {
+    every proposal in @accepted { accounts_for(promise, proposal) }
+  }
+  claim every proposal in @accepted {
+    proposal.ballot <= @promised and is_covered(proposal, @log.size, @vote)
+  }
+  claim if @vote is some(vote) { vote.slot == @log.size and @accepted.has(vote) }
+
+  // It proposes only what a majority's promises allow, and once for each ballot and slot.
+  claim every bid in @bids {
+    bid.proposal.ballot.leader == @site and is_justified(bid, @site_count)
+  }
+  claim every bid in @bids {
+    bid.proposal.slot < @log.size
+      or (bid.proposal.slot == @log.size and bid.proposal.ballot <= @proposed)
+  }
+  claim every one in @bids {
+    every other in @bids { not is_rival(one.proposal, other.proposal) }
+  }
 
 pub fn Member.new(site: SiteId, site_count: SiteCount) -> Member { Member { site, site_count } }
 
 pub fn Member.promise(edit self, ballot: Ballot) -> Promise? {
+  claim (result is not none) == (ballot > old @promised)
+  claim if result is some(promise) {
+    promise.site == @site and @promises == old @promises + [promise]
+  }
+
   if ballot <= @promised { return none }
+  promise = Promise { site: @site, ballot, slot: @log.size, vote: @vote }
   @promised = ballot
-  Promise { site: @site, ballot, slot: @log.size, vote: @vote }
+  @promises = proof_only(@promises + [promise])
+  promise
 }
 
 // True if a majority has promised this ballot. A promise from a site whose log is longer doesn't
 // count yet, since it doesn't say what that site accepted for our next slot.
 pub fn Member.is_elected(self, ballot: Ballot, promises: [Promise]) -> Bool {
+  claim result == has_mandate(promises, ballot, @log.size, @site_count)
+
   is_majority(
     @site_count,
     site => promises.any(
@@ -92,24 +152,29 @@ pub fn Member.propose(
   promises: [Promise],
   fresh: [Request],
 ) -> Proposal? {
+  claim if result is some(proposal) { @bids == old @bids + [Bid { proposal, promises }] }
+
   if ballot.leader != @site or ballot <= @proposed or not @is_elected(ballot, promises) {
     return none
   }
 
-  batch = if highest_vote(promises, ballot, @log.size) is some(vote) {
-    vote.batch
-  } else {
-    copy fresh
-  }
-
+  earlier = highest_vote(promises, ballot, @log.size)
+  batch = if earlier is some(vote) { vote.batch } else { copy fresh }
   if batch.is_empty() { return none }
+
+  proposal = Proposal { ballot, slot: @log.size, batch }
   @proposed = ballot
-  Proposal { ballot, slot: @log.size, batch }
+  @bids = proof_only(@bids + [Bid { proposal, promises }])
+  proposal
 }
 
 fn highest_vote(promises: [Promise], ballot: Ballot, slot: Size) -> Proposal? {
+  claim is_highest_vote(result, promises, ballot, slot)
+
   var highest: Proposal? = none
-  for promise in promises {
+  for at, promise in promises {
+    invariant is_highest_vote(highest, promises[..at], ballot, slot)
+
     if promise.ballot != ballot or promise.slot != slot { continue }
     some(vote) = promise.vote else continue
     if highest is some(best) and vote.ballot <= best.ballot { continue }
@@ -120,18 +185,55 @@ fn highest_vote(promises: [Promise], ballot: Ballot, slot: Size) -> Proposal? {
 }
 
 pub fn Member.accept(edit self, proposal: Proposal) -> Acceptance? {
+  claim (result is not none) == (proposal.ballot >= old @promised and proposal.slot == @log.size)
+  claim if result is some(acceptance) {
+    acceptance == Acceptance { site: @site, ballot: proposal.ballot, slot: proposal.slot }
+      and @accepted == old @accepted + [proposal]
+  }
+
   if proposal.ballot < @promised or proposal.slot != @log.size { return none }
   @promised = proposal.ballot
   @vote = proposal
+  @accepted = proof_only(@accepted + [proposal])
   Acceptance { site: @site, ballot: proposal.ballot, slot: proposal.slot }
 }
 
 // Adds the decision to the log, if it's for the next slot and a majority accepted it.
 pub fn Member.commit(edit self, decision: Decision) -> Bool {
+  claim result
+    == (decision.proposal.slot == (old @log).size and has_majority(decision, @site_count))
+  claim @log == if result { old @log + [decision] } else { old @log }
+
   if decision.proposal.slot != @log.size { return false }
   if not is_majority(@site_count, site => decision.is_accepted_by(site)) { return false }
   @log.push(decision)
   @vote = none
   @proposed = no_ballot
   true
+}
+
+// True if these are all of the sites, and each proposal, promise and acceptance that they have
+// relied on came from the site that it names.
+pub spec fn is_federation(members: [Member]) -> Bool {
+  every site, member in members {
+    member.site == site
+      and member.site_count == members.size
+      and has_genuine_inputs(members, member)
+  }
+}
+
+// Sites never commit different batches in one slot, whatever is lost, repeated or reordered. `one`
+// and `other` may be any copies of the members, such as those of servers that lag behind.
+pub proof fn logs_agree(members: [Member], one: Member, other: Member, slot: Int) {
+  require is_federation(members)
+  require one.site_count == members.size, other.site_count == members.size
+  require 0 <= slot < one.log.size, slot < other.log.size
+  require is_genuine(members, one.log[slot]), is_genuine(members, other.log[slot])
+  claim one.log[slot].proposal.batch == other.log[slot].proposal.batch
+
+  if one.log[slot].proposal.ballot <= other.log[slot].proposal.ballot {
+    decision_stands(members, one.log[slot], other.log[slot].proposal)
+  } else {
+    decision_stands(members, other.log[slot], one.log[slot].proposal)
+  }
 }

@@ -1,0 +1,140 @@
+// Why the sites agree: once a majority has accepted a batch, every higher ballot proposes it again.
+part of paxos
+
+// A proposal, and the promises that its leader had when it made it.
+spec data Bid { proposal: Proposal, promises: List<Promise> }
+
+spec fn is_rival(one: Proposal, other: Proposal) -> Bool {
+  one.ballot == other.ballot and one.slot == other.slot and one.batch != other.batch
+}
+
+// True if a site that has reached `slot`, with `vote` there, hasn't lost track of the proposal.
+spec fn is_covered(proposal: Proposal, slot: Int, vote: Proposal?) -> Bool {
+  proposal.slot < slot
+    or (proposal.slot == slot and vote is some(last) and proposal.ballot <= last.ballot)
+}
+
+spec fn accounts_for(promise: Promise, proposal: Proposal) -> Bool {
+  proposal.ballot >= promise.ballot or is_covered(proposal, promise.slot, promise.vote)
+}
+
+spec fn cites_own_vote(promise: Promise, accepted: [Proposal]) -> Bool {
+  if promise.vote is some(vote) {
+    vote.slot == promise.slot and vote.ballot < promise.ballot and accepted.has(vote)
+  } else {
+    true
+  }
+}
+
+spec fn has_promised(promises: [Promise], ballot: Ballot, slot: Int, site: Int) -> Bool {
+  any each in promises {
+    each.site == site and each.ballot == ballot and each.slot <= slot
+  }
+}
+
+spec fn has_mandate(promises: [Promise], ballot: Ballot, slot: Int, site_count: Int) -> Bool {
+  range_list(0, site_count).count(site => has_promised(promises, ballot, slot, site)) * 2
+    > site_count
+}
+
+spec fn is_highest_vote(
+  highest: Proposal?,
+  promises: [Promise],
+  ballot: Ballot,
+  slot: Int,
+) -> Bool {
+  (highest is none or any each in promises {
+    each.ballot == ballot and each.slot == slot and each.vote == highest
+  })
+    and every each in promises {
+      if each.ballot == ballot and each.slot == slot and each.vote is some(vote) {
+        highest is some(best) and vote.ballot <= best.ballot
+      }
+    }
+}
+
+// Each vote that the promises report is matched or outranked by one for the proposal's batch.
+spec fn is_justified(bid: Bid, site_count: Int) -> Bool {
+  has_mandate(bid.promises, bid.proposal.ballot, bid.proposal.slot, site_count)
+    and every each in bid.promises {
+      if each.ballot == bid.proposal.ballot
+          and each.slot == bid.proposal.slot
+          and each.vote is some(vote) {
+        any source in bid.promises { carries_on(bid.proposal, source, vote.ballot) }
+      }
+    }
+}
+
+spec fn carries_on(proposal: Proposal, source: Promise, at_least: Ballot) -> Bool {
+  source.ballot == proposal.ballot
+    and source.slot == proposal.slot
+    and source.vote is some(vote)
+    and vote.ballot >= at_least
+    and vote.batch == proposal.batch
+}
+
+spec fn was_proposed(members: [Member], proposal: Proposal) -> Bool {
+  proposal.ballot.leader < members.size
+    and any bid in members[proposal.ballot.leader].bids { bid.proposal == proposal }
+}
+
+spec fn was_promised(members: [Member], promise: Promise) -> Bool {
+  promise.site < members.size and members[promise.site].promises.has(promise)
+}
+
+spec fn was_accepted(members: [Member], acceptance: Acceptance) -> Bool {
+  acceptance.site < members.size and any proposal in members[acceptance.site].accepted {
+    proposal.ballot == acceptance.ballot and proposal.slot == acceptance.slot
+  }
+}
+
+spec fn has_genuine_inputs(members: [Member], member: Member) -> Bool {
+  (every proposal in member.accepted { was_proposed(members, proposal) })
+    and every bid in member.bids {
+      every promise in bid.promises { was_promised(members, promise) }
+    }
+}
+
+spec fn is_genuine(members: [Member], decision: Decision) -> Bool {
+  was_proposed(members, decision.proposal)
+    and every acceptance in decision.acceptances { was_accepted(members, acceptance) }
+}
+
+proof fn decision_stands(members: [Member], decision: Decision, later: Proposal) {
+  require is_federation(members),
+    is_genuine(members, decision),
+    has_majority(decision, members.size)
+  require was_proposed(members, later)
+  require later.slot == decision.proposal.slot, later.ballot >= decision.proposal.ballot
+  decreases (later.ballot.number, later.ballot.leader)
+  claim later.batch == decision.proposal.batch
+
+  if later.ballot == decision.proposal.ballot { return }
+  if members[later.ballot.leader].bids.first_where(each => each.proposal == later) is some(bid) {
+    majorities_meet(members, decision, bid)
+    if bid.promises.first_where(each => carries_on(later, each, decision.proposal.ballot))
+        is some(source) {
+      if source.vote is some(vote) {
+        prove was_promised(members, source)
+        prove members[source.site].accepted.has(vote)
+        decision_stands(members, decision, vote)
+      }
+    }
+  }
+}
+
+// Some site both accepted the decision and promised the later ballot, so its leader heard of it.
+proof fn majorities_meet(members: [Member], decision: Decision, bid: Bid) {
+  require is_genuine(members, decision), has_majority(decision, members.size)
+  require is_justified(bid, members.size)
+  require every promise in bid.promises { was_promised(members, promise) }
+  require bid.proposal.slot == decision.proposal.slot,
+    bid.proposal.ballot > decision.proposal.ballot
+  claim any source in bid.promises { carries_on(bid.proposal, source, decision.proposal.ballot) }
+
+  counts_overlap(
+    range_list(0, members.size),
+    site => has_accepted(decision, site),
+    site => has_promised(bid.promises, bid.proposal.ballot, bid.proposal.slot, site),
+  )
+}
