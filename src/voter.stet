@@ -1,0 +1,191 @@
+// A site as a single voter: when it campaigns, whom it follows, and what it says to other sites.
+//
+// Every server runs its own copy, and feeds it the steps that its site has agreed on. So a Voter
+// has no clock and no randomness: the same calls always give the same messages.
+import ./paxos { Acceptance, Ballot, Decision, Member, Promise, Proposal }
+import ./request { Request }
+import ./roster { SiteCount, SiteId }
+
+const heartbeat_interval = 500ms
+
+// A site campaigns if it hears from no leader for this long. Each site waits a little longer than
+// the one before it, and that gap is more than a round trip, so two seldom campaign at once.
+const election_timeout = 1500ms
+const election_stagger = 300ms
+
+pub type Message =
+  | forward(List<Request>)  // requests for the leader to propose
+  // asks for a promise, and for the decisions from `slot` on
+  | campaign(ballot: Ballot, slot: Size)
+  | promise(Promise)
+  | propose(Proposal)
+  | accept(Acceptance)
+  | decided(Decision)
+  | heartbeat(ballot: Ballot, slot: Size)  // the leader is alive, and `slot` is its next
+  | fetch(slot: Size)                      // asks for the decisions from `slot` on
+
+pub data Outgoing { to: SiteId, message: Message }
+
+// A site's own attempt to lead.
+type Campaign {
+  ballot: Ballot,
+  promises: List<Promise> = [],
+  is_won: Bool = false,
+  open: Decision? = none,  // Its proposal for the next slot, and who has accepted it so far.
+}
+
+pub type Voter {
+  pub readonly member: Member,
+  pub readonly deadline: Duration,  // When it next has to act, even if nothing arrives.
+  now: Duration = 0s,
+  // The highest ballot that it has seen, whose leader it follows.
+  highest: Ballot = paxos.no_ballot,
+  campaign: Campaign? = none,
+  pending: Set<Request> = Set(),
+  committed: Set<Request> = Set(),
+  outbox: List<Outgoing> = [],
+}
+
+// The first site campaigns at once.
+pub fn Voter.new(site: SiteId, site_count: SiteCount) -> Voter {
+  Voter { member: Member(site, site_count), deadline: if site == 0 { 0s } else { patience(site) } }
+}
+
+fn patience(site: SiteId) -> Duration { election_timeout + election_stagger * site }
+
+pub fn Voter.knows(self, request: Request) -> Bool {
+  @pending.has(request) or @committed.has(request)
+}
+
+// A step is `start_step`, any number of calls of `hear`, and then `finish_step`. Time never goes
+// back.
+pub fn Voter.start_step(edit self, time: Duration) { @now = max(@now, time) }
+
+pub fn Voter.hear(edit self, from: SiteId, message: Message) {
+  match message {
+    :forward(requests) => @pending.extend(requests.filter(each => not @committed.has(each)))
+    :campaign(ballot, slot) => {
+      @follow(ballot)
+      if @member.promise(ballot) is some(promise) {
+        @send_decisions(from, slot)
+        @send(from, :promise(promise))
+      }
+    }
+    :promise(promise) => if edit @campaign is some(campaign) { campaign.promises.push(promise) }
+    :propose(proposal) => {
+      @follow(proposal.ballot)
+      if @member.accept(proposal) is some(acceptance) { @send(from, :accept(acceptance)) }
+    }
+    :accept(acceptance) => @count(acceptance)
+    :decided(decision) => _ = @commit(decision)
+    :heartbeat(ballot, slot) => {
+      @follow(ballot)
+      if slot > @member.log.size { @send(from, :fetch(@member.log.size)) }
+      if slot < @member.log.size { @send_decisions(from, slot) }
+      @forward(@pending.keys())
+    }
+    :fetch(slot) => @send_decisions(from, slot)
+  }
+}
+
+// Takes a request from a client.
+pub fn Voter.submit(edit self, request: Request) {
+  if @knows(request) { return }
+  @pending.add(request)
+  @forward([request])
+}
+
+// Acts on what it has heard and on the time, and returns all that it has to say in this step.
+pub fn Voter.finish_step(edit self) -> List<Outgoing> {
+  if @take_office() { @deadline = @now }
+  if @now >= @deadline {
+    if @campaign is some(campaign) and campaign.is_won {
+      @send_heartbeat(campaign)
+    } else {
+      @start_campaign()
+    }
+  }
+
+  @propose()
+  replace(edit @outbox, [])
+}
+
+fn Voter.send(edit self, to: SiteId, take message: Message) {
+  @outbox.push(Outgoing { to, message })
+}
+
+fn Voter.broadcast(edit self, message: Message) {
+  for site in 0..@member.site_count {
+    if site != @member.site { @send(site, message) }
+  }
+}
+
+fn Voter.send_decisions(edit self, to: SiteId, first_slot: Size) {
+  for slot in first_slot..@member.log.size { @send(to, :decided(@member.log[slot])) }
+}
+
+fn Voter.forward(edit self, requests: [Request]) {
+  if @highest != paxos.no_ballot and @highest.leader != @member.site and requests.size > 0 {
+    @send(@highest.leader, :forward(copy requests))
+  }
+}
+
+// Gives way to another site's ballot, unless it has seen a higher one.
+fn Voter.follow(edit self, ballot: Ballot) {
+  if ballot < @highest { return }
+  @highest = ballot
+  @campaign = none
+  @deadline = @now + patience(@member.site)
+}
+
+fn Voter.start_campaign(edit self) {
+  ballot = Ballot { number: @highest.number + 1, leader: @member.site }
+  own = @member.promise(ballot)
+    else panic("a voter promises nothing above the highest ballot it has seen")
+  @highest = ballot
+  @campaign = Campaign { ballot, promises: [own] }
+  @deadline = @now + patience(@member.site)
+  @broadcast(:campaign(ballot, @member.log.size))
+}
+
+// The open proposal goes out again too, in case it or its acceptances were lost.
+fn Voter.send_heartbeat(edit self, campaign: Campaign) {
+  @broadcast(:heartbeat(campaign.ballot, @member.log.size))
+  if campaign.open is some(open) { @broadcast(:propose(open.proposal)) }
+  @deadline = @now + heartbeat_interval
+}
+
+// Returns true if its campaign has just been won.
+fn Voter.take_office(edit self) -> Bool {
+  edit campaign = @campaign else return false
+  if campaign.is_won { return false }
+  campaign.is_won = @member.is_elected(campaign.ballot, campaign.promises)
+  campaign.is_won
+}
+
+fn Voter.propose(edit self) {
+  edit campaign = @campaign else return
+  if campaign.open is not none { return }
+  proposal = @member.propose(campaign.ballot, campaign.promises, @pending.keys()) else return
+  campaign.open = Decision { proposal, acceptances: [] }
+  @broadcast(:propose(proposal))
+  if @member.accept(proposal) is some(own) { @count(own) }
+}
+
+fn Voter.count(edit self, acceptance: Acceptance) {
+  edit campaign = @campaign else return
+  edit open = campaign.open else return
+  if acceptance.ballot != open.proposal.ballot or acceptance.slot != open.proposal.slot { return }
+  open.acceptances.push_unique(acceptance)
+
+  decision = copy open
+  if @commit(decision) { @broadcast(:decided(decision)) }
+}
+
+fn Voter.commit(edit self, decision: Decision) -> Bool {
+  if not @member.commit(decision) { return false }
+  @committed.extend(decision.proposal.batch)
+  @pending.retain(request => not @committed.has(request))
+  if edit @campaign is some(campaign) { campaign.open = none }
+  true
+}

@@ -1,0 +1,101 @@
+// Voters that talk directly, with no servers. A message takes one step, which is 100ms.
+type Assembly {
+  voters: List<Voter>,
+  now: Duration = 0s,
+  in_flight: List<(SiteId, Outgoing)> = [],
+  cut_off: List<SiteId> = [],  // These sites can only reach each other.
+}
+
+fn Assembly.new(count: SiteCount) -> Assembly {
+  Assembly { voters: List.filled_by(count, site => Voter(site, count)) }
+}
+
+fn Assembly.run_for(edit self, time: Duration) {
+  for _ in 0..time / 100ms {
+    arriving = replace(edit @in_flight, [])
+    for site in 0..@voters.size {
+      edit voter = @voters[site]
+      voter.start_step(@now)
+      for (from, each) in arriving {
+        if each.to == site and @cut_off.has(from) == @cut_off.has(site) {
+          voter.hear(from, each.message)
+        }
+      }
+
+      for each in voter.finish_step() { @in_flight.push((site, each)) }
+    }
+
+    @now += 100ms
+  }
+}
+
+fn Assembly.submit(edit self, site: SiteId, number: Size) {
+  @voters[site].submit(Request.issue(number))
+}
+
+fn Assembly.orders(self) -> List<List<Size>> {
+  @voters.map(
+    voter => voter.member.log.flat_map(each => each.proposal.batch.map(request => request.number))
+  )
+}
+
+test "a request that's sent to every site is committed once" {
+  count = each(1..=5)
+  var assembly = Assembly(count)
+  for site in 0..count { assembly.submit(site, 7) }
+  assembly.run_for(2s)
+  assembly.submit(count - 1, 7)
+  assembly.run_for(2s)
+  expect assembly.orders().all(order => order == [7])
+}
+
+test "the majority replaces a leader that's cut off, which later catches up" {
+  var assembly = Assembly(3)
+  assembly.submit(2, 1)
+  assembly.run_for(2s)
+
+  assembly.cut_off = [0]
+  assembly.submit(0, 2)
+  assembly.submit(2, 3)
+  assembly.run_for(10s)
+  expect assembly.orders() == [[1], [1, 3], [1, 3]]
+
+  assembly.cut_off = []
+  assembly.run_for(2s)
+  expect assembly.orders() == [[1, 3, 2], [1, 3, 2], [1, 3, 2]]
+}
+
+test "an even split commits nothing" {
+  var assembly = Assembly(4)
+  assembly.run_for(1s)
+  assembly.cut_off = [0, 1]
+  for site in 0..4 { assembly.submit(site, site) }
+  assembly.run_for(20s)
+  expect assembly.orders().all(order => order.is_empty())
+}
+
+type Number = Int where 0 <= it < 6
+type Event = submit(site: Number, Number) | cut(List<Number>) | wait(tenths: u8)
+
+test "after any cuts, every site ends with each request once, in one order" (
+  last_site: Number,
+  events: List<Event>,
+) {
+  var assembly = Assembly(last_site + 1), submitted = Set<Size>()
+  for event in events {
+    match event {
+      :submit(site, number) => {
+        assembly.submit(site % (last_site + 1), number)
+        submitted.add(number)
+      }
+      :cut(sites) => assembly.cut_off = sites.map(site => Size(site))
+      :wait(tenths) => assembly.run_for(100ms * (tenths % 40))
+    }
+  }
+
+  assembly.cut_off = []
+  assembly.run_for(10s)
+  orders = assembly.orders()
+  expect orders.all(order => order == orders[0])
+  expect orders[0].sorted() == submitted.keys().sorted()
+}
