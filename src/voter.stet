@@ -53,10 +53,6 @@ pub fn Voter.new(site: SiteId, site_count: SiteCount) -> Voter {
 
 fn patience(site: SiteId) -> Duration { election_timeout + election_stagger * site }
 
-pub fn Voter.knows(self, request: Request) -> Bool {
-  @pending.has(request) or @committed.has(request)
-}
-
 // A step is `start_step`, any number of calls of `hear`, and then `finish_step`. Time never goes
 // back.
 pub fn Voter.start_step(edit self, time: Duration) { @now = max(@now, time) }
@@ -90,7 +86,7 @@ pub fn Voter.hear(edit self, from: SiteId, message: Message) {
 
 // Takes a request from a client.
 pub fn Voter.submit(edit self, request: Request) {
-  if @knows(request) { return }
+  if @pending.has(request) or @committed.has(request) { return }
   @pending.add(request)
   @forward([request])
 }
