@@ -1,0 +1,193 @@
+// How a site's four servers get each step decided: who proposes it, and when they give up on a
+// round.
+//
+// The lead passes to the next seat with each step and each round, so a liar can't hold anything
+// back for long. A server that times out complains. It joins any two complaints, since one is
+// honest, and moves on with three.
+import ./endorsement { Certificate, Endorsement, Key, Tally }
+import ./endorser { Endorser, Vote }
+import ./roster { Seat, quorum, seats, servers_per_site }
+import ./site { Step }
+
+// Each timeout in a step is longer than the last by this much.
+const base_timeout = 10ms
+
+// After a failed round, the leader waits this long for the last complaints. One of them may report
+// a lock, and its server would refuse any other step.
+const complaint_grace = 2ms
+
+// `grounds` is why a server that's locked on another step may prepare this one.
+pub data Offer { number: Size, round: Size, step: Frozen<Step>, grounds: Certificate<Vote>? }
+
+// Asks to move on to `round`. From a server that has fallen behind, it also asks for what it
+// missed.
+pub data Complaint { number: Size, round: Size, lock: Certificate<Vote>? }
+
+pub type Message =
+  | offer(Offer)
+  | vote(Endorsement<Vote>)
+  | complain(Complaint)
+  | decided(List<Certificate<Vote>>)
+
+pub data Outgoing { to: Seat, message: Message }
+
+pub fn leader(number: Size, round: Size) -> Seat { (number + round) % servers_per_site }
+
+// What a server knows of the step that's being decided.
+type Attempt {
+  round: Size = 0,
+  wanted: [Size; 4] = [0; 4],  // The highest round that each server has asked for.
+  best_lock: Certificate<Vote>? = none,  // The most recent lock that any complaint has reported.
+  offer_at: Duration? = 0s,  // When this round's leader may make its offer, until it has.
+  timeout_at: Duration? = none,
+  timeouts: Size = 0,
+}
+
+// Only each server's latest offer and votes are kept. They may be for a step that we haven't
+// reached.
+pub type Agreement {
+  pub readonly endorser: Endorser,
+  attempt: Attempt = Attempt {},
+  offers: [Offer?; 4] = [none, none, none, none],
+  preparations: Tally<Vote>,
+  confirmations: Tally<Vote>,
+  outbox: List<Outgoing> = [],
+}
+
+pub fn Agreement.new(key: Key) -> Agreement {
+  site = key.owner.site
+  Agreement {
+    endorser: Endorser(key),
+    preparations: Tally<Vote>(site),
+    confirmations: Tally<Vote>(site),
+  }
+}
+
+fn Agreement.seat(self) -> Seat { @endorser.key.owner.seat }
+
+// The number of the step that's being decided.
+pub fn Agreement.number(self) -> Size { @endorser.log.size }
+
+fn Agreement.is_leader(self) -> Bool { leader(@number(), @attempt.round) == @seat() }
+
+// Takes note of a message. Call `advance` to act on it.
+pub fn Agreement.hear(edit self, from: Seat, message: Message) {
+  match message {
+    :offer(offer) => if offer.number >= @number() { @offers[from] = offer }
+    :vote(vote) => {
+      // A liar could otherwise replace another server's vote with an old one.
+      if vote.signer.seat != from or vote.statement.number < @number() { return }
+      match vote.statement.phase {
+        :prepare => @preparations.add(vote)
+        :confirm => @confirmations.add(vote)
+      }
+    }
+    :complain(complaint) => @hear_complaint(from, complaint)
+    :decided(certificates) => for certificate in certificates { @decide(certificate) }
+  }
+}
+
+fn Agreement.hear_complaint(edit self, from: Seat, complaint: Complaint) {
+  if complaint.number < @number() {
+    @outbox.push(Outgoing { to: from, message: :decided(copy @endorser.log[complaint.number..]) })
+  }
+
+  if complaint.number != @number() { return }
+  @attempt.wanted[from] = max(@attempt.wanted[from], complaint.round)
+
+  some(lock) = complaint.lock else return
+  if @attempt.best_lock is some(best) and best.statement.round >= lock.statement.round { return }
+  if @endorser.is_current(lock, :prepare) { @attempt.best_lock = lock }
+}
+
+// Does all that it can toward the current step. `fresh` gives a step for it to offer, and is only
+// called if `has_work`, or if an earlier round has failed.
+pub fn Agreement.advance(edit self, now: Duration, has_work: Bool, fresh: fn() -> Step) {
+  @follow_complaints(now)
+  if has_work and @attempt.timeout_at is none { @start_timer(now) }
+
+  round = @attempt.round
+  if @is_leader() and (has_work or round > 0) and @attempt.offer_at is some(at) and at <= now {
+    grounds = copy @attempt.best_lock
+    step = grounds?.statement.step else Frozen.of(fresh())
+    @attempt.offer_at = none
+    @broadcast(:offer(Offer { number: @number(), round, step, grounds }))
+  }
+
+  @prepare(now)
+  @confirm()
+  if @confirmations.certificate() is some(confirmed) { @decide(confirmed) }
+}
+
+// Complains if the round has taken too long, and returns whether it had.
+pub fn Agreement.check_timer(edit self, now: Duration) -> Bool {
+  some(timeout_at) = @attempt.timeout_at else return false
+  if now < timeout_at { return false }
+  @attempt.timeouts += 1
+  @start_timer(now)
+  @complain(max(@attempt.round + 1, @attempt.wanted[@seat()]))
+  true
+}
+
+// When it next has to act, even if nothing arrives.
+pub fn Agreement.deadline(self) -> Duration? {
+  if @is_leader() and @attempt.round > 0 and @attempt.offer_at is some(at) { return at }
+  @attempt.timeout_at
+}
+
+pub fn Agreement.take_outbox(edit self) -> List<Outgoing> { replace(edit @outbox, []) }
+
+fn Agreement.broadcast(edit self, message: Message) {
+  for seat in seats {
+    if seat == @seat() {
+      @hear(seat, message)
+    } else {
+      @outbox.push(Outgoing { to: seat, message })
+    }
+  }
+}
+
+fn Agreement.start_timer(edit self, now: Duration) {
+  @attempt.timeout_at = now + base_timeout * (@attempt.timeouts + 1)
+}
+
+fn Agreement.complain(edit self, round: Size) {
+  @broadcast(:complain(Complaint { number: @number(), round, lock: @endorser.lock }))
+}
+
+// The highest round that at least this many servers have asked for.
+fn Agreement.round_wanted_by(self, servers: Int) -> Size {
+  var rounds = copy @attempt.wanted
+  rounds.sort()
+  rounds[servers_per_site - servers]
+}
+
+fn Agreement.follow_complaints(edit self, now: Duration) {
+  if @round_wanted_by(2) > @attempt.wanted[@seat()] { @complain(@round_wanted_by(2)) }
+
+  round = @round_wanted_by(quorum)
+  if round <= @attempt.round { return }
+  @attempt.round = round
+  @attempt.offer_at = now + complaint_grace
+  @start_timer(now)
+}
+
+// A step from the future is refused, or a liar could make its site's voter time out at will.
+fn Agreement.prepare(edit self, now: Duration) {
+  some(offer) = @offers[leader(@number(), @attempt.round)] else return
+  if offer.number != @number() or offer.round != @attempt.round or offer.step.time > now { return }
+  if @endorser.prepare(offer.round, offer.step, offer.grounds) is some(vote) {
+    @broadcast(:vote(vote))
+  }
+}
+
+// It takes no lock in a round that it has complained of, since the next leader wouldn't hear of it.
+fn Agreement.confirm(edit self) {
+  prepared = @preparations.certificate() else return
+  if prepared.statement.round < @attempt.wanted[@seat()] { return }
+  if @endorser.confirm(prepared) is some(vote) { @broadcast(:vote(vote)) }
+}
+
+fn Agreement.decide(edit self, confirmed: Certificate<Vote>) {
+  if @endorser.decide(confirmed) { @attempt = Attempt {} }
+}
