@@ -1,0 +1,140 @@
+// An honest server. It collects inputs, agrees on steps with its peers, takes those steps, and
+// endorses what its site has to say.
+import ./agreement { Agreement }
+import ./endorsement { Certificate, Endorsement, Key, Tally }
+import ./paxos { Decision }
+import ./request { Request }
+import ./roster { Seat, ServerId, SiteCount, SiteId, seats }
+import ./site { Dispatch, Input, InputId, Site, Step }
+
+// Each of these servers carries its site's certificates to the same seat at the other site. A liar
+// at each end can stop two of the three copies, but not the third.
+pub const couriers: [Seat; 3] = [0, 1, 2]
+
+pub type Message =
+  | agreement(agreement.Message)
+  | relay(List<Input>)                            // inputs that the peers may not have
+  | endorse(List<Endorsement<Frozen<Dispatch>>>)  // for a courier to make certificates of
+  | carry(Certificate<Frozen<Dispatch>>)          // the only message that passes between sites
+
+pub data Packet { to: ServerId, message: Message }
+
+pub type Server {
+  pub readonly site: Site,
+  pub readonly agreement: Agreement,
+  pub readonly forgeries_refused: Size = 0,
+  key: Key,
+  inbox: Map<InputId, Input> = Map(),  // Genuine inputs that no step has included yet.
+
+  // A courier's work, by each dispatch's step and destination.
+  gathering: Map<(Size, SiteId), Tally<Frozen<Dispatch>>> = Map(),
+  carried: Set<(Size, SiteId)> = Set(),
+
+  outbox: List<Packet> = [],
+}
+
+pub fn Server.new(key: Key, site_count: SiteCount) -> Server {
+  Server { site: Site(key.owner.site, site_count), agreement: Agreement(key), key }
+}
+
+pub fn Server.id(self) -> ServerId { @key.owner }
+
+// What it has committed. Its order of requests is these batches, one after another.
+pub fn Server.decisions(self) -> [Decision] { @site.voter.member.log }
+
+// Takes a request from a client. Call `act` afterward.
+pub fn Server.submit(edit self, request: Request) { _ = @admit(:request(request)) }
+
+// Takes a message, whose sender the network vouches for. Call `act` afterward.
+pub fn Server.hear(edit self, from: ServerId, message: Message) {
+  if from.site != @site.id and message is not :carry(_) { return }
+  match message {
+    :agreement(inner) => @agreement.hear(from.seat, inner)
+    :relay(inputs) => for input in inputs { _ = @admit(input) }
+    :endorse(endorsements) => for each in endorsements { @gather(each) }
+    :carry(certificate) => if @admit(:dispatch(certificate)) {
+      @tell_peers(:relay([:dispatch(certificate)]))
+    }
+  }
+}
+
+// Does all that it can for now, and returns the packets to send.
+pub fn Server.act(edit self, now: Duration) -> List<Packet> {
+  @take_steps()
+
+  // The leader may have nothing to offer because it never got these inputs.
+  if @agreement.check_timer(now) and not @inbox.is_empty() { @tell_peers(:relay(@inbox.values())) }
+
+  loop {
+    has_work = not @inbox.is_empty() or now >= @site.voter.deadline
+    @agreement.advance(now, has_work, () => Step { time: now, inputs: @inbox.values() })
+    if @agreement.number() == @site.steps_taken { break }
+    @take_steps()
+  }
+
+  for each in @agreement.take_outbox() { @tell(each.to, :agreement(each.message)) }
+  replace(edit @outbox, [])
+}
+
+// When it next has to act, even if nothing arrives.
+pub fn Server.deadline(self) -> Duration { @agreement.deadline() else @site.voter.deadline }
+
+fn Server.tell(edit self, seat: Seat, take message: Message) {
+  @outbox.push(Packet { to: ServerId { site: @site.id, seat }, message })
+}
+
+fn Server.tell_peers(edit self, message: Message) {
+  for seat in seats {
+    if seat != @id().seat { @tell(seat, message) }
+  }
+}
+
+// Adds an input to the inbox, and returns true, if it's genuine and new.
+fn Server.admit(edit self, input: Input) -> Bool {
+  if not @site.is_genuine(input) {
+    @forgeries_refused += 1
+    return false
+  }
+
+  id = input.id()
+  if @site.has_seen(id) or @inbox.has(id) { return false }
+  @inbox[id] = input
+  true
+}
+
+// Takes each step that has been decided, and endorses the dispatches that come of it.
+fn Server.take_steps(edit self) {
+  if @site.steps_taken == @agreement.number() { return }
+
+  var endorsements = List<Endorsement<Frozen<Dispatch>>>()
+  for decided in @agreement.endorser.log[@site.steps_taken..] {
+    for dispatch in @site.take_step(decided.statement.step.value) {
+      endorsements.push(@key.endorse(Frozen.of(dispatch)))
+    }
+  }
+
+  @inbox.retain((id, _) => not @site.has_seen(id))
+  if endorsements.is_empty() { return }
+  for courier in couriers {
+    if courier == @id().seat {
+      for each in endorsements { @gather(each) }
+    } else {
+      @tell(courier, :endorse(endorsements))
+    }
+  }
+}
+
+// Sends a dispatch on its way once three servers have endorsed it.
+fn Server.gather(edit self, endorsement: Endorsement<Frozen<Dispatch>>) {
+  id = (endorsement.statement.step, endorsement.statement.to)
+  if @carried.has(id) { return }
+
+  edit tally = @gathering.get_or_insert(id, Tally<Frozen<Dispatch>>(@site.id))
+  tally.add(endorsement)
+  certificate = tally.certificate() else return
+
+  @gathering.swap_remove(id)
+  @carried.add(id)
+  counterpart = ServerId { site: certificate.statement.to, seat: @id().seat }
+  @outbox.push(Packet { to: counterpart, message: :carry(certificate) })
+}

@@ -1,0 +1,82 @@
+// Two sites, whose packets all take one millisecond.
+type Pair {
+  servers: List<Server>,
+  now: Duration = 0s,
+  in_flight: List<(ServerId, Packet)> = [],
+  long_distance: List<(ServerId, Packet)> = [],
+}
+
+fn Pair.new() -> Pair {
+  Pair {
+    servers: List.filled_by(8, at => Server(Key.issue(ServerId { site: at / 4, seat: at % 4 }), 2)),
+  }
+}
+
+fn Pair.run_for(edit self, time: Duration, silent: [ServerId] = []) {
+  for _ in 0..time / 1ms {
+    for (from, packet) in replace(edit @in_flight, []) {
+      if from.site != packet.to.site { @long_distance.push((from, packet)) }
+      @servers[packet.to.site * 4 + packet.to.seat].hear(from, packet.message)
+    }
+
+    for edit server in @servers {
+      if silent.has(server.id()) { continue }
+      for packet in server.act(@now) { @in_flight.push((server.id(), packet)) }
+    }
+
+    @now += 1ms
+  }
+}
+
+fn has_committed(server: Server, request: Request) -> Bool {
+  server.decisions() is [only] and only.proposal.batch == [request]
+}
+
+test "a request that reaches one server is committed, with any one server silent at each site" {
+  silent = [ServerId { site: 0, seat: each(0..4) }, ServerId { site: 1, seat: each(0..4) }]
+  var pair = Pair()
+  pair.servers[4 + (silent[1].seat + 1) % 4].submit(Request.issue(7))
+  pair.run_for(1s, silent)
+  expect pair.servers.all(
+    server => silent.has(server.id()) or has_committed(server, Request.issue(7))
+  )
+}
+
+test "each dispatch crosses the slow link three times, with three endorsements" {
+  var pair = Pair()
+  pair.run_for(6ms)  // Offer, prepare, confirm, endorse and carry each take a millisecond.
+  expect pair.long_distance.map(((from, packet)) => "{from} to {packet.to}")
+    == ["1.1 to 2.1", "1.2 to 2.2", "1.3 to 2.3"]
+  expect pair.long_distance.all(
+    ((_, packet)) => packet.message is :carry(certificate)
+      and certificate.endorsements.size == 3
+      and certificate.is_from(0)
+  )
+}
+
+test "a site with two silent servers says nothing to the other" {
+  var pair = Pair()
+  pair.run_for(1s, [ServerId { site: 0, seat: 2 }, ServerId { site: 0, seat: 3 }])
+  expect pair.long_distance.is_empty()
+}
+
+test "a forged certificate is refused, and isn't passed on" {
+  liar = Key.issue(ServerId { site: 0, seat: 0 })
+  statement = Frozen.of(Dispatch { from: 0, to: 1, step: 0, messages: [:fetch(0)] })
+  forged = Certificate { statement, endorsements: List.filled(3, liar.endorse(statement)) }
+
+  var server = Server(Key.issue(ServerId { site: 1, seat: 0 }), 2)
+  server.hear(liar.owner, :carry(forged))
+  expect server.act(0s).is_empty()
+  expect server.forgeries_refused == 1
+}
+
+test "another site's server has no say in a local round" {
+  var server = Server(Key.issue(ServerId { site: 1, seat: 0 }), 2)
+  for seat in 1..4 {
+    complaint = agreement.Complaint { number: 0, round: 1, lock: none }
+    server.hear(ServerId { site: 0, seat }, :agreement(:complain(complaint)))
+  }
+
+  expect server.act(0s).is_empty()
+}
