@@ -1,0 +1,82 @@
+// Watches the honest servers from outside, and notices if they ever break a rule.
+import ./paxos { Decision }
+import ./request { Request }
+import ./roster { ServerId, SiteCount, SiteId }
+import ./site { Step }
+
+// The first time that any honest server committed a request at some position.
+pub data Commit { request: Request, server: ServerId, at: Duration, accepted_by: List<SiteId> }
+
+// Positions and steps count from 0.
+pub type Breach =
+  | different_steps(step: Size, one: ServerId, other: ServerId)
+  | different_requests(position: Size, one: ServerId, other: ServerId)
+  | committed_twice(Request)
+
+pub Breach is Shown {
+  fn text(self) -> Text {
+    match self {
+      :different_steps(step, one, other) =>
+        "servers {one} and {other} disagree on their site's step {step + 1}"
+      :different_requests(position, one, other) =>
+        "servers {one} and {other} committed different requests at position {position + 1}"
+      :committed_twice(request) => "request {request.number} was committed twice"
+    }
+  }
+}
+
+// How much of one server's work has been checked.
+pub data Progress { steps: Size = 0, slots: Size = 0, requests: Size = 0 }
+
+pub type Audit {
+  pub readonly order: List<Commit> = [],
+  pub readonly last_commit_at: Duration = 0s,
+  committed: Set<Request> = Set(),
+  // Each site's steps, and who was first to take each.
+  steps: List<List<(ServerId, Frozen<Step>)>>,
+  progress: Map<ServerId, Progress> = Map(),
+}
+
+pub fn Audit.new(site_count: SiteCount) -> Audit {
+  Audit { steps: List.filled_by(site_count, _ => []) }
+}
+
+pub fn Audit.is_committed(self, request: Request) -> Bool { @committed.has(request) }
+
+pub fn Audit.progress_of(self, server: ServerId) -> Progress {
+  @progress.get(server) else Progress {}
+}
+
+// Checks the server's next step.
+pub fn Audit.check_step(edit self, server: ServerId, step: Frozen<Step>) {
+  edit progress = @progress.get_or_insert(server, Progress {})
+  edit steps = @steps[server.site]
+  if steps.get(progress.steps) is some((first, taken)) {
+    if taken != step { fail Breach.different_steps(progress.steps, first, server) }
+  } else {
+    steps.push((server, step))
+  }
+
+  progress.steps += 1
+}
+
+// Checks the server's next decision.
+pub fn Audit.check_decision(edit self, server: ServerId, decision: Decision, now: Duration) {
+  edit progress = @progress.get_or_insert(server, Progress {})
+  for request in decision.proposal.batch {
+    if @order.get(progress.requests) is some(first) {
+      if first.request != request {
+        fail Breach.different_requests(progress.requests, first.server, server)
+      }
+    } else {
+      if not @committed.add(request) { fail Breach.committed_twice(request) }
+      accepted_by = decision.acceptances.map(each => each.site).sorted()
+      @order.push(Commit { request, server, at: now, accepted_by })
+    }
+
+    progress.requests += 1
+  }
+
+  progress.slots += 1
+  @last_commit_at = now
+}

@@ -1,0 +1,39 @@
+import ./paxos { Ballot, Member }
+
+const one = ServerId { site: 0, seat: 0 }
+const peer = ServerId { site: 0, seat: 1 }
+const distant = ServerId { site: 1, seat: 0 }
+
+fn decision(numbers: [Size]) -> Decision {
+  var member = Member(0, 1)
+  ballot = Ballot { number: 1, leader: 0 }
+  promise = member.promise(ballot) else panic("no promise")
+  batch = numbers.map(number => Request.issue(number))
+  Decision {
+    proposal: member.propose(ballot, [promise], batch) else panic("no proposal"),
+    acceptances: [],
+  }
+}
+
+fn step_at(time: Duration) -> Frozen<Step> { Frozen.of(Step { time, inputs: [] }) }
+
+test "it notices different requests at one position" {
+  var audit = Audit(2)
+  audit.check_decision(one, decision([7, 8]), 1s)
+  audit.check_decision(distant, decision([7]), 2s)
+  expect audit.order.map(each => (each.request.number, each.at)) == [(7, 1s), (8, 1s)]
+  expect audit.check_decision(distant, decision([9]), 3s) fails :different_requests(1, _, _)
+}
+
+test "it notices a request that's committed twice" {
+  var audit = Audit(2)
+  audit.check_decision(one, decision([7]), 1s)
+  expect audit.check_decision(one, decision([8, 7]), 2s) fails :committed_twice(_)
+}
+
+test "it notices different steps within a site" {
+  var audit = Audit(2)
+  audit.check_step(one, step_at(1s))
+  audit.check_step(distant, step_at(2s))
+  expect audit.check_step(peer, step_at(2s)) fails :different_steps(0, _, _)
+}
