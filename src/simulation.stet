@@ -1,0 +1,184 @@
+// Runs a plan: the clients, the servers and the network between them, one event at a time.
+import ./audit { Audit, Breach, Commit }
+import ./endorsement { Key }
+import ./network { Network, Traffic }
+import ./plan { Plan }
+import ./request { Request }
+import ./roster { ServerId, SiteId, seats, servers_per_site }
+import ./server { Packet, Server }
+
+// A client whose request isn't committed in this time tries the next site.
+const client_timeout = 2s
+
+pub type Ending = finished | stalled | broken(Breach)
+
+// How one server stood at the end.
+pub data Standing { id: ServerId, committed: Size }
+
+pub data Outcome {
+  ending: Ending,
+  ended_at: Duration,
+  order: List<Commit>,
+  servers: List<Standing>,
+  local: Traffic,
+  long_distance: Traffic,
+}
+
+type Event =
+  | new_request(number: Size)
+  | retry(Request, site: SiteId)
+  | arrival(from: ServerId, Packet)
+  | alarm(ServerId)
+
+// Events at the same time happen in the order in which they were scheduled.
+data Scheduled { at: Duration, serial: Size, event: Event }
+
+fn is_earlier(one: Scheduled, other: Scheduled) -> Bool {
+  (one.at, one.serial) < (other.at, other.serial)
+}
+
+// `alarm` is the earliest time for which it has an alarm in the queue.
+data Node { server: Server, alarm: Duration? = none }
+
+type Simulation {
+  plan: Plan,
+  nodes: List<Node>,
+  network: Network,
+  audit: Audit,
+  now: Duration = 0s,
+  queue: Heap<Scheduled> = Heap(),
+  scheduled: Size = 0,
+  nodes_done: Size = 0,  // The run no longer waits for any node before this one.
+}
+
+pub fn run(plan: Plan) -> Outcome {
+  var simulation = Simulation(plan)
+  ending = simulation.run_to_end() catch breach { Ending.broken(breach) }
+  simulation.outcome(ending)
+}
+
+fn index_of(id: ServerId) -> Size { id.site * servers_per_site + id.seat }
+
+fn Simulation.new(plan: Plan) -> Simulation {
+  var simulation = Simulation {
+    plan,
+    nodes: [],
+    network: Network(plan.seed),
+    audit: Audit(plan.sites),
+  }
+
+  for site in 0..plan.sites {
+    for seat in seats {
+      id = ServerId { site, seat }
+      simulation.nodes.push(Node { server: Server(Key.issue(id), plan.sites) })
+      simulation.set_alarm(id, 0s)
+    }
+  }
+
+  if plan.requests > 0 { simulation.schedule(0s, :new_request(1)) }
+  simulation
+}
+
+fn Simulation.run_to_end(edit self) -> Ending {
+  last_change = @plan.last_change()
+  while not @is_finished() {
+    give_up_at = max(last_change, @audit.last_commit_at) + @plan.patience
+    if @queue.peek() is some(next) and next.at <= give_up_at {
+      @handle_next_event()
+    } else {
+      @now = give_up_at
+      return :stalled
+    }
+  }
+
+  :finished
+}
+
+// True once every server has committed every request.
+fn Simulation.is_finished(edit self) -> Bool {
+  while @nodes.get(@nodes_done) is some(node) {
+    if @audit.progress_of(node.server.id()).requests < @plan.requests { return false }
+    @nodes_done += 1
+  }
+
+  true
+}
+
+fn Simulation.schedule(edit self, at: Duration, take event: Event) {
+  @queue.push(Scheduled { at, serial: @scheduled, event }, is_earlier)
+  @scheduled += 1
+}
+
+fn Simulation.set_alarm(edit self, id: ServerId, at: Duration) {
+  edit node = @nodes[index_of(id)]
+  if node.alarm is some(earlier) and earlier <= at { return }
+  node.alarm = at
+  @schedule(at, :alarm(id))
+}
+
+fn Simulation.handle_next_event(edit self) {
+  next = @queue.pop(is_earlier) else panic("no event is due")
+  @now = next.at
+  match next.event {
+    :new_request(number) => {
+      if number < @plan.requests {
+        @schedule(@plan.sent_at(number + 1), :new_request(number + 1))
+      }
+
+      @submit(Request.issue(number), (number - 1) % @plan.sites)
+    }
+    :retry(request, site) => if not @audit.is_committed(request) { @submit(request, site) }
+    :arrival(from, packet) => {
+      @nodes[index_of(packet.to)].server.hear(from, packet.message)
+      @act(packet.to)
+    }
+    :alarm(id) => if @nodes[index_of(id)].alarm == @now {
+      @nodes[index_of(id)].alarm = none
+      @act(id)
+    }
+  }
+}
+
+// A client hands its request to all four servers, since it can't tell which might be a liar.
+fn Simulation.submit(edit self, request: Request, site: SiteId) {
+  @schedule(@now + client_timeout, :retry(request, (site + 1) % @plan.sites))
+  for seat in seats {
+    id = ServerId { site, seat }
+    @nodes[index_of(id)].server.submit(request)
+    @act(id)
+  }
+}
+
+fn Simulation.act(edit self, id: ServerId) {
+  packets = @nodes[index_of(id)].server.act(@now)
+  for packet in take packets {
+    @schedule(@network.send(id, packet.to, @now), :arrival(id, packet))
+  }
+
+  @set_alarm(id, @nodes[index_of(id)].server.deadline())
+  inspect(edit @audit, @nodes[index_of(id)].server, @now)
+}
+
+// Shows the audit whatever the server has done since it last looked.
+fn inspect(edit audit: Audit, server: Server, now: Duration) {
+  checked = audit.progress_of(server.id())
+  for each in server.agreement.endorser.log[checked.steps..] {
+    audit.check_step(server.id(), each.statement.step)
+  }
+
+  for each in server.decisions()[checked.slots..] { audit.check_decision(server.id(), each, now) }
+}
+
+fn Simulation.outcome(self, ending: Ending) -> Outcome {
+  Outcome {
+    ending,
+    ended_at: @now,
+    order: @audit.order,
+    servers: @nodes.map(node => Standing {
+      id: node.server.id(),
+      committed: @audit.progress_of(node.server.id()).requests,
+    }),
+    local: @network.traffic_on(:local),
+    long_distance: @network.traffic_on(:long_distance),
+  }
+}
