@@ -1,16 +1,19 @@
 // What happens in a simulated run, apart from what's left to chance.
+import cli
 import ./roster { SiteCount }
 
-pub type Span = Duration where it >= 0s, "can't be negative"
+pub type Span = Duration where it >= 0s
 
+// Simulates sites of four servers that agree on an order of requests, and prints that order.
 pub data Plan {
-  sites: SiteCount = 3,
-  requests: Size = 6,
-  interval: Span = 200ms,  // The time from one request to the next.
-  // How long a run goes on with nothing committed and nothing left to happen.
-  patience: Span = 30s,
-  seed: Int = 1,
+  sites: SiteCount = 3,    // how many sites there are
+  requests: Size = 6,      // how many requests the clients send, to each site in turn
+  interval: Span = 200ms,  // the time from one request to the next
+  patience: Span = 30s,    // give up after this long with no commit and nothing left to happen
+  seed: Int = 1,           // the same seed gives the same run
 }
+
+pub Plan is cli.Cli
 
 // Requests are numbered from 1.
 pub fn Plan.sent_at(self, number: Size) -> Duration { @interval * (number - 1) }

@@ -7,7 +7,7 @@ pub const quorum = 3
 
 // Sites and seats count from 0 in the code, and from 1 for the user.
 pub type SiteId = Size
-pub type SiteCount = Size where it >= 1
+pub type SiteCount = Int where 1 <= it <= 1 << 56  // Any Size but 0.
 
 // A server's place in its site.
 pub type Seat = Int where 0 <= it < servers_per_site
