@@ -32,7 +32,9 @@ fn order(plan: Plan, outcome: Outcome) -> Text {
   unicode.format_table(rows, [:right, :right, :right, :right, :left])
 }
 
-fn standing(server: Standing) -> Text { "{server.committed}" }
+fn standing(server: Standing) -> Text {
+  if server.is_down { "{server.committed}, down" } else { "{server.committed}" }
+}
 
 fn standings(outcome: Outcome) -> Text {
   var rows: List<List<Text>> = [
@@ -49,12 +51,16 @@ fn standings(outcome: Outcome) -> Text {
 
 fn traffic(outcome: Outcome) -> Text {
   rows: List<List<Text>> = [
-    ["messages", "sent"],
-    ["local", outcome.local.sent.with_commas()],
-    ["long-distance", outcome.long_distance.sent.with_commas()],
+    ["messages", "sent", "lost"],
+    ["local", outcome.local.sent.with_commas(), outcome.local.lost.with_commas()],
+    [
+      "long-distance",
+      outcome.long_distance.sent.with_commas(),
+      outcome.long_distance.lost.with_commas(),
+    ],
   ]
 
-  unicode.format_table(rows, [:left, :right])
+  unicode.format_table(rows, [:left, :right, :right])
 }
 
 fn verdict(plan: Plan, outcome: Outcome) -> Text {

@@ -13,7 +13,7 @@ const client_timeout = 2s
 pub type Ending = finished | stalled | broken(Breach)
 
 // How one server stood at the end.
-pub data Standing { id: ServerId, committed: Size }
+pub data Standing { id: ServerId, committed: Size, is_down: Bool }
 
 pub data Outcome {
   ending: Ending,
@@ -29,6 +29,7 @@ type Event =
   | retry(Request, site: SiteId)
   | arrival(from: ServerId, Packet)
   | alarm(ServerId)
+  | outage_ends(SiteId)
 
 // Events at the same time happen in the order in which they were scheduled.
 data Scheduled { at: Duration, serial: Size, event: Event }
@@ -60,12 +61,7 @@ pub fn run(plan: Plan) -> Outcome {
 fn index_of(id: ServerId) -> Size { id.site * servers_per_site + id.seat }
 
 fn Simulation.new(plan: Plan) -> Simulation {
-  var simulation = Simulation {
-    plan,
-    nodes: [],
-    network: Network(plan.seed),
-    audit: Audit(plan.sites),
-  }
+  var simulation = Simulation { plan, nodes: [], network: Network(plan), audit: Audit(plan.sites) }
 
   for site in 0..plan.sites {
     for seat in seats {
@@ -73,6 +69,10 @@ fn Simulation.new(plan: Plan) -> Simulation {
       simulation.nodes.push(Node { server: Server(Key.issue(id), plan.sites) })
       simulation.set_alarm(id, 0s)
     }
+  }
+
+  for outage in plan.outages {
+    if outage.period.until is some(end) { simulation.schedule(end, :outage_ends(outage.site)) }
   }
 
   if plan.requests > 0 { simulation.schedule(0s, :new_request(1)) }
@@ -94,10 +94,13 @@ fn Simulation.run_to_end(edit self) -> Ending {
   :finished
 }
 
-// True once every server has committed every request.
+// True once every request is committed, by every server that isn't down for good.
 fn Simulation.is_finished(edit self) -> Bool {
+  if @audit.order.size < @plan.requests { return false }
   while @nodes.get(@nodes_done) is some(node) {
-    if @audit.progress_of(node.server.id()).requests < @plan.requests { return false }
+    id = node.server.id()
+    is_behind = @audit.progress_of(id).requests < @plan.requests
+    if is_behind and not @plan.is_down_for_good(id, @now) { return false }
     @nodes_done += 1
   }
 
@@ -136,6 +139,7 @@ fn Simulation.handle_next_event(edit self) {
       @nodes[index_of(id)].alarm = none
       @act(id)
     }
+    :outage_ends(site) => for seat in seats { @act(ServerId { site, seat }) }
   }
 }
 
@@ -144,15 +148,17 @@ fn Simulation.submit(edit self, request: Request, site: SiteId) {
   @schedule(@now + client_timeout, :retry(request, (site + 1) % @plan.sites))
   for seat in seats {
     id = ServerId { site, seat }
+    if @plan.is_down(id, @now) { continue }
     @nodes[index_of(id)].server.submit(request)
     @act(id)
   }
 }
 
 fn Simulation.act(edit self, id: ServerId) {
+  if @plan.is_down(id, @now) { return }
   packets = @nodes[index_of(id)].server.act(@now)
   for packet in take packets {
-    @schedule(@network.send(id, packet.to, @now), :arrival(id, packet))
+    if @network.send(id, packet.to, @now) is some(at) { @schedule(at, :arrival(id, packet)) }
   }
 
   @set_alarm(id, @nodes[index_of(id)].server.deadline())
@@ -169,15 +175,16 @@ fn inspect(edit audit: Audit, server: Server, now: Duration) {
   for each in server.decisions()[checked.slots..] { audit.check_decision(server.id(), each, now) }
 }
 
+fn Simulation.standing(self, id: ServerId) -> Standing {
+  Standing { id, committed: @audit.progress_of(id).requests, is_down: @plan.is_down(id, @now) }
+}
+
 fn Simulation.outcome(self, ending: Ending) -> Outcome {
   Outcome {
     ending,
     ended_at: @now,
     order: @audit.order,
-    servers: @nodes.map(node => Standing {
-      id: node.server.id(),
-      committed: @audit.progress_of(node.server.id()).requests,
-    }),
+    servers: @nodes.map(node => @standing(node.server.id())),
     local: @network.traffic_on(:local),
     long_distance: @network.traffic_on(:long_distance),
   }

@@ -1,3 +1,5 @@
+import ./faults { Cut, Outage, Period }
+
 fn numbers(outcome: Outcome) -> List<Size> { outcome.order.map(each => each.request.number) }
 
 // Every request was committed once, by a majority of sites, and no rule was broken.
@@ -41,4 +43,65 @@ test "a run with no requests is over at once" {
 test "a run gives up when its patience runs out" {
   outcome = run(Plan { requests: 1, patience: 50ms })
   expect outcome.ending is :stalled and outcome.ended_at == 50ms and outcome.order.is_empty()
+}
+
+// How many requests each site's last server committed.
+fn committed_by_site(outcome: Outcome) -> List<Size> {
+  outcome.servers.filter(each => each.id.seat == 3).map(each => each.committed)
+}
+
+test "the others carry on without any one site" {
+  plan = Plan {
+    outages: [Outage { site: each(0..3), period: Period { from: each(0s, 250ms, 500ms) } }],
+  }
+
+  expect_complete(plan, run(plan))
+}
+
+test "a site carries on without any one server" {
+  plan = Plan {
+    sites: 2,
+    outages: [Outage { site: 0, seat: each(0..4) }, Outage { site: 1, seat: each(0..4) }],
+  }
+
+  expect_complete(plan, run(plan))
+}
+
+test "a site or a server that comes back catches up" {
+  outage = Outage {
+    site: each(0, 2),
+    seat: each(none, some(1)),
+    period: Period { from: 300ms, until: 8s },
+  }
+
+  plan = Plan { outages: [outage] }
+  outcome = run(plan)
+  expect_complete(plan, outcome)
+  expect outcome.servers.all(each => each.committed == 6)
+}
+
+test "a site with two servers down has no vote" {
+  outages = [Outage { site: 1 }, Outage { site: 2, seat: 0 }, Outage { site: 2, seat: 2 }]
+  outcome = run(Plan { outages: copy outages[..], patience: 10s })
+  expect outcome.ending is :stalled and outcome.order.is_empty()
+}
+
+test "a minority commits nothing new, even if it has the leader" {
+  cut = Cut { sites: [0, 1], period: Period { from: 1500ms } }
+  outcome = run(Plan { sites: 5, interval: 1s, cuts: [cut], patience: 10s })
+  expect committed_by_site(outcome) == [2, 2, 6, 6, 6]
+}
+
+test "nothing is committed while the sites are evenly split, and all of it is afterward" {
+  plan = Plan { sites: 4, cuts: [Cut { sites: [0, 3], period: Period { until: 10s } }] }
+  outcome = run(plan)
+  expect_complete(plan, outcome)
+  expect outcome.order.all(each => each.at > 10s)
+}
+
+test "lost messages only slow things down" {
+  plan = Plan { loss: 30, seed: each(1..=5) }
+  outcome = run(plan)
+  expect_complete(plan, outcome)
+  expect outcome.local.lost > 0 and outcome.long_distance.lost > 0
 }
