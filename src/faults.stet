@@ -25,6 +25,14 @@ pub fn Cut.separates(self, one: SiteId, other: SiteId, now: Duration) -> Bool {
   @period.has(now) and @sites.has(one) != @sites.has(other)
 }
 
+// How a liar behaves. liar.stet has the details.
+pub table Strategy | word: Str {
+  silent           | "silent"
+  two_faced        | "two-faced"
+}
+
+pub data Corruption { server: ServerId, strategy: Strategy }
+
 pub Outage is Shown, FromText {
   misfit = "has to be a site or a server, and perhaps a period, such as 2, 2.4@1s.. or 2@1s..5s"
 
@@ -56,6 +64,21 @@ pub Cut is Shown, FromText {
     var sites = List<SiteId>()
     for site in who.split(',') { sites.push(try read_ordinal(site)) }
     Cut { sites, period: try read_period(when) }
+  }
+}
+
+pub Corruption is Shown, FromText {
+  misfit = "has to be a server and silent or two-faced, such as 2.4=silent"
+
+  fn text(self) -> Text { "{@server}={@strategy.word}" }
+
+  fn read(text: Str) -> Corruption? {
+    (who, how) = text.cut('=')
+    word = try how
+    Corruption {
+      server: try read_server(who),
+      strategy: try Strategy.all.first_where(each => each.word == word),
+    }
   }
 }
 

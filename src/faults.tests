@@ -3,6 +3,13 @@ expect Outage.read("2.4@1.5s..") == Outage { site: 1, seat: 3, period: Period { 
 expect Outage.read("1@..2s") == Outage { site: 0, period: Period { until: 2s } }
 expect Cut.read("1,3@1s..1m") == Cut { sites: [0, 2], period: Period { from: 1s, until: 60s } }
 
+expect Corruption.read("2.4=two-faced")
+  == Corruption { server: ServerId { site: 1, seat: 3 }, strategy: :two_faced }
+
+test "a malformed liar is refused" {
+  expect Corruption.read(each("2=silent", "2.5=silent", "2.1=", "2.1=honest")) is none
+}
+
 test "a malformed outage is refused" {
   text = each(
     "",

@@ -40,6 +40,21 @@ test "it refuses a run with no sites" with scenarios {
 test "it refuses a fault at a site that doesn't exist" with scenarios {
   with_tool(() => {
     expect run_command("--outage 4.1") == usage_error("--outage names a site that doesn't exist")
+    expect run_command("--liar 4.1=silent") == usage_error("--liar names a site that doesn't exist")
     expect run_command("--cut 1,4") == usage_error("--cut names a site that doesn't exist")
+  })
+}
+
+test "it refuses two strategies for one liar" with scenarios {
+  with_tool(() => {
+    expect run_command("--liar 1.1=silent --liar 1.1=two-faced")
+      == usage_error("--liar names a server twice")
+  })
+}
+
+test "it exits with 1 if a rule breaks" with scenarios {
+  with_tool(() => {
+    ran = run_command("--liar 1.1=two-faced --liar 1.2=two-faced --requests 30")
+    expect ran.exit_code == 1 and ran.stdout.contains("A rule broke at")
   })
 }

@@ -1,6 +1,6 @@
 // What happens in a simulated run, apart from what's left to chance.
 import cli
-import ./faults { Cut, Outage }
+import ./faults { Corruption, Cut, Outage }
 import ./roster { ServerId, SiteCount }
 
 pub type Span = Duration where it >= 0s
@@ -8,20 +8,26 @@ pub type Percent = Int where 0 <= it <= 100
 
 // Simulates sites of four servers that agree on an order of requests, and prints that order.
 pub data Plan {
-  sites: SiteCount = 3,        // how many sites there are
-  requests: Size = 6,          // how many requests the clients send, to each site in turn
-  interval: Span = 200ms,      // the time from one request to the next
+  sites: SiteCount = 3,  // how many sites there are
+  requests: Size = 6,  // how many requests the clients send, to each site in turn
+  interval: Span = 200ms,  // the time from one request to the next
+  liars: List<Corruption> = [],  // corrupt a server, as in 2.4=silent
   outages: List<Outage> = [],  // stop a site or a server, as in 2, 2.4@1s.. or 2@1s..5s
-  cuts: List<Cut> = [],        // cut some sites off from the rest, as in 3 or 1,2@1s..5s
-  loss: Percent = 0,           // lose this percentage of all messages
-  patience: Span = 30s,        // give up after this long with no commit and nothing left to happen
-  seed: Int = 1,               // the same seed gives the same run
+  cuts: List<Cut> = [],  // cut some sites off from the rest, as in 3 or 1,2@1s..5s
+  loss: Percent = 0,  // lose this percentage of all messages
+  patience: Span = 30s,  // give up after this long with no commit and nothing left to happen
+  seed: Int = 1,  // the same seed gives the same run
 }
-  where outages.all(outage => outage.site < sites), "--outage names a site that doesn't exist",
+  where liars.all(liar => liar.server.site < sites), "--liar names a site that doesn't exist",
+    Set.of(liars.map(liar => liar.server)).size == liars.size, "--liar names a server twice",
+    outages.all(outage => outage.site < sites), "--outage names a site that doesn't exist",
     cuts.all(cut => cut.sites.all(site => site < sites)), "--cut names a site that doesn't exist"
 
 pub Plan is cli.Cli {
-  outages as "--outage WHO@WHEN", cuts as "--cut SITES@WHEN", loss as "--loss PERCENT"
+  liars as "--liar SERVER=HOW",
+  outages as "--outage WHO@WHEN",
+  cuts as "--cut SITES@WHEN",
+  loss as "--loss PERCENT"
 }
 
 // Requests are numbered from 1.

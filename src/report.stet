@@ -33,6 +33,7 @@ fn order(plan: Plan, outcome: Outcome) -> Text {
 }
 
 fn standing(server: Standing) -> Text {
+  if server.liar is some(strategy) { return strategy.word }
   if server.is_down { "{server.committed}, down" } else { "{server.committed}" }
 }
 

@@ -1,6 +1,9 @@
 // Runs a plan: the clients, the servers and the network between them, one event at a time.
+import random
 import ./audit { Audit, Breach, Commit }
 import ./endorsement { Key }
+import ./faults { Strategy }
+import ./liar { Liar }
 import ./network { Network, Traffic }
 import ./plan { Plan }
 import ./request { Request }
@@ -13,7 +16,7 @@ const client_timeout = 2s
 pub type Ending = finished | stalled | broken(Breach)
 
 // How one server stood at the end.
-pub data Standing { id: ServerId, committed: Size, is_down: Bool }
+pub data Standing { id: ServerId, committed: Size, is_down: Bool, liar: Strategy? }
 
 pub data Outcome {
   ending: Ending,
@@ -39,7 +42,7 @@ fn is_earlier(one: Scheduled, other: Scheduled) -> Bool {
 }
 
 // `alarm` is the earliest time for which it has an alarm in the queue.
-data Node { server: Server, alarm: Duration? = none }
+data Node { server: Server, liar: Liar? = none, alarm: Duration? = none }
 
 type Simulation {
   plan: Plan,
@@ -71,6 +74,12 @@ fn Simulation.new(plan: Plan) -> Simulation {
     }
   }
 
+  for at, each in plan.liars {
+    // The network draws from the seed's first stream.
+    liar = Liar(each.strategy, Key.issue(each.server), random.stream(plan.seed, at + 1))
+    simulation.nodes[index_of(each.server)].liar = liar
+  }
+
   for outage in plan.outages {
     if outage.period.until is some(end) { simulation.schedule(end, :outage_ends(outage.site)) }
   }
@@ -94,12 +103,12 @@ fn Simulation.run_to_end(edit self) -> Ending {
   :finished
 }
 
-// True once every request is committed, by every server that isn't down for good.
+// True once every request is committed, by every honest server that isn't down for good.
 fn Simulation.is_finished(edit self) -> Bool {
   if @audit.order.size < @plan.requests { return false }
   while @nodes.get(@nodes_done) is some(node) {
     id = node.server.id()
-    is_behind = @audit.progress_of(id).requests < @plan.requests
+    is_behind = node.liar is none and @audit.progress_of(id).requests < @plan.requests
     if is_behind and not @plan.is_down_for_good(id, @now) { return false }
     @nodes_done += 1
   }
@@ -132,7 +141,9 @@ fn Simulation.handle_next_event(edit self) {
     }
     :retry(request, site) => if not @audit.is_committed(request) { @submit(request, site) }
     :arrival(from, packet) => {
-      @nodes[index_of(packet.to)].server.hear(from, packet.message)
+      edit node = @nodes[index_of(packet.to)]
+      if edit node.liar is some(liar) { liar.overhear(from, packet.message) }
+      node.server.hear(from, packet.message)
       @act(packet.to)
     }
     :alarm(id) => if @nodes[index_of(id)].alarm == @now {
@@ -156,13 +167,18 @@ fn Simulation.submit(edit self, request: Request, site: SiteId) {
 
 fn Simulation.act(edit self, id: ServerId) {
   if @plan.is_down(id, @now) { return }
-  packets = @nodes[index_of(id)].server.act(@now)
+  edit node = @nodes[index_of(id)]
+  var packets = node.server.act(@now)
+  if edit node.liar is some(liar) {
+    packets = liar.distort(packets)
+  } else {
+    inspect(edit @audit, node.server, @now)
+  }
+
+  @set_alarm(id, node.server.deadline())
   for packet in take packets {
     if @network.send(id, packet.to, @now) is some(at) { @schedule(at, :arrival(id, packet)) }
   }
-
-  @set_alarm(id, @nodes[index_of(id)].server.deadline())
-  inspect(edit @audit, @nodes[index_of(id)].server, @now)
 }
 
 // Shows the audit whatever the server has done since it last looked.
@@ -176,7 +192,12 @@ fn inspect(edit audit: Audit, server: Server, now: Duration) {
 }
 
 fn Simulation.standing(self, id: ServerId) -> Standing {
-  Standing { id, committed: @audit.progress_of(id).requests, is_down: @plan.is_down(id, @now) }
+  Standing {
+    id,
+    committed: @audit.progress_of(id).requests,
+    is_down: @plan.is_down(id, @now),
+    liar: @nodes[index_of(id)].liar?.strategy,
+  }
 }
 
 fn Simulation.outcome(self, ending: Ending) -> Outcome {

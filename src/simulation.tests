@@ -1,4 +1,5 @@
-import ./faults { Cut, Outage, Period }
+import ./faults { Corruption, Cut, Outage, Period }
+import ./roster { Seat }
 
 fn numbers(outcome: Outcome) -> List<Size> { outcome.order.map(each => each.request.number) }
 
@@ -104,4 +105,25 @@ test "lost messages only slow things down" {
   outcome = run(plan)
   expect_complete(plan, outcome)
   expect outcome.local.lost > 0 and outcome.long_distance.lost > 0
+}
+
+fn liar(site: SiteId, seat: Seat, strategy: Strategy) -> Corruption {
+  Corruption { server: ServerId { site, seat }, strategy }
+}
+
+test "a liar in every site and the loss of the leading site stop nothing" {
+  strategy = each(Strategy.all)
+  seat = each(0..4)
+  plan = Plan {
+    liars: List.filled_by(3, site => liar(site, (seat + site) % 4, strategy)),
+    outages: [Outage { site: 0, period: Period { from: 450ms } }],
+  }
+
+  expect_complete(plan, run(plan))
+}
+
+// This shows that the liars are dangerous, and that the audit would see a failure.
+test "two liars in one site can split it" {
+  outcome = run(Plan { liars: [liar(0, 0, :two_faced), liar(0, 1, :two_faced)], requests: 30 })
+  expect outcome.ending is :broken(:different_steps(_, _, _))
 }
