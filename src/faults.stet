@@ -29,6 +29,7 @@ pub fn Cut.separates(self, one: SiteId, other: SiteId, now: Duration) -> Bool {
 pub table Strategy | word: Str {
   silent           | "silent"
   two_faced        | "two-faced"
+  forger           | "forger"
 }
 
 pub data Corruption { server: ServerId, strategy: Strategy }
@@ -68,7 +69,7 @@ pub Cut is Shown, FromText {
 }
 
 pub Corruption is Shown, FromText {
-  misfit = "has to be a server and silent or two-faced, such as 2.4=silent"
+  misfit = "has to be a server and silent, two-faced or forger, such as 2.4=silent"
 
   fn text(self) -> Text { "{@server}={@strategy.word}" }
 

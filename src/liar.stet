@@ -1,37 +1,58 @@
 // A corrupted server. It runs an honest Server to follow what's going on, and then changes what
-// that would have sent. It can endorse anything with its own key, but has no honest server's.
+// that would have sent. It can endorse anything with the liars' keys, but has no honest server's.
 import random
 import ./agreement { Offer }
-import ./endorsement { Key }
+import ./counterfeit { Mint }
+import ./endorsement { Endorsement, Key }
 import ./endorser { Phase, Vote }
 import ./faults { Strategy }
-import ./roster { Seat, ServerId }
-import ./server { Message, Packet }
+import ./request { Request }
+import ./roster { Seat, ServerId, SiteCount }
+import ./server { Message, Packet, Server }
 import ./site { Dispatch, Step }
 
 pub type Liar {
   pub readonly strategy: Strategy,
   key: Key,
+  gang: List<Key>,  // The keys of all the liars in every site, including its own.
   rng: random.Rng,
+  mint: Mint,
+  first_request: Request? = none,                       // Its fakes commit this one over and over.
+  overheard: List<Endorsement<Frozen<Dispatch>>> = [],  // Each peer's latest endorsement.
   // So that two liars don't echo each other forever.
   echoed: Set<(Seat, Phase, Size, Size)> = Set(),
   outbox: List<Packet> = [],
 }
 
-pub fn Liar.new(strategy: Strategy, key: Key, take rng: random.Rng) -> Liar {
-  Liar { strategy, key, rng }
+pub fn Liar.new(
+  strategy: Strategy,
+  key: Key,
+  gang: [Key],
+  site_count: SiteCount,
+  take rng: random.Rng,
+) -> Liar {
+  Liar { strategy, key, gang: copy gang, rng, mint: Mint(site_count) }
+}
+
+pub fn Liar.overhear_request(edit self, request: Request) {
+  @first_request = @first_request else request
 }
 
 // Sees a message on its way to the liar's Server.
 pub fn Liar.overhear(edit self, from: ServerId, message: Message) {
   if @strategy is :two_faced and message is :agreement(:vote(vote)) { @echo(from, vote.statement) }
+  if message is :endorse([first, ..]) {
+    @overheard.retain(each => each.signer != first.signer)
+    @overheard.push(first)
+  }
 }
 
 // Returns what it sends in place of its Server's packets.
-pub fn Liar.distort(edit self, packets: [Packet]) -> List<Packet> {
+pub fn Liar.distort(edit self, inner: Server, packets: [Packet]) -> List<Packet> {
   match @strategy {
     :silent => {}
     :two_faced => for packet in packets { @equivocate(packet) }
+    :forger => for packet in packets { @forge(inner, packet) }
   }
 
   replace(edit @outbox, [])
@@ -65,4 +86,44 @@ fn Liar.equivocate(edit self, packet: Packet) {
     }
     else => @outbox.push(packet)
   }
+}
+
+// Tries to pass off a made-up decision, as its own site's message or as another's. It also offers
+// steps from the future, and says that steps are decided which only liars have confirmed.
+fn Liar.forge(edit self, inner: Server, packet: Packet) {
+  match packet.message {
+    :endorse(endorsements) => for each in endorsements {
+      fake = @fake_dispatch(inner, each.statement.value) else continue
+      @send(packet.to, :endorse([@key.endorse(fake)]))
+      far_end = ServerId { site: fake.to, seat: packet.to.seat }
+      @send(far_end, :carry(counterfeit.certificate(fake, @gang, @overheard)))
+    }
+    :carry(_) => {}
+    :agreement(:offer(offer)) => {
+      var step = copy offer.step.value
+      if @rng.chance(0.25) { step.time += 1h }
+      from = @rng.below(inner.site.voter.member.site_count)
+      model = Dispatch { from, to: inner.site.id, step: inner.site.steps_taken, messages: [] }
+      if @fake_dispatch(inner, model) is some(fake) {
+        step.inputs.insert(0, :dispatch(counterfeit.certificate(fake, @gang, @overheard)))
+      }
+
+      @send(packet.to, :agreement(:offer(Offer { ..offer, step: Frozen.of(step) })))
+    }
+    :agreement(:vote(vote)) if @rng.chance(0.02) => {
+      fake = Vote {
+        ..vote.statement,
+        phase: :confirm,
+        step: Frozen.of(Step { time: 1h, inputs: [] }),
+      }
+
+      @send(packet.to, :agreement(:decided([counterfeit.certificate(fake, @gang, [vote])])))
+    }
+    else => @outbox.push(packet)
+  }
+}
+
+fn Liar.fake_dispatch(edit self, inner: Server, model: Dispatch) -> Frozen<Dispatch>? {
+  decision = @mint.decision_after(inner.decisions(), try @first_request)
+  Frozen.of(Dispatch { ..model, messages: [:decided(decision)] })
 }

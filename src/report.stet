@@ -61,7 +61,9 @@ fn traffic(outcome: Outcome) -> Text {
     ],
   ]
 
-  unicode.format_table(rows, [:left, :right, :right])
+  counts = unicode.format_table(rows, [:left, :right, :right])
+  if outcome.forgeries_refused == 0 { return counts }
+  "{counts}Honest servers refused {outcome.forgeries_refused.with_noun("forged certificate", "forged certificates")}.\n"
 }
 
 fn verdict(plan: Plan, outcome: Outcome) -> Text {

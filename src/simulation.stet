@@ -25,6 +25,7 @@ pub data Outcome {
   servers: List<Standing>,
   local: Traffic,
   long_distance: Traffic,
+  forgeries_refused: Size,  // Dispatches that reached an honest server without a true certificate.
 }
 
 type Event =
@@ -74,9 +75,10 @@ fn Simulation.new(plan: Plan) -> Simulation {
     }
   }
 
+  gang = plan.liars.map(each => Key.issue(each.server))
   for at, each in plan.liars {
     // The network draws from the seed's first stream.
-    liar = Liar(each.strategy, Key.issue(each.server), random.stream(plan.seed, at + 1))
+    liar = Liar(each.strategy, gang[at], gang, plan.sites, random.stream(plan.seed, at + 1))
     simulation.nodes[index_of(each.server)].liar = liar
   }
 
@@ -160,7 +162,9 @@ fn Simulation.submit(edit self, request: Request, site: SiteId) {
   for seat in seats {
     id = ServerId { site, seat }
     if @plan.is_down(id, @now) { continue }
-    @nodes[index_of(id)].server.submit(request)
+    edit node = @nodes[index_of(id)]
+    if edit node.liar is some(liar) { liar.overhear_request(request) }
+    node.server.submit(request)
     @act(id)
   }
 }
@@ -170,7 +174,7 @@ fn Simulation.act(edit self, id: ServerId) {
   edit node = @nodes[index_of(id)]
   var packets = node.server.act(@now)
   if edit node.liar is some(liar) {
-    packets = liar.distort(packets)
+    packets = liar.distort(node.server, packets)
   } else {
     inspect(edit @audit, node.server, @now)
   }
@@ -208,5 +212,10 @@ fn Simulation.outcome(self, ending: Ending) -> Outcome {
     servers: @nodes.map(node => @standing(node.server.id())),
     local: @network.traffic_on(:local),
     long_distance: @network.traffic_on(:long_distance),
+    forgeries_refused: @nodes.sum(node => if node.liar is none {
+      node.server.forgeries_refused
+    } else {
+      0
+    }),
   }
 }

@@ -127,3 +127,18 @@ test "two liars in one site can split it" {
   outcome = run(Plan { liars: [liar(0, 0, :two_faced), liar(0, 1, :two_faced)], requests: 30 })
   expect outcome.ending is :broken(:different_steps(_, _, _))
 }
+
+test "forgers get nowhere, even if they pool their keys and two share a site" {
+  plan = Plan {
+    liars: [liar(0, 0, :forger), liar(1, 2, :forger), liar(2, 0, :forger), liar(2, 1, :forger)],
+  }
+
+  outcome = run(plan)
+  expect_complete(plan, outcome)
+  expect outcome.forgeries_refused > 0
+}
+
+test "three forgers speak for their site, and can corrupt the order" {
+  outcome = run(Plan { liars: [liar(0, 0, :forger), liar(0, 1, :forger), liar(0, 2, :forger)] })
+  expect outcome.ending is :broken(_)
+}

@@ -1,0 +1,7 @@
+test "a site that took a minted decision at its word would commit it" {
+  site_count = each(1..=4)
+  var mint = Mint(site_count), victim = Member(site_count - 1, site_count)
+  for number in 1..=3 {
+    expect victim.commit(mint.decision_after(victim.log, Request.issue(number)))
+  }
+}
