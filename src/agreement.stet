@@ -16,6 +16,10 @@ const base_timeout = 10ms
 // a lock, and its server would refuse any other step.
 const complaint_grace = 2ms
 
+// The most steps that one complaint gets in reply, so that a liar can't ask for the whole log over
+// and over. A server that's still behind will complain again.
+const catch_up_steps = 256
+
 // `grounds` is why a server that's locked on another step may prepare this one.
 pub data Offer { number: Size, round: Size, step: Frozen<Step>, grounds: Certificate<Vote>? }
 
@@ -89,7 +93,8 @@ pub fn Agreement.hear(edit self, from: Seat, message: Message) {
 
 fn Agreement.hear_complaint(edit self, from: Seat, complaint: Complaint) {
   if complaint.number < @number() {
-    @outbox.push(Outgoing { to: from, message: :decided(copy @endorser.log[complaint.number..]) })
+    missed = @endorser.log[complaint.number..].first_items(catch_up_steps)
+    @outbox.push(Outgoing { to: from, message: :decided(copy missed) })
   }
 
   if complaint.number != @number() { return }

@@ -47,6 +47,19 @@ test "three servers carry on without the fourth, which then catches up" {
   expect bench.authors(1) == [0, 2, 2, 3]
 }
 
+test "a server that's far behind catches up a page at a time" {
+  var bench = Bench()
+  bench.run(300, 3000, (from, each) => from == 1 or each.to == 1)
+  expect bench.authors(0).size == 300
+
+  bench.run(300, 400, (_, each) => {
+    if each.message is :decided(page) { expect page.size <= 256 }
+    false
+  })
+
+  expect bench.authors(1) == bench.authors(0)
+}
+
 test "two servers decide nothing" {
   var bench = Bench()
   bench.run(1, 200, (from, each) => from / 2 != each.to / 2)

@@ -30,6 +30,8 @@ pub table Strategy | word: Str {
   silent           | "silent"
   two_faced        | "two-faced"
   forger           | "forger"
+  staller          | "staller"
+  erratic          | "erratic"
 }
 
 pub data Corruption { server: ServerId, strategy: Strategy }
@@ -69,13 +71,13 @@ pub Cut is Shown, FromText {
 }
 
 pub Corruption is Shown, FromText {
-  misfit = "has to be a server and silent, two-faced or forger, such as 2.4=silent"
+  misfit = "has to be a server, and perhaps silent, two-faced, forger, staller or erratic, such as 2.4=silent"
 
   fn text(self) -> Text { "{@server}={@strategy.word}" }
 
   fn read(text: Str) -> Corruption? {
     (who, how) = text.cut('=')
-    word = try how
+    word = how else Strategy.erratic.word
     Corruption {
       server: try read_server(who),
       strategy: try Strategy.all.first_where(each => each.word == word),

@@ -6,6 +6,8 @@ expect Cut.read("1,3@1s..1m") == Cut { sites: [0, 2], period: Period { from: 1s,
 expect Corruption.read("2.4=two-faced")
   == Corruption { server: ServerId { site: 1, seat: 3 }, strategy: :two_faced }
 
+expect Corruption.read("1.1")?.strategy == :erratic
+
 test "a malformed liar is refused" {
   expect Corruption.read(each("2=silent", "2.5=silent", "2.1=", "2.1=honest")) is none
 }

@@ -1,7 +1,7 @@
 // A corrupted server. It runs an honest Server to follow what's going on, and then changes what
 // that would have sent. It can endorse anything with the liars' keys, but has no honest server's.
 import random
-import ./agreement { Offer }
+import ./agreement { Complaint, Offer }
 import ./counterfeit { Mint }
 import ./endorsement { Endorsement, Key }
 import ./endorser { Phase, Vote }
@@ -11,8 +11,12 @@ import ./roster { Seat, ServerId, SiteCount }
 import ./server { Message, Packet, Server }
 import ./site { Dispatch, Step }
 
+// How many old messages a liar keeps to replay.
+const memory_size = 64
+
 pub type Liar {
   pub readonly strategy: Strategy,
+  tactic: Strategy,  // What it's doing now. While that's `erratic`, it passes for honest.
   key: Key,
   gang: List<Key>,  // The keys of all the liars in every site, including its own.
   rng: random.Rng,
@@ -21,6 +25,7 @@ pub type Liar {
   overheard: List<Endorsement<Frozen<Dispatch>>> = [],  // Each peer's latest endorsement.
   // So that two liars don't echo each other forever.
   echoed: Set<(Seat, Phase, Size, Size)> = Set(),
+  memory: List<Message> = [],
   outbox: List<Packet> = [],
 }
 
@@ -31,7 +36,7 @@ pub fn Liar.new(
   site_count: SiteCount,
   take rng: random.Rng,
 ) -> Liar {
-  Liar { strategy, key, gang: copy gang, rng, mint: Mint(site_count) }
+  Liar { strategy, tactic: strategy, key, gang: copy gang, rng, mint: Mint(site_count) }
 }
 
 pub fn Liar.overhear_request(edit self, request: Request) {
@@ -40,7 +45,8 @@ pub fn Liar.overhear_request(edit self, request: Request) {
 
 // Sees a message on its way to the liar's Server.
 pub fn Liar.overhear(edit self, from: ServerId, message: Message) {
-  if @strategy is :two_faced and message is :agreement(:vote(vote)) { @echo(from, vote.statement) }
+  @remember(message)
+  if @tactic is :two_faced and message is :agreement(:vote(vote)) { @echo(from, vote.statement) }
   if message is :endorse([first, ..]) {
     @overheard.retain(each => each.signer != first.signer)
     @overheard.push(first)
@@ -49,10 +55,16 @@ pub fn Liar.overhear(edit self, from: ServerId, message: Message) {
 
 // Returns what it sends in place of its Server's packets.
 pub fn Liar.distort(edit self, inner: Server, packets: [Packet]) -> List<Packet> {
-  match @strategy {
+  if @strategy is :erratic and @rng.chance(0.05) {
+    @tactic = Strategy.all[@rng.below(Strategy.all.size)]
+  }
+
+  match @tactic {
     :silent => {}
     :two_faced => for packet in packets { @equivocate(packet) }
     :forger => for packet in packets { @forge(inner, packet) }
+    :staller => for packet in packets { @stall(packet) }
+    :erratic => @outbox.extend(packets)
   }
 
   replace(edit @outbox, [])
@@ -79,7 +91,7 @@ fn Liar.equivocate(edit self, packet: Packet) {
       @send(packet.to, :agreement(:offer(Offer { ..offer, step: Frozen.of(step) })))
     }
     :agreement(:complain(complaint)) if is_lying =>
-      @send(packet.to, :agreement(:complain(agreement.Complaint { ..complaint, lock: none })))
+      @send(packet.to, :agreement(:complain(Complaint { ..complaint, lock: none })))
     :endorse(endorsements) if is_lying => {
       gutted = endorsements.map(each => Dispatch { ..each.statement.value, messages: [] })
       @send(packet.to, :endorse(gutted.map(each => @key.endorse(Frozen.of(each)))))
@@ -126,4 +138,33 @@ fn Liar.forge(edit self, inner: Server, packet: Packet) {
 fn Liar.fake_dispatch(edit self, inner: Server, model: Dispatch) -> Frozen<Dispatch>? {
   decision = @mint.decision_after(inner.decisions(), try @first_request)
   Frozen.of(Dispatch { ..model, messages: [:decided(decision)] })
+}
+
+fn Liar.remember(edit self, message: Message) {
+  if @memory.size < memory_size {
+    @memory.push(message)
+  } else if @rng.chance(0.1) {
+    @memory[@rng.below(memory_size)] = message
+  }
+}
+
+// Leaves everything out of its steps, calls for a far-off round, and otherwise replays old
+// messages.
+fn Liar.stall(edit self, packet: Packet) {
+  match packet.message {
+    :agreement(:offer(offer)) => {
+      empty = Frozen.of(Step { time: 0s, inputs: [] })
+      @send(packet.to, :agreement(:offer(Offer { ..offer, step: empty })))
+    }
+    :agreement(:vote(vote)) if vote.statement.phase is :prepare => {
+      complaint = Complaint {
+        number: vote.statement.number,
+        round: vote.statement.round + 1000,
+        lock: none,
+      }
+
+      @send(packet.to, :agreement(:complain(complaint)))
+    }
+    else => if @rng.choice(@memory) is some(stale) { @send(packet.to, stale) }
+  }
 }

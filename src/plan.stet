@@ -11,7 +11,7 @@ pub data Plan {
   sites: SiteCount = 3,  // how many sites there are
   requests: Size = 6,  // how many requests the clients send, to each site in turn
   interval: Span = 200ms,  // the time from one request to the next
-  liars: List<Corruption> = [],  // corrupt a server, as in 2.4=silent
+  liars: List<Corruption> = [],  // make a server silent, two-faced, forger, staller or erratic
   outages: List<Outage> = [],  // stop a site or a server, as in 2, 2.4@1s.. or 2@1s..5s
   cuts: List<Cut> = [],  // cut some sites off from the rest, as in 3 or 1,2@1s..5s
   loss: Percent = 0,  // lose this percentage of all messages

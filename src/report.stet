@@ -63,7 +63,7 @@ fn traffic(outcome: Outcome) -> Text {
 
   counts = unicode.format_table(rows, [:left, :right, :right])
   if outcome.forgeries_refused == 0 { return counts }
-  "{counts}Honest servers refused {outcome.forgeries_refused.with_noun("forged certificate", "forged certificates")}.\n"
+  "{counts}Honest servers refused {outcome.forgeries_refused.with_noun("bad certificate", "bad certificates")}.\n"
 }
 
 fn verdict(plan: Plan, outcome: Outcome) -> Text {
