@@ -2,15 +2,17 @@
 // round.
 //
 // The lead passes to the next seat with each step and each round, so a liar can't hold anything
-// back for long. A server that times out complains. It joins any two complaints, since one is
-// honest, and moves on with three.
+// back for long. A server that times out asks for the next round. It joins any two that ask, since
+// one of them is honest, and moves on with three.
 import ./endorsement { Certificate, Endorsement, Key, Tally }
 import ./endorser { Endorser, Vote }
 import ./roster { Seat, quorum, seats, servers_per_site }
 import ./site { Step }
 
-// Each timeout in a step is longer than the last by this much.
-const base_timeout = 10ms
+// While a step is undecided, a server repeats itself at every tick, in case anything was lost.
+// After a few ticks it gives up on the round, and from then on its ticks are longer by this much.
+const base_tick = 4ms
+const ticks_per_round = 4
 
 // After a failed round, the leader waits this long for the last complaints. One of them may report
 // a lock, and its server would refuse any other step.
@@ -23,8 +25,8 @@ const catch_up_steps = 256
 // `grounds` is why a server that's locked on another step may prepare this one.
 pub data Offer { number: Size, round: Size, step: Frozen<Step>, grounds: Certificate<Vote>? }
 
-// Asks to move on to `round`. From a server that has fallen behind, it also asks for what it
-// missed.
+// Says that a step is taking too long, and which round the server wants, which may be the current
+// one. From a server that has fallen behind, it also asks for what it missed.
 pub data Complaint { number: Size, round: Size, lock: Certificate<Vote>? }
 
 pub type Message =
@@ -43,8 +45,10 @@ type Attempt {
   wanted: [Size; 4] = [0; 4],  // The highest round that each server has asked for.
   best_lock: Certificate<Vote>? = none,  // The most recent lock that any complaint has reported.
   offer_at: Duration? = 0s,  // When this round's leader may make its offer, until it has.
-  timeout_at: Duration? = none,
-  timeouts: Size = 0,
+  said: List<Message> = [],  // Its own offer and votes in this round.
+  tick_at: Duration? = none,
+  ticks: Size = 0,     // in this round
+  timeouts: Size = 0,  // in this step
 }
 
 // Only each server's latest offer and votes are kept. They may be for a step that we haven't
@@ -109,14 +113,14 @@ fn Agreement.hear_complaint(edit self, from: Seat, complaint: Complaint) {
 // called if `has_work`, or if an earlier round has failed.
 pub fn Agreement.advance(edit self, now: Duration, has_work: Bool, fresh: fn() -> Step) {
   @follow_complaints(now)
-  if has_work and @attempt.timeout_at is none { @start_timer(now) }
+  if has_work and @attempt.tick_at is none { @start_timer(now) }
 
   round = @attempt.round
   if @is_leader() and (has_work or round > 0) and @attempt.offer_at is some(at) and at <= now {
     grounds = copy @attempt.best_lock
     step = grounds?.statement.step else Frozen.of(fresh())
     @attempt.offer_at = none
-    @broadcast(:offer(Offer { number: @number(), round, step, grounds }))
+    @say(:offer(Offer { number: @number(), round, step, grounds }))
   }
 
   @prepare(now)
@@ -124,20 +128,28 @@ pub fn Agreement.advance(edit self, now: Duration, has_work: Bool, fresh: fn() -
   if @confirmations.certificate() is some(confirmed) { @decide(confirmed) }
 }
 
-// Complains if the round has taken too long, and returns whether it had.
+// Repeats itself if a tick is due, and returns whether one was.
 pub fn Agreement.check_timer(edit self, now: Duration) -> Bool {
-  some(timeout_at) = @attempt.timeout_at else return false
-  if now < timeout_at { return false }
-  @attempt.timeouts += 1
+  some(tick_at) = @attempt.tick_at else return false
+  if now < tick_at { return false }
+
+  var wanted = @attempt.wanted[@seat()]
+  @attempt.ticks += 1
+  if @attempt.ticks % ticks_per_round == 0 {
+    @attempt.timeouts += 1
+    wanted = max(wanted, @attempt.round + 1)
+  }
+
+  for message in copy @attempt.said { @broadcast(message) }
+  @complain(wanted)
   @start_timer(now)
-  @complain(max(@attempt.round + 1, @attempt.wanted[@seat()]))
   true
 }
 
 // When it next has to act, even if nothing arrives.
 pub fn Agreement.deadline(self) -> Duration? {
   if @is_leader() and @attempt.round > 0 and @attempt.offer_at is some(at) { return at }
-  @attempt.timeout_at
+  @attempt.tick_at
 }
 
 pub fn Agreement.take_outbox(edit self) -> List<Outgoing> { replace(edit @outbox, []) }
@@ -152,8 +164,13 @@ fn Agreement.broadcast(edit self, message: Message) {
   }
 }
 
+fn Agreement.say(edit self, take message: Message) {
+  @broadcast(message)
+  @attempt.said.push(message)
+}
+
 fn Agreement.start_timer(edit self, now: Duration) {
-  @attempt.timeout_at = now + base_timeout * (@attempt.timeouts + 1)
+  @attempt.tick_at = now + base_tick * (@attempt.timeouts + 1)
 }
 
 fn Agreement.complain(edit self, round: Size) {
@@ -173,6 +190,8 @@ fn Agreement.follow_complaints(edit self, now: Duration) {
   round = @round_wanted_by(quorum)
   if round <= @attempt.round { return }
   @attempt.round = round
+  @attempt.said.clear()
+  @attempt.ticks = 0
   @attempt.offer_at = now + complaint_grace
   @start_timer(now)
 }
@@ -181,16 +200,14 @@ fn Agreement.follow_complaints(edit self, now: Duration) {
 fn Agreement.prepare(edit self, now: Duration) {
   some(offer) = @offers[leader(@number(), @attempt.round)] else return
   if offer.number != @number() or offer.round != @attempt.round or offer.step.time > now { return }
-  if @endorser.prepare(offer.round, offer.step, offer.grounds) is some(vote) {
-    @broadcast(:vote(vote))
-  }
+  if @endorser.prepare(offer.round, offer.step, offer.grounds) is some(vote) { @say(:vote(vote)) }
 }
 
-// It takes no lock in a round that it has complained of, since the next leader wouldn't hear of it.
+// It takes no lock in a round that it has given up on, since the next leader wouldn't hear of it.
 fn Agreement.confirm(edit self) {
   prepared = @preparations.certificate() else return
   if prepared.statement.round < @attempt.wanted[@seat()] { return }
-  if @endorser.confirm(prepared) is some(vote) { @broadcast(:vote(vote)) }
+  if @endorser.confirm(prepared) is some(vote) { @say(:vote(vote)) }
 }
 
 fn Agreement.decide(edit self, confirmed: Certificate<Vote>) {

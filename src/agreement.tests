@@ -60,6 +60,13 @@ test "a server that's far behind catches up a page at a time" {
   expect bench.authors(1) == bench.authors(0)
 }
 
+test "a lost vote is sent again, and doesn't cost a round" {
+  var bench = Bench()
+  bench.run(1, 4, (from, each) => from == 3 or each.message is :vote(_))
+  bench.run(1, 8, (from, _) => from == 3)
+  expect bench.servers[0].endorser.log is [only] and only.statement.round == 0
+}
+
 test "two servers decide nothing" {
   var bench = Bench()
   bench.run(1, 200, (from, each) => from / 2 != each.to / 2)

@@ -142,3 +142,15 @@ test "three forgers speak for their site, and can corrupt the order" {
   outcome = run(Plan { liars: [liar(0, 0, :forger), liar(0, 1, :forger), liar(0, 2, :forger)] })
   expect outcome.ending is :broken(_)
 }
+
+// When a lost vote cost a whole round, this run committed nothing in 30 seconds.
+test "heavy loss is survived even when every vote is needed" {
+  liars = [
+    liar(0, 1, :staller),
+    liar(1, 1, :silent),
+    liar(2, 1, :two_faced),
+    liar(3, 3, :two_faced),
+  ]
+  plan = Plan { sites: 4, requests: 10, interval: 300ms, loss: 30, liars: copy liars[..], seed: 48 }
+  expect_complete(plan, run(plan))
+}
