@@ -1,5 +1,5 @@
 import ./faults { Corruption, Cut, Outage, Period }
-import ./roster { Seat }
+import ./roster { Seat, SiteCount }
 
 fn numbers(outcome: Outcome) -> List<Size> { outcome.order.map(each => each.request.number) }
 
@@ -153,4 +153,80 @@ test "heavy loss is survived even when every vote is needed" {
   ]
   plan = Plan { sites: 4, requests: 10, interval: 300ms, loss: 30, liars: copy liars[..], seed: 48 }
   expect_complete(plan, run(plan))
+}
+
+// The generated runs have up to five sites, and their faults begin in the first six seconds.
+type SiteIndex = Int where 0 <= it < 5
+type Millis = Int where 0 <= it <= 6000
+
+type Fault =
+  | corrupt(SiteIndex, Seat, Strategy)
+  | stop(SiteIndex, Seat?, from: Millis, length: Millis)
+  | separate(SiteIndex, SiteIndex, from: Millis, length: Millis)
+
+fn period(from: Millis, length: Millis) -> Period {
+  Period { from: 1ms * from, until: 1ms * (from + length + 1) }
+}
+
+// A plan with at most one liar in each site, whose outages and cuts all end.
+fn plan_with(sites: SiteCount, faults: [Fault], seed: Int) -> Plan {
+  var rng = random.new(seed)
+  var plan = Plan {
+    sites,
+    requests: 12,
+    interval: 1ms * rng.below(500),
+    loss: 10 * rng.below(3),
+    patience: 5m,
+    seed,
+  }
+
+  for fault in faults {
+    match fault {
+      :corrupt(site, seat, strategy) => if not plan.liars.any(
+        each => each.server.site == site % sites
+      ) {
+        plan = Plan { ..plan, liars: plan.liars + [liar(site % sites, seat, strategy)] }
+      }
+      :stop(site, seat, from, length) => plan = Plan {
+        ..plan,
+        outages: plan.outages + [Outage { site: site % sites, seat, period: period(from, length) }],
+      }
+      :separate(one, other, from, length) => plan = Plan {
+        ..plan,
+        cuts: plan.cuts
+          + [Cut { sites: [one % sites, other % sites], period: period(from, length) }],
+      }
+    }
+  }
+
+  plan
+}
+
+test "with any passing faults and one liar per site, every request is committed in one order" (
+  last_site: SiteIndex,
+  faults: List<Fault>,
+  seed: Int,
+) {
+  set_time_limit(120s)
+  plan = plan_with(last_site + 1, faults, seed)
+  expect_complete(plan, run(plan))
+}
+
+test "whatever else goes wrong, a minority commits nothing that was sent after it was cut off" (
+  minority: (SiteIndex, SiteIndex),
+  from: Millis,
+  faults: List<Fault>,
+  seed: Int,
+) {
+  set_time_limit(120s)
+  cut = Cut { sites: [minority.0, minority.1], period: Period { from: 1ms * from } }
+  base = plan_with(5, faults, seed)
+  plan = Plan { ..base, cuts: base.cuts + [cut], patience: 5s }
+  outcome = run(plan)
+  expect outcome.ending is not :broken(_)
+  for server in outcome.servers.filter(each => cut.sites.has(each.id.site)) {
+    expect outcome.order[..server.committed].all(
+      each => plan.sent_at(each.request.number) < cut.period.from
+    )
+  }
 }
