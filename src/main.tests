@@ -58,3 +58,31 @@ test "it exits with 1 if a rule breaks" with scenarios {
     expect ran.exit_code == 1 and ran.stdout.contains("A rule broke at")
   })
 }
+
+const trace_with_forger = """
+    time  sites  endorsed by  says
+  0.002s  1 > 2  1.1 1.3 1.4  campaign for ballot 1/1
+  0.055s  2 > 1  2.1 2.2 2.3  promise ballot 1/1
+  0.100s  1 > 2  1.1 1.3 1.4  heartbeat, propose #1 for slot 1
+  0.154s  2 > 1  2.1 2.2 2.3  accept slot 1
+  0.198s  1 > 2  1.1 1.3 1.4  slot 1 is decided
+  """
+
+test "a trace shows each certificate once, with who endorsed it" with scenarios {
+  with_tool(() => {
+    printed = run_command("--trace --sites 2 --requests 1 --liar 1.2=forger").stdout
+    expect printed.cut_text("\n\n").0 == trace_with_forger
+  })
+}
+
+test "a run that can't finish says how far it got, and isn't an error" with scenarios {
+  with_tool(() => {
+    stuck = run_command("--outage 2 --outage 3 --patience 2s")
+    expect stuck.exit_code == 0 and stuck.stdout.starts_with("No request was committed.\n")
+    expect stuck.stdout.ends_with(
+      "Gave up at 3.000s, with 0 of 6 requests committed. No honest servers disagree.\n"
+    )
+    expect run_command("--cut 3 --patience 3s").stdout
+      .contains("6 of 6 requests committed, but not everywhere.")
+  })
+}

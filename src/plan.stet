@@ -17,6 +17,7 @@ pub data Plan {
   loss: Percent = 0,  // lose this percentage of all messages
   patience: Span = 30s,  // give up after this long with no commit and nothing left to happen
   seed: Int = 1,  // the same seed gives the same run
+  trace: Bool = false,  // also print each certificate that a site sends
 }
   where liars.all(liar => liar.server.site < sites), "--liar names a site that doesn't exist",
     Set.of(liars.map(liar => liar.server)).size == liars.size, "--liar names a server twice",

@@ -1,18 +1,61 @@
 // What the command prints about a run.
 import unicode
+import ./paxos { Ballot }
 import ./plan { Plan }
+import ./request { Request }
 import ./roster { SiteId, servers_per_site }
-import ./simulation { Outcome, Standing }
+import ./simulation { Departure, Outcome, Standing }
+import ./voter { Message }
 
 pub fn of(plan: Plan, outcome: Outcome) -> Text {
-  [order(plan, outcome), standings(outcome), traffic(outcome), "{verdict(plan, outcome)}\n"].join(
-    "\n"
-  )
+  summary = [
+    order(plan, outcome),
+    standings(outcome),
+    traffic(outcome),
+    "{verdict(plan, outcome)}\n",
+  ].join("\n")
+  if outcome.departures.is_empty() {
+    summary
+  } else {
+    "{departures(outcome.departures)}\n{summary}"
+  }
 }
 
 fn seconds(time: Duration) -> Text { "{time.ms() / 1000}.{(time.ms() % 1000).zero_pad(3)}s" }
 
 fn site_list(sites: [SiteId]) -> Text { sites.map(site => "{site + 1}").join(" ") }
+
+fn request_list(requests: [Request]) -> Text { requests.map(each => "#{each.number}").join(" ") }
+
+fn ballot_name(ballot: Ballot) -> Text { "ballot {ballot.number}/{ballot.leader + 1}" }
+
+fn describe(message: Message) -> Text {
+  match message {
+    :forward(requests) => "forward {request_list(requests)}"
+    :campaign(ballot, _) => "campaign for {ballot_name(ballot)}"
+    :promise(promise) => "promise {ballot_name(promise.ballot)}"
+    :propose(proposal) => "propose {request_list(proposal.batch)} for slot {proposal.slot + 1}"
+    :accept(acceptance) => "accept slot {acceptance.slot + 1}"
+    :decided(decision) => "slot {decision.proposal.slot + 1} is decided"
+    :heartbeat(_, _) => "heartbeat"
+    :fetch(slot) => "fetch from slot {slot + 1}"
+  }
+}
+
+fn departures(all: [Departure]) -> Text {
+  var rows: List<List<Text>> = [["time", "sites", "endorsed by", "says"]]
+  for departure in all {
+    dispatch = departure.certificate.statement
+    rows.push([
+      seconds(departure.at),
+      "{dispatch.from + 1} > {dispatch.to + 1}",
+      departure.certificate.endorsements.map(each => "{each.signer}").join(" "),
+      dispatch.messages.map(describe).join(", "),
+    ])
+  }
+
+  unicode.format_table(rows, [:right, :left, :left, :left])
+}
 
 fn order(plan: Plan, outcome: Outcome) -> Text {
   if outcome.order.is_empty() { return "No request was committed.\n" }
@@ -71,7 +114,10 @@ fn verdict(plan: Plan, outcome: Outcome) -> Text {
   tally = "{outcome.order.size.with_commas()} of {plan.requests.with_noun("request", "requests")} committed"
   match outcome.ending {
     :finished => "Finished at {at}, with {tally}. The honest servers agree."
-    :stalled => "Gave up at {at}, with {tally}. The honest servers agree as far as each has got."
+    :stalled => {
+      caveat = if outcome.order.size == plan.requests { ", but not everywhere" } else { "" }
+      "Gave up at {at}, with {tally}{caveat}. No honest servers disagree."
+    }
     :broken(breach) => "A rule broke at {at}: {breach}."
   }
 }

@@ -1,7 +1,7 @@
 // Runs a plan: the clients, the servers and the network between them, one event at a time.
 import random
 import ./audit { Audit, Breach, Commit }
-import ./endorsement { Key }
+import ./endorsement { Certificate, Key }
 import ./faults { Strategy }
 import ./liar { Liar }
 import ./network { Network, Traffic }
@@ -9,6 +9,7 @@ import ./plan { Plan }
 import ./request { Request }
 import ./roster { ServerId, SiteId, seats, servers_per_site }
 import ./server { Packet, Server }
+import ./site { Dispatch }
 
 // A client whose request isn't committed in this time tries the next site.
 const client_timeout = 2s
@@ -18,11 +19,15 @@ pub type Ending = finished | stalled | broken(Breach)
 // How one server stood at the end.
 pub data Standing { id: ServerId, committed: Size, is_down: Bool, liar: Strategy? }
 
+// The first time that an honest server sent a dispatch to another site.
+pub data Departure { at: Duration, certificate: Certificate<Frozen<Dispatch>> }
+
 pub data Outcome {
   ending: Ending,
   ended_at: Duration,
   order: List<Commit>,
   servers: List<Standing>,
+  departures: List<Departure>,  // Empty unless the plan asks for a trace.
   local: Traffic,
   long_distance: Traffic,
   forgeries_refused: Size,  // Dispatches that reached an honest server without a true certificate.
@@ -53,6 +58,7 @@ type Simulation {
   now: Duration = 0s,
   queue: Heap<Scheduled> = Heap(),
   scheduled: Size = 0,
+  departures: Map<(SiteId, SiteId, Size), Departure> = Map(),
   nodes_done: Size = 0,  // The run no longer waits for any node before this one.
 }
 
@@ -179,10 +185,18 @@ fn Simulation.act(edit self, id: ServerId) {
     inspect(edit @audit, node.server, @now)
   }
 
+  is_traced = @plan.trace and node.liar is none
   @set_alarm(id, node.server.deadline())
   for packet in take packets {
+    if is_traced and packet.message is :carry(certificate) { @note_departure(certificate) }
     if @network.send(id, packet.to, @now) is some(at) { @schedule(at, :arrival(id, packet)) }
   }
+}
+
+fn Simulation.note_departure(edit self, certificate: Certificate<Frozen<Dispatch>>) {
+  dispatch = certificate.statement
+  id = (dispatch.from, dispatch.to, dispatch.step)
+  if not @departures.has(id) { @departures[id] = Departure { at: @now, certificate } }
 }
 
 // Shows the audit whatever the server has done since it last looked.
@@ -210,6 +224,7 @@ fn Simulation.outcome(self, ending: Ending) -> Outcome {
     ended_at: @now,
     order: @audit.order,
     servers: @nodes.map(node => @standing(node.server.id())),
+    departures: @departures.values(),
     local: @network.traffic_on(:local),
     long_distance: @network.traffic_on(:long_distance),
     forgeries_refused: @nodes.sum(node => if node.liar is none {
