@@ -46,6 +46,13 @@ pub type Endorser {
     every each in @preparations { respects(each, lock.statement, @key.owner.site) }
   }
 
+  // It never takes back a vote or a step.
+  claim every method {
+    (old @log).is_prefix_of(@log)
+      and (old @preparations).is_prefix_of(@preparations)
+      and (old @locks).is_prefix_of(@locks)
+  }
+
 pub spec fn attests(
   certificate: Certificate<Vote>,
   site: SiteId,

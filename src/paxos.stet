@@ -116,6 +116,14 @@ pub type Member {
     every other in @bids { not is_rival(one.proposal, other.proposal) }
   }
 
+  // It never takes back anything that it has said or committed.
+  claim every method {
+    (old @log).is_prefix_of(@log)
+      and (old @promises).is_prefix_of(@promises)
+      and (old @accepted).is_prefix_of(@accepted)
+      and (old @bids).is_prefix_of(@bids)
+  }
+
 pub fn Member.new(site: SiteId, site_count: SiteCount) -> Member { Member { site, site_count } }
 
 pub fn Member.promise(edit self, ballot: Ballot) -> Promise? {
@@ -222,18 +230,24 @@ pub spec fn is_federation(members: [Member]) -> Bool {
   }
 }
 
-// Sites never commit different batches in one slot, whatever is lost, repeated or reordered. `one`
-// and `other` may be any copies of the members, such as those of servers that lag behind.
-pub proof fn logs_agree(members: [Member], one: Member, other: Member, slot: Int) {
+// The requests that a log commits, in order.
+pub spec fn order_of(log: [Decision]) -> [Request] { log.flat_map(each => each.proposal.batch) }
+
+// Sites never commit different requests at one position, whatever is lost, repeated or reordered.
+// `one` and `other` may be any copies of the members, such as those of servers that lag behind.
+pub proof fn orders_agree(members: [Member], one: Member, other: Member) {
   require is_federation(members)
   require one.site_count == members.size, other.site_count == members.size
-  require 0 <= slot < one.log.size, slot < other.log.size
-  require is_genuine(members, one.log[slot]), is_genuine(members, other.log[slot])
-  claim one.log[slot].proposal.batch == other.log[slot].proposal.batch
+  require every decision in one.log { is_genuine(members, decision) }
+  require every decision in other.log { is_genuine(members, decision) }
+  require one.log.size <= other.log.size
+  claim order_of(one.log).is_prefix_of(order_of(other.log))
 
-  if one.log[slot].proposal.ballot <= other.log[slot].proposal.ballot {
-    decision_stands(members, one.log[slot], other.log[slot].proposal)
-  } else {
-    decision_stands(members, other.log[slot], one.log[slot].proposal)
+  prove every slot in 0..one.log.size {
+    one.log[slot].proposal.batch == other.log[slot].proposal.batch
+  } by {
+    decisions_agree(members, one.log[slot], other.log[slot])
   }
+
+  same_batches_give_same_order(one.log, other.log)
 }

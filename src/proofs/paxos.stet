@@ -100,6 +100,30 @@ spec fn is_genuine(members: [Member], decision: Decision) -> Bool {
     and every acceptance in decision.acceptances { was_accepted(members, acceptance) }
 }
 
+proof fn same_batches_give_same_order(shorter: [Decision], longer: [Decision]) {
+  require shorter.size <= longer.size
+  require every slot in 0..shorter.size {
+    shorter[slot].proposal.batch == longer[slot].proposal.batch
+  }
+
+  claim order_of(shorter).is_prefix_of(order_of(longer))
+
+  if shorter.size > 0 { same_batches_give_same_order(shorter[1..], longer[1..]) }
+}
+
+proof fn decisions_agree(members: [Member], one: Decision, other: Decision) {
+  require is_federation(members), one.proposal.slot == other.proposal.slot
+  require is_genuine(members, one), has_majority(one, members.size)
+  require is_genuine(members, other), has_majority(other, members.size)
+  claim one.proposal.batch == other.proposal.batch
+
+  if one.proposal.ballot <= other.proposal.ballot {
+    decision_stands(members, one, other.proposal)
+  } else {
+    decision_stands(members, other, one.proposal)
+  }
+}
+
 proof fn decision_stands(members: [Member], decision: Decision, later: Proposal) {
   require is_federation(members),
     is_genuine(members, decision),
