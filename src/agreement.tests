@@ -95,6 +95,19 @@ test "one server's complaint moves nobody" {
   expect bench.authors(1) == [0]
 }
 
+test "a liar can't displace another server's vote by replaying an old one" {
+  step = Frozen.of(Step { time: 0s, inputs: [] })
+  keys = seats[..].map(seat => Key.issue(ServerId { site: 0, seat }))
+  vote = Vote { phase: :confirm, number: 0, round: 1, step }
+
+  var server = Agreement(keys[3])
+  server.hear(0, :vote(keys[0].endorse(vote)))
+  server.hear(1, :vote(keys[0].endorse(Vote { ..vote, round: 0 })))
+  for seat in 1..3 { server.hear(seat, :vote(keys[seat].endorse(vote))) }
+  server.advance(1s, false, () => panic("it isn't the leader"))
+  expect server.number() == 1
+}
+
 test "a step from the future gets no vote" {
   var server = Agreement(Key.issue(ServerId { site: 0, seat: 1 }))
   step = Frozen.of(Step { time: 1h, inputs: [] })

@@ -21,6 +21,19 @@ expect_text() {
 expect_exit 0
 expect_text out '6 of 6 requests committed. The honest servers agree.'
 
+# A liar in every site, and the loss of the leading site.
+expect_exit 0 --liar 1.1=two-faced --liar 2.3=forger --liar 3.2=staller --outage 1@500ms..
+expect_text out 'Finished at'
+mv out first
+expect_exit 0 --liar 1.1=two-faced --liar 2.3=forger --liar 3.2=staller --outage 1@500ms..
+cmp first out
+
+expect_exit 0 --sites 5 --interval 1s --cut 1,2@1.5s..
+expect_text out 'but not everywhere'
+
+expect_exit 1 --requests 30 --liar 1.1=two-faced --liar 1.2=two-faced
+expect_text out 'A rule broke'
+
 expect_exit 0 --help
 expect_text out usage
 
