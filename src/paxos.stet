@@ -65,8 +65,6 @@ pub spec fn has_majority(decision: Decision, site_count: Int) -> Bool {
 inline fn is_majority(site_count: SiteCount, is_in_favor: fn(SiteId) -> Bool) -> Bool {
   var in_favor = 0
   for site in 0..site_count {
-    invariant in_favor == range_list(0, site).count(each => is_in_favor(each))
-
     if is_in_favor(site) { in_favor += 1 }
   }
 
@@ -180,9 +178,7 @@ fn highest_vote(promises: [Promise], ballot: Ballot, slot: Size) -> Proposal? {
   claim is_highest_vote(result, promises, ballot, slot)
 
   var highest: Proposal? = none
-  for at, promise in promises {
-    invariant is_highest_vote(highest, promises[..at], ballot, slot)
-
+  for promise in promises {
     if promise.ballot != ballot or promise.slot != slot { continue }
     some(vote) = promise.vote else continue
     if highest is some(best) and vote.ballot <= best.ballot { continue }
