@@ -16,3 +16,23 @@
 5. No request is committed twice, and none is made up.
 6. Every request is committed in the end, while a majority of sites can reach each other and each
    of those has three honest servers running.
+
+## Other rules
+- A message takes 0.1 to 1 ms within a site, and 40 to 60 ms between sites. All clocks agree.
+- A server always knows which server a message came from.
+- The counts are of messages from one server to another, including the liars' and those that are
+  lost. A client's messages aren't counted, and are never lost or cut off.
+- Each certificate is sent over the slow link up to three times, by servers 1, 2 and 3.
+- Clients send their requests to each site in turn, starting at time 0. A client tries the next site
+  every 2 s until some honest server has committed its request.
+- The order shows when an honest server first committed each request.
+- Requests that are sent close together may be committed in either order.
+- Site 1 leads at first. A leader sends a heartbeat every 0.5 s. Site 1 campaigns after 1.5 s without
+  a leader, and each later site waits 0.3 s longer than the one before.
+- A majority is more than half of all the sites, so an even split commits nothing.
+- Liars share their keys, even across sites.
+- A run finishes when every honest server that isn't down for good has committed every request. It
+  gives up once `--patience` has passed since the last commit, new request or change in a fault, and
+  it stops at once if a rule breaks.
+- In a trace, a slot is one batch of requests, and ballot 2/3 is site 3's bid to lead in the second
+  round of elections.
