@@ -1,6 +1,6 @@
 // The simulated links: fast within a site, and slow between sites. Packets may overtake each other.
 import random
-import ./plan { Plan }
+import ./plan { Plan, is_cut_off, is_stopped }
 import ./roster { ServerId }
 
 pub table Link  | shortest: Duration | longest: Duration {
@@ -23,6 +23,13 @@ pub fn Network.traffic_on(self, link: Link) -> Traffic { @traffic[Int(link)] }
 
 // Counts a packet, and returns when it will arrive, or none if it won't.
 pub fn Network.send(edit self, from: ServerId, to: ServerId, now: Duration) -> Duration? {
+  // Nothing reaches a server that's down, or crosses a cut that stands when it leaves or arrives.
+  claim if result is some(at) {
+    not is_stopped(@plan, to, at)
+      and not is_cut_off(@plan, from.site, to.site, now)
+      and not is_cut_off(@plan, from.site, to.site, at)
+  }
+
   link = link_between(from, to)
   arrival = now + 1us * @rng.between(link.shortest.micros(), link.longest.micros())
   gets_through = @rng.below(100) >= @plan.loss

@@ -1,7 +1,7 @@
 // What happens in a simulated run, apart from what's left to chance.
 import cli
-import ./faults { Corruption, Cut, Outage }
-import ./roster { ServerId, SiteCount }
+import ./faults { Corruption, Cut, Outage, Period }
+import ./roster { ServerId, SiteCount, SiteId }
 
 pub type Span = Duration where it >= 0s
 pub type Percent = Int where 0 <= it <= 100
@@ -42,7 +42,28 @@ pub fn Plan.last_change(self) -> Duration {
   last
 }
 
+// These say what a plan's faults mean, without the code that applies them.
+spec fn is_during(period: Period, now: Duration) -> Bool {
+  now >= period.from and not (period.until is some(end) and now >= end)
+}
+
+pub spec fn is_stopped(plan: Plan, server: ServerId, now: Duration) -> Bool {
+  any outage in plan.outages {
+    outage.site == server.site
+      and (outage.seat else server.seat) == server.seat
+      and is_during(outage.period, now)
+  }
+}
+
+pub spec fn is_cut_off(plan: Plan, one: SiteId, other: SiteId, now: Duration) -> Bool {
+  any cut in plan.cuts {
+    cut.sites.has(one) != cut.sites.has(other) and is_during(cut.period, now)
+  }
+}
+
 pub fn Plan.is_down(self, server: ServerId, now: Duration) -> Bool {
+  claim result == is_stopped(self, server, now)
+
   @outages.any(outage => outage.is_down(server, now))
 }
 
@@ -51,5 +72,7 @@ pub fn Plan.is_down_for_good(self, server: ServerId, now: Duration) -> Bool {
 }
 
 pub fn Plan.can_reach(self, from: ServerId, to: ServerId, now: Duration) -> Bool {
+  claim result == not is_cut_off(self, from.site, to.site, now)
+
   not @cuts.any(cut => cut.separates(from.site, to.site, now))
 }

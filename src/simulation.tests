@@ -81,6 +81,12 @@ test "a site or a server that comes back catches up" {
   expect outcome.servers.all(each => each.committed == 6)
 }
 
+test "a site that's down misses a request, so its client has to try the next site" {
+  outage = Outage { site: 0, period: Period { until: 1ms } }
+  outcome = run(Plan { requests: 1, outages: [outage] })
+  expect outcome.order is [only] and 2s < only.at < 2500ms
+}
+
 test "a site with two servers down has no vote" {
   outages = [Outage { site: 1 }, Outage { site: 2, seat: 0 }, Outage { site: 2, seat: 2 }]
   outcome = run(Plan { outages: copy outages[..], patience: 10s })
