@@ -5,7 +5,7 @@
 // back for long. A server that times out asks for the next round. It joins any two that ask, since
 // one of them is honest, and moves on with three.
 import ./endorsement { Certificate, Endorsement, Key, Tally }
-import ./endorser { Endorser, Vote }
+import ./endorser { Endorser, Vote, attests }
 import ./roster { Seat, quorum, seats, servers_per_site }
 import ./site { Step }
 
@@ -61,6 +61,10 @@ pub type Agreement {
   confirmations: Tally<Vote>,
   outbox: List<Outgoing> = [],
 }
+  // A leader only takes up a reported lock if three servers really prepared it, for this step.
+  claim if @attempt.best_lock is some(lock) {
+    attests(lock, @endorser.key.owner.site, :prepare, @endorser.log.size)
+  }
 
 pub fn Agreement.new(key: Key) -> Agreement {
   site = key.owner.site
@@ -205,6 +209,10 @@ fn Agreement.prepare(edit self, now: Duration) {
 
 // It takes no lock in a round that it has given up on, since the next leader wouldn't hear of it.
 fn Agreement.confirm(edit self) {
+  claim before Endorser.confirm(_, prepared) {
+    prepared.statement.round >= old @attempt.wanted[@seat()]
+  }
+
   prepared = @preparations.certificate() else return
   if prepared.statement.round < @attempt.wanted[@seat()] { return }
   if @endorser.confirm(prepared) is some(vote) { @say(:vote(vote)) }

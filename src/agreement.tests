@@ -1,4 +1,15 @@
+import ./endorser { Phase }
 import ./roster { ServerId }
+
+fn key(seat: Seat) -> Key { Key.issue(ServerId { site: 0, seat }) }
+
+fn vote_for(phase: Phase, round: Size, time: Duration) -> Vote {
+  Vote { phase, number: 0, round, step: Frozen.of(Step { time, inputs: [] }) }
+}
+
+fn certified(vote: Vote, signers: [Seat]) -> Certificate<Vote> {
+  Certificate { statement: vote, endorsements: signers.map(seat => key(seat).endorse(vote)) }
+}
 
 // One site's servers. A message takes one tick, and a server offers a step whose time, in
 // microseconds, is its seat.
@@ -83,6 +94,54 @@ test "the next leader offers the step that the servers are locked on" {
   )
   expect seats.all(seat => bench.authors(seat) == [0])
   expect bench.servers[2].endorser.log[0].statement.round == 1
+}
+
+test "the next leader offers the latest true lock that's reported, and no forged one" {
+  latest = certified(vote_for(:prepare, 2, 2us), [0, 2, 3])
+  other = each(
+    certified(vote_for(:prepare, 1, 3us), [0, 2, 3]),
+    certified(vote_for(:prepare, 4, 3us), [2, 3, 3]),
+    certified(vote_for(:confirm, 4, 3us), [0, 2, 3]),
+    certified(Vote { ..vote_for(:prepare, 4, 3us), number: 1 }, [0, 2, 3]),
+  )
+
+  var server = Agreement(key(1))
+  for at, lock in each([latest, other], [other, latest]) {
+    server.hear(2 + at, :complain(Complaint { number: 0, round: 5, lock }))
+  }
+
+  for now in [1s, 2s] {
+    server.advance(now, false, () => panic("it has a lock to offer"))
+  }
+
+  offers = server.take_outbox().filter(each => each.message is :offer(_))
+  offer = Offer { number: 0, round: 5, step: latest.statement.step, grounds: latest }
+  expect offers.map(each => each.message) == List.filled(3, Message.offer(offer))
+}
+
+test "a liar that reports forged locks doesn't hold up a step" {
+  var bench = Bench()
+  forged = certified(vote_for(:prepare, 1000, 1h), [0, 0, 0])
+  for seat in 1..4 {
+    bench.servers[seat].hear(0, :complain(Complaint { number: 0, round: 1, lock: forged }))
+  }
+
+  bench.run(1, 60, (from, _) => from == 0)
+  expect bench.authors(2) == [1]
+}
+
+test "a server takes no lock in a round that it has given up on" {
+  ticks = each(ticks_per_round - 1, ticks_per_round)
+  var server = Agreement(key(3))
+  server.advance(0s, true, () => panic("it isn't the leader"))
+  for tick in 1..=ticks { expect server.check_timer(base_tick * tick) }
+
+  for seat in 0..3 {
+    server.hear(seat, :vote(key(seat).endorse(vote_for(:prepare, 0, 0s))))
+  }
+
+  server.advance(base_tick * ticks, true, () => panic("it isn't the leader"))
+  expect (server.endorser.lock is none) == (ticks == ticks_per_round)
 }
 
 test "one server's complaint moves nobody" {
