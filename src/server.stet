@@ -5,7 +5,7 @@ import ./endorsement { Certificate, Endorsement, Key, Tally }
 import ./paxos { Decision }
 import ./request { Request }
 import ./roster { Seat, ServerId, SiteCount, SiteId, seats }
-import ./site { Dispatch, Input, InputId, Site, Step }
+import ./site { Dispatch, Input, InputId, Site, Step, is_valid_for }
 
 // Each of these servers carries its site's certificates to the same seat at the other site. A liar
 // at each end can stop two of the three copies, but not the third.
@@ -32,6 +32,8 @@ pub type Server {
 
   outbox: List<Packet> = [],
 }
+  // However an input arrived, a forged one never takes a real one's place in the inbox.
+  claim every id, input in @inbox { id == input.id() and is_valid_for(input, @site.id) }
 
 pub fn Server.new(key: Key, site_count: SiteCount) -> Server {
   Server { site: Site(key.owner.site, site_count), agreement: Agreement(key), key }

@@ -71,6 +71,21 @@ test "a forged certificate is refused, and isn't passed on" {
   expect server.forgeries_refused == 1
 }
 
+test "a forged dispatch that a peer relays doesn't take the real one's place" {
+  real = Frozen.of(Dispatch { from: 0, to: 1, step: 0, messages: [:fetch(0)] })
+  endorsements = couriers[..].map(seat => Key.issue(ServerId { site: 0, seat }).endorse(real))
+  genuine = Certificate { statement: real, endorsements }
+  forged = Certificate { ..genuine, statement: Frozen.of(Dispatch { ..real.value, messages: [] }) }
+
+  var server = Server(Key.issue(ServerId { site: 1, seat: 0 }), 2)
+  server.hear(ServerId { site: 1, seat: 3 }, :relay([:dispatch(forged)]))
+  server.hear(ServerId { site: 0, seat: 0 }, :carry(genuine))
+  expect server.forgeries_refused == 1
+  expect server.act(0s).any(
+    each => each.message is :agreement(:offer(offer)) and offer.step.inputs == [:dispatch(genuine)]
+  )
+}
+
 test "another site's server has no say in a local round" {
   var server = Server(Key.issue(ServerId { site: 1, seat: 0 }), 2)
   for seat in 1..4 {

@@ -37,7 +37,17 @@ pub fn Site.new(id: SiteId, site_count: SiteCount) -> Site {
 
 pub fn Site.has_seen(self, input: InputId) -> Bool { @seen.has(input) }
 
+pub spec fn is_valid_for(input: Input, site: SiteId) -> Bool {
+  if input is :dispatch(certificate) {
+    certificate.statement.to == site and certificate.speaks_for(certificate.statement.from)
+  } else {
+    true
+  }
+}
+
 pub fn Site.is_genuine(self, input: Input) -> Bool {
+  claim result == is_valid_for(input, @id)
+
   match input {
     :request(_) => true
     :dispatch(certificate) =>

@@ -45,3 +45,14 @@ test "a replayed dispatch doesn't put off an election" {
   _ = site.take_step(Step { time: 1s, inputs: [input] })
   expect site.voter.deadline == deadline
 }
+
+test "a step from the past doesn't bring on an election" {
+  var site = Site(1, 3)
+  _ = site.take_step(Step { time: 1s, inputs: [] })
+  _ = site.take_step(Step { time: 0s, inputs: [certified(campaign(1), three_of_its_own)] })
+
+  // Site 2 waits 1.8s for a leader, and it heard from one no earlier than 1s.
+  expect site.take_step(Step { time: 2799ms, inputs: [] }).is_empty()
+  expect site.take_step(Step { time: 2800ms, inputs: [] })
+    is [Dispatch { messages: [:campaign(_, _)], .. }, _]
+}

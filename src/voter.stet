@@ -45,6 +45,8 @@ pub type Voter {
   committed: Set<Request> = Set(),
   outbox: List<Outgoing> = [],
 }
+  // Its clock never goes back, whatever time a liar puts in a step.
+  claim every method { @now >= old @now }
 
 // The first site campaigns at once.
 pub fn Voter.new(site: SiteId, site_count: SiteCount) -> Voter {
@@ -53,8 +55,7 @@ pub fn Voter.new(site: SiteId, site_count: SiteCount) -> Voter {
 
 fn patience(site: SiteId) -> Duration { election_timeout + election_stagger * site }
 
-// A step is `start_step`, any number of calls of `hear`, and then `finish_step`. Time never goes
-// back.
+// A step is `start_step`, any number of calls of `hear`, and then `finish_step`.
 pub fn Voter.start_step(edit self, time: Duration) { @now = max(@now, time) }
 
 pub fn Voter.hear(edit self, from: SiteId, message: Message) {
