@@ -159,6 +159,7 @@ pub fn Member.propose(
   fresh: [Request],
 ) -> Proposal? {
   claim if result is some(proposal) { @bids == old @bids + [Bid { proposal, promises }] }
+  claim if result is some(proposal) { proposal.batch == fresh or is_carried_on(proposal, promises) }
 
   if ballot.leader != @site or ballot <= @proposed or not @is_elected(ballot, promises) {
     return none
@@ -246,4 +247,34 @@ pub proof fn orders_agree(members: [Member], one: Member, other: Member) {
   }
 
   same_batches_give_same_order(one.log, other.log)
+}
+
+// True if each batch that it has proposed was an earlier ballot's, or else was new to its log.
+pub spec fn Member.proposes_no_repeats(self) -> Bool {
+  every bid in @bids {
+    is_carried_on(bid.proposal, bid.promises) or is_new(bid.proposal.batch, @log, bid.proposal.slot)
+  }
+}
+
+// No site commits a request twice, whatever is lost, repeated or reordered.
+pub proof fn order_has_no_repeats(members: [Member], one: Member) {
+  require is_federation(members), one.site_count == members.size
+  require every member in members {
+    member.proposes_no_repeats() and every decision in member.log { is_genuine(members, decision) }
+  }
+
+  require every decision in one.log { is_genuine(members, decision) }
+  claim has_no_repeats(order_of(one.log))
+
+  prove every slot in 0..one.log.size { is_new(one.log[slot].proposal.batch, one.log, slot) } by {
+    proposal_is_new(members, one, one.log[slot].proposal)
+  }
+
+  new_batches_give_no_repeats(one.log)
+}
+
+pub spec fn has_no_repeats(requests: [Request]) -> Bool {
+  every later in 0..requests.size {
+    every earlier in 0..later { requests[earlier] != requests[later] }
+  }
 }

@@ -45,6 +45,13 @@ pub type Voter {
   committed: Set<Request> = Set(),
   outbox: List<Outgoing> = [],
 }
+  // It never proposes a request that it has committed, unless an earlier ballot forces it to.
+  claim @member.proposes_no_repeats()
+  claim every decision in @member.log {
+    every request in decision.proposal.batch { @committed.has(request) }
+  }
+  claim every request in @pending { not @committed.has(request) }
+
   // Its clock never goes back, whatever time a liar puts in a step.
   claim every method { @now >= old @now }
 

@@ -162,3 +162,59 @@ proof fn majorities_meet(members: [Member], decision: Decision, bid: Bid) {
     site => has_promised(bid.promises, bid.proposal.ballot, bid.proposal.slot, site),
   )
 }
+
+// True if the batch repeats no request, and has none that the log commits before this slot.
+spec fn is_new(batch: [Request], log: [Decision], slot: Int) -> Bool {
+  has_no_repeats(batch) and every at, decision in log {
+    at >= slot or every request in batch { not decision.proposal.batch.has(request) }
+  }
+}
+
+spec fn is_carried_on(proposal: Proposal, promises: [Promise]) -> Bool {
+  any source in promises { carries_on(proposal, source, no_ballot) }
+}
+
+// Every batch goes back to a leader that found it new, and that leader's log agrees with any other.
+proof fn proposal_is_new(members: [Member], one: Member, proposal: Proposal) {
+  require is_federation(members), one.site_count == members.size
+  require every member in members {
+    member.proposes_no_repeats() and every decision in member.log { is_genuine(members, decision) }
+  }
+
+  require every decision in one.log { is_genuine(members, decision) }
+  require was_proposed(members, proposal)
+  decreases (proposal.ballot.number, proposal.ballot.leader)
+  claim is_new(proposal.batch, one.log, proposal.slot)
+
+  leader = members[proposal.ballot.leader]
+  if leader.bids.first_where(each => each.proposal == proposal) is some(bid) {
+    if bid.promises.first_where(each => carries_on(proposal, each, no_ballot)) is some(source) {
+      if source.vote is some(vote) {
+        prove was_promised(members, source)
+        prove members[source.site].accepted.has(vote)
+        proposal_is_new(members, one, vote)
+      }
+    } else {
+      prove every slot in 0..min(proposal.slot, one.log.size) {
+        one.log[slot].proposal.batch == leader.log[slot].proposal.batch
+      } by {
+        decisions_agree(members, one.log[slot], leader.log[slot])
+      }
+    }
+  }
+}
+
+proof fn new_batches_give_no_repeats(log: [Decision]) {
+  require every slot, decision in log { is_new(decision.proposal.batch, log, slot) }
+  decreases log.size
+  claim has_no_repeats(order_of(log))
+  claim every request in order_of(log) {
+    any each in log { each.proposal.batch.has(request) }
+  }
+
+  if log.size > 0 {
+    before = log[..log.size - 1]
+    new_batches_give_no_repeats(before)
+    prove order_of(log) == order_of(before) + log[log.size - 1].proposal.batch
+  }
+}
