@@ -81,9 +81,9 @@ pub type Member {
   proposed: Ballot = no_ballot,  // The last ballot in which it proposed something for that slot.
 
   // All that it has ever said.
-  promises: ProofOnly<List<Promise>> = proof_only([]),
-  accepted: ProofOnly<List<Proposal>> = proof_only([]),
-  bids: ProofOnly<List<Bid>> = proof_only([]),
+  pub readonly promises: ProofOnly<List<Promise>> = proof_only([]),
+  pub readonly accepted: ProofOnly<List<Proposal>> = proof_only([]),
+  pub readonly bids: ProofOnly<List<Bid>> = proof_only([]),
 }
   // A minority of sites commits nothing.
   claim every slot, decision in @log {
@@ -115,12 +115,16 @@ pub type Member {
   }
 
   // It never takes back anything that it has said or committed.
-  claim every method {
-    (old @log).is_prefix_of(@log)
-      and (old @promises).is_prefix_of(@promises)
-      and (old @accepted).is_prefix_of(@accepted)
-      and (old @bids).is_prefix_of(@bids)
-  }
+  claim every method { @continues(old self) }
+
+pub spec fn Member.continues(self, earlier: Member) -> Bool {
+  @site == earlier.site
+    and @site_count == earlier.site_count
+    and earlier.log.is_prefix_of(@log)
+    and earlier.promises.is_prefix_of(@promises)
+    and earlier.accepted.is_prefix_of(@accepted)
+    and earlier.bids.is_prefix_of(@bids)
+}
 
 pub fn Member.new(site: SiteId, site_count: SiteCount) -> Member { Member { site, site_count } }
 

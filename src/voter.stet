@@ -2,6 +2,8 @@
 //
 // Every server runs its own copy, and feeds it the steps that its site has agreed on. So a Voter
 // has no clock and no randomness: the same calls always give the same messages.
+part proofs/voter
+
 import ./paxos { Acceptance, Ballot, Decision, Member, Promise, Proposal }
 import ./request { Request }
 import ./roster { SiteCount, SiteId }
@@ -44,7 +46,20 @@ pub type Voter {
   pending: Set<Request> = Set(),
   committed: Set<Request> = Set(),
   outbox: List<Outgoing> = [],
+
+  pub readonly heard: ProofOnly<List<Message>> = proof_only([]),  // All that it has ever heard.
 }
+  // It relies only on what it has heard, and on what it has done itself.
+  claim relies_only_on(@member, @heard)
+  claim if @campaign is some(campaign) {
+    every promise in campaign.promises { knows(@member, @heard, :promise(promise)) }
+  }
+  claim if @campaign?.open is some(open) { has_gathered(@member, @heard, open) }
+
+  // It tells other sites only of what it has done itself.
+  claim every each in @outbox { is_true_of(@member, each.message) }
+  claim every method { @member.continues(old @member) }
+
   // It never proposes a request that it has committed, unless an earlier ballot forces it to.
   claim @member.proposes_no_repeats()
   claim every decision in @member.log {
@@ -54,6 +69,20 @@ pub type Voter {
 
   // Its clock never goes back, whatever time a liar puts in a step.
   claim every method { @now >= old @now }
+
+// True if the member really made the promise, proposal, acceptance or commit that the message
+// reports.
+pub spec fn is_true_of(member: Member, message: Message) -> Bool {
+  match message {
+    :promise(promise) => promise.site == member.site and member.promises.has(promise)
+    :propose(proposal) => any bid in member.bids { bid.proposal == proposal }
+    :accept(acceptance) => acceptance.site == member.site and any proposal in member.accepted {
+      proposal.ballot == acceptance.ballot and proposal.slot == acceptance.slot
+    }
+    :decided(decision) => member.log.has(decision)
+    :forward(_) | :campaign(_, _) | :heartbeat(_, _) | :fetch(_) => true
+  }
+}
 
 // The first site campaigns at once.
 pub fn Voter.new(site: SiteId, site_count: SiteCount) -> Voter {
@@ -66,6 +95,9 @@ fn patience(site: SiteId) -> Duration { election_timeout + election_stagger * si
 pub fn Voter.start_step(edit self, time: Duration) { @now = max(@now, time) }
 
 pub fn Voter.hear(edit self, from: SiteId, message: Message) {
+  claim @heard == old @heard + [message]
+
+  @heard = proof_only(@heard + [message])
   match message {
     :forward(requests) => @pending.extend(requests.filter(each => not @committed.has(each)))
     :campaign(ballot, slot) => {
@@ -101,6 +133,9 @@ pub fn Voter.submit(edit self, request: Request) {
 
 // Acts on what it has heard and on the time, and returns all that it has to say in this step.
 pub fn Voter.finish_step(edit self) -> List<Outgoing> {
+  claim every each in result { is_true_of(@member, each.message) }
+  claim @heard == old @heard
+
   if @take_office() { @deadline = @now }
   if @now >= @deadline {
     if @campaign is some(campaign) and campaign.is_won {
@@ -115,10 +150,14 @@ pub fn Voter.finish_step(edit self) -> List<Outgoing> {
 }
 
 fn Voter.send(edit self, to: SiteId, take message: Message) {
+  proved require is_true_of(@member, message)
+
   @outbox.push(Outgoing { to, message })
 }
 
 fn Voter.broadcast(edit self, message: Message) {
+  proved require is_true_of(@member, message)
+
   for site in 0..@member.site_count {
     if site != @member.site { @send(site, message) }
   }
@@ -154,6 +193,8 @@ fn Voter.start_campaign(edit self) {
 
 // The open proposal goes out again too, in case it or its acceptances were lost.
 fn Voter.send_heartbeat(edit self, campaign: Campaign) {
+  proved require @campaign == campaign
+
   @broadcast(:heartbeat(campaign.ballot, @member.log.size))
   if campaign.open is some(open) { @broadcast(:propose(open.proposal)) }
   @deadline = @now + heartbeat_interval
@@ -177,6 +218,8 @@ fn Voter.propose(edit self) {
 }
 
 fn Voter.count(edit self, acceptance: Acceptance) {
+  proved require knows(@member, @heard, :accept(acceptance))
+
   edit campaign = @campaign else return
   edit open = campaign.open else return
   if acceptance.ballot != open.proposal.ballot or acceptance.slot != open.proposal.slot { return }
@@ -187,6 +230,8 @@ fn Voter.count(edit self, acceptance: Acceptance) {
 }
 
 fn Voter.commit(edit self, decision: Decision) -> Bool {
+  proved require is_founded(@member, @heard, decision)
+
   if not @member.commit(decision) { return false }
   @committed.extend(decision.proposal.batch)
   @pending.retain(request => not @committed.has(request))

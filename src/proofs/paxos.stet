@@ -2,7 +2,7 @@
 part of paxos
 
 // A proposal, and the promises that its leader had when it made it.
-spec data Bid { proposal: Proposal, promises: List<Promise> }
+pub spec data Bid { proposal: Proposal, promises: List<Promise> }
 
 spec fn is_rival(one: Proposal, other: Proposal) -> Bool {
   one.ballot == other.ballot and one.slot == other.slot and one.batch != other.batch
