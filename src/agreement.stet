@@ -66,6 +66,11 @@ pub type Agreement {
     attests(lock, @endorser.key.owner.site, :prepare, @endorser.log.size)
   }
 
+  // A step that's decided stays decided.
+  claim every method {
+    @endorser.key == old @endorser.key and (old @endorser.log).is_prefix_of(@endorser.log)
+  }
+
 pub fn Agreement.new(key: Key) -> Agreement {
   site = key.owner.site
   Agreement {

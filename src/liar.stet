@@ -114,8 +114,14 @@ fn Liar.forge(edit self, inner: Server, packet: Packet) {
     :agreement(:offer(offer)) => {
       var step = copy offer.step.value
       if @rng.chance(0.25) { step.time += 1h }
-      from = @rng.below(inner.site.voter.member.site_count)
-      model = Dispatch { from, to: inner.site.id, step: inner.site.steps_taken, messages: [] }
+      from = @rng.below(inner.replica.site.voter.member.site_count)
+      model = Dispatch {
+        from,
+        to: inner.replica.site.id,
+        step: inner.replica.site.steps_taken,
+        messages: [],
+      }
+
       if @fake_dispatch(inner, model) is some(fake) {
         step.inputs.insert(0, :dispatch(counterfeit.certificate(fake, @gang, @overheard)))
       }

@@ -3,9 +3,10 @@
 import ./agreement { Agreement }
 import ./endorsement { Certificate, Endorsement, Key, Tally }
 import ./paxos { Decision }
+import ./replica { Replica }
 import ./request { Request }
 import ./roster { Seat, ServerId, SiteCount, SiteId, seats }
-import ./site { Dispatch, Input, InputId, Site, Step, is_valid_for }
+import ./site { Dispatch, Input, InputId, Step, is_valid_for }
 
 // Each of these servers carries its site's certificates to the same seat at the other site. A liar
 // at each end can stop two of the three copies, but not the third.
@@ -20,10 +21,9 @@ pub type Message =
 pub data Packet { to: ServerId, message: Message }
 
 pub type Server {
-  pub readonly site: Site,
+  pub readonly replica: Replica,
   pub readonly agreement: Agreement,
   pub readonly forgeries_refused: Size = 0,
-  key: Key,
   inbox: Map<InputId, Input> = Map(),  // Genuine inputs that no step has included yet.
 
   // A courier's work, by each dispatch's step and destination.
@@ -32,24 +32,31 @@ pub type Server {
 
   outbox: List<Packet> = [],
 }
+  // It takes the steps that its site has decided on, in order, and no others.
+  claim @agreement.endorser.key.owner == @replica.key.owner
+  claim @replica.steps.size <= @agreement.endorser.log.size
+    and every number, step in @replica.steps {
+      step == @agreement.endorser.log[number].statement.step.value
+    }
+
   // However an input arrived, a forged one never takes a real one's place in the inbox.
-  claim every id, input in @inbox { id == input.id() and is_valid_for(input, @site.id) }
+  claim every id, input in @inbox { id == input.id() and is_valid_for(input, @replica.site.id) }
 
 pub fn Server.new(key: Key, site_count: SiteCount) -> Server {
-  Server { site: Site(key.owner.site, site_count), agreement: Agreement(key), key }
+  Server { replica: Replica(key, site_count), agreement: Agreement(key) }
 }
 
-pub fn Server.id(self) -> ServerId { @key.owner }
+pub fn Server.id(self) -> ServerId { @replica.key.owner }
 
 // What it has committed. Its order of requests is these batches, one after another.
-pub fn Server.decisions(self) -> [Decision] { @site.voter.member.log }
+pub fn Server.decisions(self) -> [Decision] { @replica.site.voter.member.log }
 
 // Takes a request from a client. Call `act` afterward.
 pub fn Server.submit(edit self, request: Request) { _ = @admit(:request(request)) }
 
 // Takes a message, whose sender the network vouches for. Call `act` afterward.
 pub fn Server.hear(edit self, from: ServerId, message: Message) {
-  if from.site != @site.id and message is not :carry(_) { return }
+  if from.site != @id().site and message is not :carry(_) { return }
   match message {
     :agreement(inner) => @agreement.hear(from.seat, inner)
     :relay(inputs) => for input in inputs { _ = @admit(input) }
@@ -68,9 +75,9 @@ pub fn Server.act(edit self, now: Duration) -> List<Packet> {
   if @agreement.check_timer(now) and not @inbox.is_empty() { @tell_peers(:relay(@inbox.values())) }
 
   loop {
-    has_work = not @inbox.is_empty() or now >= @site.voter.deadline
+    has_work = not @inbox.is_empty() or now >= @replica.site.voter.deadline
     @agreement.advance(now, has_work, () => Step { time: now, inputs: @inbox.values() })
-    if @agreement.number() == @site.steps_taken { break }
+    if @agreement.number() == @replica.site.steps_taken { break }
     @take_steps()
   }
 
@@ -79,10 +86,10 @@ pub fn Server.act(edit self, now: Duration) -> List<Packet> {
 }
 
 // When it next has to act, even if nothing arrives.
-pub fn Server.deadline(self) -> Duration { @agreement.deadline() else @site.voter.deadline }
+pub fn Server.deadline(self) -> Duration { @agreement.deadline() else @replica.site.voter.deadline }
 
 fn Server.tell(edit self, seat: Seat, take message: Message) {
-  @outbox.push(Packet { to: ServerId { site: @site.id, seat }, message })
+  @outbox.push(Packet { to: ServerId { site: @id().site, seat }, message })
 }
 
 fn Server.tell_peers(edit self, message: Message) {
@@ -93,29 +100,27 @@ fn Server.tell_peers(edit self, message: Message) {
 
 // Adds an input to the inbox, and returns true, if it's genuine and new.
 fn Server.admit(edit self, input: Input) -> Bool {
-  if not @site.is_genuine(input) {
+  if not @replica.site.is_genuine(input) {
     @forgeries_refused += 1
     return false
   }
 
   id = input.id()
-  if @site.has_seen(id) or @inbox.has(id) { return false }
+  if @replica.site.has_seen(id) or @inbox.has(id) { return false }
   @inbox[id] = input
   true
 }
 
 // Takes each step that has been decided, and endorses the dispatches that come of it.
 fn Server.take_steps(edit self) {
-  if @site.steps_taken == @agreement.number() { return }
+  if @replica.site.steps_taken == @agreement.number() { return }
 
   var endorsements = List<Endorsement<Frozen<Dispatch>>>()
-  for decided in @agreement.endorser.log[@site.steps_taken..] {
-    for dispatch in @site.take_step(decided.statement.step.value) {
-      endorsements.push(@key.endorse(Frozen.of(dispatch)))
-    }
+  for decided in @agreement.endorser.log[@replica.site.steps_taken..] {
+    endorsements.append(@replica.take_step(decided.statement.step.value))
   }
 
-  @inbox.retain((id, _) => not @site.has_seen(id))
+  @inbox.retain((id, _) => not @replica.site.has_seen(id))
   if endorsements.is_empty() { return }
   for courier in couriers {
     if courier == @id().seat {
@@ -131,7 +136,7 @@ fn Server.gather(edit self, endorsement: Endorsement<Frozen<Dispatch>>) {
   id = (endorsement.statement.step, endorsement.statement.to)
   if @carried.has(id) { return }
 
-  edit tally = @gathering.get_or_insert(id, Tally<Frozen<Dispatch>>(@site.id))
+  edit tally = @gathering.get_or_insert(id, Tally<Frozen<Dispatch>>(@id().site))
   tally.add(endorsement)
   certificate = tally.certificate() else return
 

@@ -1,9 +1,10 @@
 // The steps that a site takes. A step feeds requests and certified messages to the site's voter,
 // and yields the dispatches that its servers then endorse.
 import ./endorsement { Certificate }
+import ./paxos { Member }
 import ./request { Request }
 import ./roster { SiteCount, SiteId }
-import ./voter { Message, Voter }
+import ./voter { Message, Voter, is_true_of }
 
 // All that one site says to another in one step.
 pub data Dispatch { from: SiteId, to: SiteId, step: Size, messages: List<Message> }
@@ -30,6 +31,7 @@ pub type Site {
   // Without this, a liar could keep a dead leader in office by replaying one of its heartbeats.
   seen: Set<InputId> = Set(),
 }
+  claim @voter.member.site == @id
 
 pub fn Site.new(id: SiteId, site_count: SiteCount) -> Site {
   Site { id, voter: Voter(id, site_count) }
@@ -55,6 +57,24 @@ pub fn Site.is_genuine(self, input: Input) -> Bool {
   }
 }
 
+// True if the input is a certified dispatch with this message in it.
+pub spec fn carries(input: Input, message: Message) -> Bool {
+  input is :dispatch(certificate)
+    and certificate.speaks_for(certificate.statement.from)
+    and certificate.statement.messages.has(message)
+}
+
+pub spec fn delivers(step: Step, message: Message) -> Bool {
+  any input in step.inputs { carries(input, message) }
+}
+
+// True if the dispatch names the member's site and this step, and reports only what the member did.
+pub spec fn is_truthful(dispatch: Dispatch, member: Member, step: Int) -> Bool {
+  dispatch.from == member.site
+    and dispatch.step == step
+    and every message in dispatch.messages { is_true_of(member, message) }
+}
+
 // A liar may have proposed the step, so it skips any input that's forged or repeated.
 pub fn Site.take_step(edit self, step: Step) -> List<Dispatch> {
   // A site's message counts only with three distinct endorsements from its own servers.
@@ -65,6 +85,11 @@ pub fn Site.take_step(edit self, step: Step) -> List<Dispatch> {
         and certificate.statement.messages.has(message)
     }
   }
+
+  claim every message in @voter.heard { (old @voter.heard).has(message) or delivers(step, message) }
+
+  claim every dispatch in result { is_truthful(dispatch, @voter.member, old @steps_taken) }
+  claim @voter.member.continues(old @voter.member) and @steps_taken == old @steps_taken + 1
 
   @voter.start_step(step.time)
   for input in step.inputs {
@@ -79,6 +104,8 @@ pub fn Site.take_step(edit self, step: Step) -> List<Dispatch> {
 
   var dispatches = Map<SiteId, Dispatch>()
   for outgoing in @voter.finish_step() {
+    invariant every _, dispatch in dispatches { is_truthful(dispatch, @voter.member, @steps_taken) }
+
     empty = Dispatch { from: @id, to: outgoing.to, step: @steps_taken, messages: [] }
     dispatches.get_or_insert(outgoing.to, empty).messages.push(outgoing.message)
   }

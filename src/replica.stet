@@ -1,0 +1,68 @@
+// A server's copy of its site, and what the server may endorse for other sites.
+//
+// It endorses exactly the dispatches that come of its steps. Those depend on the steps alone, so
+// servers that take the same steps endorse the same dispatches.
+import ./endorsement { Endorsement, Key }
+import ./roster { SiteCount, SiteId }
+import ./site { Dispatch, Site, Step }
+
+pub type Replica {
+  pub readonly key: Key,
+  pub readonly site: Site,
+
+  // All the steps that it has taken, and all that it has ever endorsed.
+  pub readonly steps: ProofOnly<List<Step>> = proof_only([]),
+  pub readonly endorsed: ProofOnly<List<Dispatch>> = proof_only([]),
+}
+  claim @site.id == @key.owner.site and @site.steps_taken == @steps.size
+
+  // Its copy of the site is what its steps make of a new one.
+  claim replay(@site.id, @site.voter.member.site_count, @steps) is some(turn)
+    and identical(turn.site, @site)
+
+  // It endorses only what its site says in one of those steps.
+  claim every dispatch in @endorsed {
+    is_sent(@site.id, @site.voter.member.site_count, @steps, dispatch)
+  }
+
+pub fn Replica.new(take key: Key, site_count: SiteCount) -> Replica {
+  Replica { site: Site(key.owner.site, site_count), key }
+}
+
+pub fn Replica.take_step(edit self, step: Step) -> List<Endorsement<Frozen<Dispatch>>> {
+  claim @steps == old @steps + [step]
+  claim @endorsed == old @endorsed + result.map(each => each.statement.value)
+
+  dispatches = @site.take_step(step)
+  @steps = proof_only(@steps + [step])
+  @endorsed = proof_only(@endorsed + dispatches)
+  dispatches.map(dispatch => @key.endorse(Frozen.of(dispatch)))
+}
+
+// A site just after a step, and what it said in that step.
+pub data Turn { site: Site, dispatches: List<Dispatch> }
+
+// Proofs call the real code through these two. To a proof, each is none if that code doesn't
+// return.
+fn opening_turn(id: SiteId, site_count: SiteCount) -> Turn? {
+  Turn { site: Site(id, site_count), dispatches: [] }
+}
+
+fn next_turn(before: Site, step: Step) -> Turn? {
+  var site = copy before
+  dispatches = site.take_step(step)
+  Turn { site, dispatches }
+}
+
+// The last turn of a new site that takes these steps.
+pub spec fn replay(id: SiteId, site_count: SiteCount, steps: [Step]) -> Turn? {
+  last = steps.last() else return opening_turn(id, site_count)
+  before = try replay(id, site_count, steps[..steps.size - 1])
+  next_turn(before.site, last)
+}
+
+pub spec fn is_sent(id: SiteId, site_count: SiteCount, steps: [Step], dispatch: Dispatch) -> Bool {
+  dispatch.step < steps.size
+    and replay(id, site_count, steps[..dispatch.step + 1]) is some(turn)
+    and turn.dispatches.has(dispatch)
+}
