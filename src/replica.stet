@@ -4,7 +4,7 @@
 // servers that take the same steps endorse the same dispatches.
 import ./endorsement { Endorsement, Key }
 import ./roster { SiteCount, SiteId }
-import ./site { Dispatch, Site, Step }
+import ./site { Dispatch, Site, Step, delivers, is_truthful }
 
 pub type Replica {
   pub readonly key: Key,
@@ -65,4 +65,31 @@ pub spec fn is_sent(id: SiteId, site_count: SiteCount, steps: [Step], dispatch: 
   dispatch.step < steps.size
     and replay(id, site_count, steps[..dispatch.step + 1]) is some(turn)
     and turn.dispatches.has(dispatch)
+}
+
+// A site's voter only ever adds to what it had said and committed after fewer steps.
+pub proof fn replay_continues(id: SiteId, site_count: SiteCount, steps: [Step], fewer: Int) {
+  require replay(id, site_count, steps) is not none, 0 <= fewer <= steps.size
+  decreases steps.size
+  claim replay(id, site_count, steps) is some(turn)
+    and replay(id, site_count, steps[..fewer]) is some(earlier)
+    and turn.site.voter.member.continues(earlier.site.voter.member)
+
+  if fewer < steps.size {
+    replay_continues(id, site_count, steps[..steps.size - 1], fewer)
+    prove steps[..steps.size - 1][..fewer] == steps[..fewer]
+  }
+}
+
+// In a step, a site hears only certified messages, and says only what's true of it.
+pub proof fn last_turn_is_faithful(id: SiteId, site_count: SiteCount, steps: [Step]) {
+  require replay(id, site_count, steps) is not none, steps.size > 0
+  claim replay(id, site_count, steps) is some(turn)
+    and replay(id, site_count, steps[..steps.size - 1]) is some(before)
+    and (every message in turn.site.voter.heard {
+      before.site.voter.heard.has(message) or delivers(steps[steps.size - 1], message)
+    })
+    and every dispatch in turn.dispatches {
+      is_truthful(dispatch, turn.site.voter.member, before.site.steps_taken)
+    }
 }

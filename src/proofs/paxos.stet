@@ -73,29 +73,29 @@ spec fn carries_on(proposal: Proposal, source: Promise, at_least: Ballot) -> Boo
     and vote.batch == proposal.batch
 }
 
-spec fn was_proposed(members: [Member], proposal: Proposal) -> Bool {
+pub spec fn was_proposed(members: [Member], proposal: Proposal) -> Bool {
   proposal.ballot.leader < members.size
     and any bid in members[proposal.ballot.leader].bids { bid.proposal == proposal }
 }
 
-spec fn was_promised(members: [Member], promise: Promise) -> Bool {
+pub spec fn was_promised(members: [Member], promise: Promise) -> Bool {
   promise.site < members.size and members[promise.site].promises.has(promise)
 }
 
-spec fn was_accepted(members: [Member], acceptance: Acceptance) -> Bool {
+pub spec fn was_accepted(members: [Member], acceptance: Acceptance) -> Bool {
   acceptance.site < members.size and any proposal in members[acceptance.site].accepted {
     proposal.ballot == acceptance.ballot and proposal.slot == acceptance.slot
   }
 }
 
-spec fn has_genuine_inputs(members: [Member], member: Member) -> Bool {
+pub spec fn has_genuine_inputs(members: [Member], member: Member) -> Bool {
   (every proposal in member.accepted { was_proposed(members, proposal) })
     and every bid in member.bids {
       every promise in bid.promises { was_promised(members, promise) }
     }
 }
 
-spec fn is_genuine(members: [Member], decision: Decision) -> Bool {
+pub spec fn is_genuine(members: [Member], decision: Decision) -> Bool {
   was_proposed(members, decision.proposal)
     and every acceptance in decision.acceptances { was_accepted(members, acceptance) }
 }

@@ -1,0 +1,198 @@
+// Why each site is one honest voter. Its honest servers are all somewhere along one list of steps,
+// so the one that's furthest along stands for the site.
+part of safety
+
+spec fn member_of(server: Server) -> Member { server.replica.site.voter.member }
+
+// The seat of the honest server that has taken the most steps.
+spec fn SiteRun.front_seat(self) -> Int {
+  claim 0 <= result < 4 and result != @liar
+  claim every seat in 0..4 {
+    seat == @liar or @servers[seat].replica.steps.size <= @servers[result].replica.steps.size
+  }
+
+  var front = if @liar == 0 { 1 } else { 0 }
+  for seat in 0..4 {
+    if seat != @liar and @servers[seat].replica.steps.size > @servers[front].replica.steps.size {
+      front = seat
+    }
+  }
+
+  front
+}
+
+spec fn SiteRun.front(self) -> Server { @servers[@front_seat()] }
+
+spec fn Run.members(self) -> [Member] { @sites.map(each => member_of(each.front())) }
+
+// True if the site that the message names really did what it says.
+spec fn is_sound(members: [Member], message: Message) -> Bool {
+  match message {
+    :promise(promise) => paxos.was_promised(members, promise)
+    :propose(proposal) => paxos.was_proposed(members, proposal)
+    :accept(acceptance) => paxos.was_accepted(members, acceptance)
+    :decided(decision) => paxos.is_genuine(members, decision)
+    :forward(_) | :campaign(_, _) | :heartbeat(_, _) | :fetch(_) => true
+  }
+}
+
+// True if the voter is its site's at some earlier step, and has heard nothing false.
+spec fn is_well_informed(members: [Member], voter: Voter) -> Bool {
+  voter.member.site < members.size
+    and members[voter.member.site].continues(voter.member)
+    and every message in voter.heard { is_sound(members, message) }
+}
+
+proof fn informed_voter_is_sound(members: [Member], voter: Voter) {
+  require is_well_informed(members, voter)
+  claim paxos.has_genuine_inputs(members, voter.member)
+  claim every decision in voter.member.log { paxos.is_genuine(members, decision) }
+}
+
+proof fn informed_voter_tells_the_truth(members: [Member], voter: Voter, message: Message) {
+  require is_well_informed(members, voter), is_true_of(voter.member, message)
+  claim is_sound(members, message)
+
+  informed_voter_is_sound(members, voter)
+}
+
+proof fn follows_the_front(run: Run, id: ServerId) {
+  require run.is_unforged(), run.is_honest(id)
+  claim run.server(id).replica.site.id == id.site
+  claim member_of(run.server(id)).site_count == run.site_count
+  claim run.server(id).replica.steps.is_prefix_of(run.sites[id.site].front().replica.steps)
+
+  site = run.sites[id.site]
+  prove every number, step in run.server(id).replica.steps {
+    step == site.front().replica.steps[number]
+  } by {
+    endorser.steps_agree(site.endorsers(), id.site, site.liar, id.seat, site.front_seat(), number)
+  }
+}
+
+// What the site's one voter was, and said, at its turn after this many steps.
+spec fn Run.turn(self, site: SiteId, steps: Int) -> Turn? {
+  all = (try @sites.get(site)).front().replica.steps
+  if 0 <= steps <= all.size { replay(site, @site_count, all[..steps]) } else { none }
+}
+
+proof fn turn_is_in_the_past(run: Run, site: SiteId, steps: Int) {
+  require run.is_unforged(), site < run.sites.size
+  require 0 <= steps <= run.sites[site].front().replica.steps.size
+  claim run.turn(site, steps) is some(turn)
+    and run.members()[site].continues(turn.site.voter.member)
+  claim run.members()[site].site == site and run.members()[site].site_count == run.site_count
+
+  follows_the_front(run, ServerId { site, seat: run.sites[site].front_seat() })
+  replica.replay_continues(site, run.site_count, run.sites[site].front().replica.steps, steps)
+}
+
+// Three endorsements include an honest server's, which took the step that the dispatch came of.
+proof fn certified_dispatch_was_sent(
+  run: Run,
+  certificate: Certificate<Frozen<Dispatch>>,
+  time: Int,
+) {
+  require run.is_unforged(), run.was_endorsed_before(certificate, time)
+  require certificate.speaks_for(certificate.statement.from)
+  claim run.taken_at(certificate.statement.from, certificate.statement.step) < time
+  claim run.turn(certificate.statement.from, certificate.statement.step + 1) is some(turn)
+    and turn.dispatches.has(certificate.statement.value)
+
+  dispatch = certificate.statement.value
+  if range_list(0, 4).first_where(
+    seat => certificate.is_backed_by(dispatch.from, seat)
+      and run.is_honest(ServerId { site: dispatch.from, seat })
+  ) is some(seat) {
+    endorsed_dispatch_was_sent(run, ServerId { site: dispatch.from, seat }, dispatch)
+  }
+}
+
+proof fn endorsed_dispatch_was_sent(run: Run, id: ServerId, dispatch: Dispatch) {
+  require run.is_unforged(), run.is_honest(id), run.server(id).replica.endorsed.has(dispatch)
+  claim run.turn(id.site, dispatch.step + 1) is some(turn) and turn.dispatches.has(dispatch)
+
+  follows_the_front(run, id)
+  prove run.server(id).replica.steps[..dispatch.step + 1]
+    == run.sites[id.site].front().replica.steps[..dispatch.step + 1]
+}
+
+// By induction on time: whatever a site hears was said earlier, by a site that had heard nothing
+// false.
+proof fn turn_is_well_informed(run: Run, site: SiteId, steps: Int) {
+  require run.is_unforged(), site < run.sites.size
+  require 0 <= steps <= run.sites[site].front().replica.steps.size
+  decreases (run.taken_at(site, steps - 1), steps)
+  claim run.turn(site, steps) is some(turn) and is_well_informed(run.members(), turn.site.voter)
+
+  all = run.sites[site].front().replica.steps
+  turn_is_in_the_past(run, site, steps)
+  if steps == 0 { return }
+
+  turn_is_well_informed(run, site, steps - 1)
+  replica.last_turn_is_faithful(site, run.site_count, all[..steps])
+  prove all[..steps][..steps - 1] == all[..steps - 1]
+  prove every input in all[steps - 1].inputs {
+    if input is :dispatch(certificate) and certificate.speaks_for(certificate.statement.from) {
+      every message in certificate.statement.messages { is_sound(run.members(), message) }
+    }
+  } by {
+    if input is :dispatch(certificate) {
+      dispatch = certificate.statement.value
+      certified_dispatch_was_sent(run, certificate, run.taken_at(site, steps - 1))
+      turn_is_well_informed(run, dispatch.from, dispatch.step + 1)
+      informed_turn_tells_the_truth(run, dispatch)
+    }
+  }
+}
+
+proof fn informed_turn_tells_the_truth(run: Run, dispatch: Dispatch) {
+  require run.turn(dispatch.from, dispatch.step + 1) is some(turn)
+    and turn.dispatches.has(dispatch)
+    and is_well_informed(run.members(), turn.site.voter)
+  claim every message in dispatch.messages { is_sound(run.members(), message) }
+
+  steps = run.sites[dispatch.from].front().replica.steps[..dispatch.step + 1]
+  replica.last_turn_is_faithful(dispatch.from, run.site_count, steps)
+  if run.turn(dispatch.from, dispatch.step + 1) is some(turn) {
+    prove every message in dispatch.messages { is_sound(run.members(), message) } by {
+      informed_voter_tells_the_truth(run.members(), turn.site.voter, message)
+    }
+  }
+}
+
+proof fn log_is_genuine(run: Run, id: ServerId) {
+  require run.is_unforged(), run.is_honest(id)
+  claim member_of(run.server(id)).site_count == run.site_count
+  claim member_of(run.server(id)).site == id.site
+  claim paxos.has_genuine_inputs(run.members(), member_of(run.server(id)))
+  claim every decision in member_of(run.server(id)).log {
+    paxos.is_genuine(run.members(), decision)
+  }
+
+  own = run.server(id).replica
+  follows_the_front(run, id)
+  prove own.steps == run.sites[id.site].front().replica.steps[..own.steps.size]
+  turn_is_well_informed(run, id.site, own.steps.size)
+  informed_voter_is_sound(run.members(), own.site.voter)
+}
+
+// This is all that the proofs in paxos.stet take as given.
+proof fn voters_are_honest(run: Run) {
+  require run.is_unforged()
+  claim paxos.is_federation(run.members())
+  claim every member in run.members() {
+    member.proposes_no_repeats()
+      and every decision in member.log { paxos.is_genuine(run.members(), decision) }
+  }
+
+  prove every site, member in run.members() {
+    member.site == site
+      and member.site_count == run.site_count
+      and paxos.has_genuine_inputs(run.members(), member)
+      and member.proposes_no_repeats()
+      and every decision in member.log { paxos.is_genuine(run.members(), decision) }
+  } by {
+    log_is_genuine(run, ServerId { site, seat: run.sites[site].front_seat() })
+  }
+}

@@ -1,0 +1,117 @@
+// The rules that hold of a whole run, from the servers' votes to the order of requests.
+//
+// Nothing here is built. It joins what's proved of each layer: a site's honest servers take the
+// same steps (endorser.stet), so they're copies of one voter (replica.stet), which tells the truth
+// (voter.stet), and truthful voters agree (paxos.stet).
+part proofs/safety
+
+import ./endorsement { Certificate }
+import ./endorser { Endorser, is_site }
+import ./paxos { Decision, Member, has_no_repeats, order_of }
+import ./replica { Turn, replay }
+import ./request { Request }
+import ./roster { Seat, ServerId, SiteCount, SiteId }
+import ./server { Server }
+import ./site { Dispatch, Step }
+import ./voter { Message, Voter, is_true_of }
+
+// A run as it stands at some moment, after any losses, delays, repeats, cuts and outages.
+pub spec data Run { site_count: SiteCount, sites: List<SiteRun> }
+
+pub spec data SiteRun {
+  servers: [Server; 4],
+  liar: Seat,  // Nothing is assumed of this server. If the site has no liar, it's any one of them.
+  // When an honest server first took each step, by any count that puts causes before effects.
+  taken_at: List<Size>,
+}
+
+pub spec fn Run.is_honest(self, id: ServerId) -> Bool {
+  id.site < @sites.size and id.seat != @sites[id.site].liar
+}
+
+pub spec fn Run.server(self, id: ServerId) -> Server {
+  require id.site < @sites.size
+
+  @sites[id.site].servers[id.seat]
+}
+
+spec fn Run.taken_at(self, site: Int, step: Int) -> Int {
+  @sites.get(site)?.taken_at.get(step) else 0
+}
+
+spec fn SiteRun.endorsers(self) -> [Endorser] { @servers[..].map(each => each.agreement.endorser) }
+
+// All that's taken as given: each server has its own key, and endorsements can't be forged.
+pub spec fn Run.is_unforged(self) -> Bool {
+  @sites.size == @site_count and every site, each in @sites {
+    is_site(each.endorsers(), site, each.liar)
+      and (every step in 1..each.taken_at.size { each.taken_at[step - 1] <= each.taken_at[step] })
+      and every seat in 0..4 {
+        seat == each.liar or @is_unforged_at(site, each.servers[seat])
+      }
+  }
+}
+
+spec fn Run.is_unforged_at(self, site: Int, server: Server) -> Bool {
+  server.replica.site.voter.member.site_count == @site_count
+    and @sites.get(site) is some(own)
+    and server.replica.steps.size <= own.taken_at.size
+    and every number, step in server.replica.steps {
+      every input in step.inputs {
+        if input is :dispatch(certificate) {
+          @was_endorsed_before(certificate, @taken_at(site, number))
+        }
+      }
+    }
+}
+
+// Each of the sender's servers that backs the certificate is a liar, or had really endorsed it.
+spec fn Run.was_endorsed_before(
+  self,
+  certificate: Certificate<Frozen<Dispatch>>,
+  time: Int,
+) -> Bool {
+  dispatch = certificate.statement.value
+  every seat in 0..4 {
+    if certificate.is_backed_by(dispatch.from, seat) {
+      @sites.get(dispatch.from) is some(sender)
+        and (seat == sender.liar
+          or (sender.servers[seat].replica.endorsed.has(dispatch)
+            and @taken_at(dispatch.from, dispatch.step) < time))
+    }
+  }
+}
+
+// The requests that a server has committed, in order.
+pub spec fn Run.order_at(self, id: ServerId) -> [Request] {
+  require id.site < @sites.size
+
+  order_of(@server(id).decisions())
+}
+
+// With at most one liar per site, honest servers never commit different requests at one position.
+pub proof fn honest_servers_agree(run: Run, one: ServerId, other: ServerId, position: Int) {
+  require run.is_unforged(), run.is_honest(one), run.is_honest(other)
+  require 0 <= position < run.order_at(one).size, position < run.order_at(other).size
+  claim run.order_at(one)[position] == run.order_at(other)[position]
+
+  voters_are_honest(run)
+  log_is_genuine(run, one)
+  log_is_genuine(run, other)
+  (first, second) = (member_of(run.server(one)), member_of(run.server(other)))
+  if first.log.size <= second.log.size {
+    paxos.orders_agree(run.members(), first, second)
+  } else {
+    paxos.orders_agree(run.members(), second, first)
+  }
+}
+
+// With at most one liar per site, no honest server commits a request twice.
+pub proof fn nothing_is_committed_twice(run: Run, id: ServerId) {
+  require run.is_unforged(), run.is_honest(id)
+  claim has_no_repeats(run.order_at(id))
+
+  voters_are_honest(run)
+  log_is_genuine(run, id)
+  paxos.order_has_no_repeats(run.members(), member_of(run.server(id)))
+}
