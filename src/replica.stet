@@ -4,7 +4,7 @@
 // servers that take the same steps endorse the same dispatches.
 import ./endorsement { Endorsement, Key }
 import ./roster { SiteCount, SiteId }
-import ./site { Dispatch, Site, Step, delivers, is_truthful }
+import ./site { Dispatch, Site, Step, delivers, has_one_per_destination, is_truthful }
 
 pub type Replica {
   pub readonly key: Key,
@@ -20,9 +20,9 @@ pub type Replica {
   claim replay(@site.id, @site.voter.member.site_count, @steps) is some(turn)
     and identical(turn.site, @site)
 
-  // It endorses only what its site says in one of those steps.
-  claim every dispatch in @endorsed {
-    is_sent(@site.id, @site.voter.member.site_count, @steps, dispatch)
+  // It endorses all that its site says in those steps, and nothing else.
+  claim every dispatch: Dispatch {
+    @endorsed.has(dispatch) == is_sent(@site.id, @site.voter.member.site_count, @steps, dispatch)
   }
 
 pub fn Replica.new(take key: Key, site_count: SiteCount) -> Replica {
@@ -89,6 +89,7 @@ pub proof fn last_turn_is_faithful(id: SiteId, site_count: SiteCount, steps: [St
     and (every message in turn.site.voter.heard {
       before.site.voter.heard.has(message) or delivers(steps[steps.size - 1], message)
     })
+    and has_one_per_destination(turn.dispatches)
     and every dispatch in turn.dispatches {
       is_truthful(dispatch, turn.site.voter.member, before.site.steps_taken)
     }

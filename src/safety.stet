@@ -7,7 +7,7 @@ part proofs/safety
 
 import ./endorsement { Certificate }
 import ./endorser { Endorser, is_site }
-import ./paxos { Decision, Member, has_no_repeats, order_of }
+import ./paxos { Decision, Member, Proposal, has_no_repeats, order_of }
 import ./replica { Turn, replay }
 import ./request { Request }
 import ./roster { Seat, ServerId, SiteCount, SiteId }
@@ -89,6 +89,33 @@ pub spec fn Run.order_at(self, id: ServerId) -> [Request] {
   order_of(@server(id).decisions())
 }
 
+// A site votes as one: if it has a certificate for a dispatch, then that's what each of its honest
+// servers endorses for that step and destination, once it gets that far, and it endorses no other.
+pub proof fn site_votes_as_one(
+  run: Run,
+  certificate: Certificate<Frozen<Dispatch>>,
+  time: Int,
+  id: ServerId,
+) {
+  require run.is_unforged(), run.was_endorsed_before(certificate, time)
+  require certificate.speaks_for(id.site), certificate.statement.from == id.site
+  require run.is_honest(id), certificate.statement.step < run.server(id).replica.steps.size
+  claim run.server(id).replica.endorsed.has(certificate.statement.value)
+  claim every each in run.server(id).replica.endorsed {
+    if each.step == certificate.statement.step and each.to == certificate.statement.to {
+      each == certificate.statement.value
+    }
+  }
+
+  certified_dispatch_was_sent(run, certificate, time)
+  shares_the_turn(run, id, certificate.statement.step + 1)
+  replica.last_turn_is_faithful(
+    id.site,
+    run.site_count,
+    run.server(id).replica.steps[..certificate.statement.step + 1],
+  )
+}
+
 // With at most one liar per site, honest servers never commit different requests at one position.
 pub proof fn honest_servers_agree(run: Run, one: ServerId, other: ServerId, position: Int) {
   require run.is_unforged(), run.is_honest(one), run.is_honest(other)
@@ -114,4 +141,27 @@ pub proof fn nothing_is_committed_twice(run: Run, id: ServerId) {
   voters_are_honest(run)
   log_is_genuine(run, id)
   paxos.order_has_no_repeats(run.members(), member_of(run.server(id)))
+}
+
+spec fn Run.has_accepted(self, site: Int, proposal: Proposal) -> Bool {
+  @sites.get(site) is some(each) and any seat in 0..4 {
+    seat != each.liar and member_of(each.servers[seat]).accepted.has(proposal)
+  }
+}
+
+// A minority commits nothing: whatever an honest server commits, honest servers in a majority of
+// the sites have accepted.
+pub proof fn commits_need_a_majority(run: Run, id: ServerId, decision: Decision) {
+  require run.is_unforged(), run.is_honest(id), run.server(id).decisions().has(decision)
+  claim range_list(0, run.site_count).count(site => run.has_accepted(site, decision.proposal)) * 2
+    > run.site_count
+
+  voters_are_honest(run)
+  log_is_genuine(run, id)
+  prove every site in 0..run.site_count {
+    if paxos.has_accepted(decision, site) { run.has_accepted(site, decision.proposal) }
+  } by {
+    paxos.acceptance_is_real(run.members(), decision, site)
+    prove run.members()[site] == member_of(run.sites[site].front())
+  }
 }

@@ -75,6 +75,12 @@ pub spec fn is_truthful(dispatch: Dispatch, member: Member, step: Int) -> Bool {
     and every message in dispatch.messages { is_true_of(member, message) }
 }
 
+pub spec fn has_one_per_destination(dispatches: [Dispatch]) -> Bool {
+  every one in dispatches {
+    every other in dispatches { one.to != other.to or one == other }
+  }
+}
+
 // A liar may have proposed the step, so it skips any input that's forged or repeated.
 pub fn Site.take_step(edit self, step: Step) -> List<Dispatch> {
   // A site's message counts only with three distinct endorsements from its own servers.
@@ -89,6 +95,7 @@ pub fn Site.take_step(edit self, step: Step) -> List<Dispatch> {
   claim every message in @voter.heard { (old @voter.heard).has(message) or delivers(step, message) }
 
   claim every dispatch in result { is_truthful(dispatch, @voter.member, old @steps_taken) }
+  claim has_one_per_destination(result)
   claim @voter.member.continues(old @voter.member) and @steps_taken == old @steps_taken + 1
 
   @voter.start_step(step.time)
@@ -104,7 +111,9 @@ pub fn Site.take_step(edit self, step: Step) -> List<Dispatch> {
 
   var dispatches = Map<SiteId, Dispatch>()
   for outgoing in @voter.finish_step() {
-    invariant every _, dispatch in dispatches { is_truthful(dispatch, @voter.member, @steps_taken) }
+    invariant every to, dispatch in dispatches {
+      dispatch.to == to and is_truthful(dispatch, @voter.member, @steps_taken)
+    }
 
     empty = Dispatch { from: @id, to: outgoing.to, step: @steps_taken, messages: [] }
     dispatches.get_or_insert(outgoing.to, empty).messages.push(outgoing.message)

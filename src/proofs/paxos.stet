@@ -218,3 +218,9 @@ proof fn new_batches_give_no_repeats(log: [Decision]) {
     prove order_of(log) == order_of(before) + log[log.size - 1].proposal.batch
   }
 }
+
+// An acceptance names only a ballot and a slot, but those have just one proposal.
+pub proof fn acceptance_is_real(members: [Member], decision: Decision, site: Int) {
+  require is_federation(members), is_genuine(members, decision), has_accepted(decision, site)
+  claim 0 <= site < members.size and members[site].accepted.has(decision.proposal)
+}

@@ -104,17 +104,21 @@ proof fn certified_dispatch_was_sent(
     seat => certificate.is_backed_by(dispatch.from, seat)
       and run.is_honest(ServerId { site: dispatch.from, seat })
   ) is some(seat) {
-    endorsed_dispatch_was_sent(run, ServerId { site: dispatch.from, seat }, dispatch)
+    shares_the_turn(run, ServerId { site: dispatch.from, seat }, dispatch.step + 1)
   }
 }
 
-proof fn endorsed_dispatch_was_sent(run: Run, id: ServerId, dispatch: Dispatch) {
-  require run.is_unforged(), run.is_honest(id), run.server(id).replica.endorsed.has(dispatch)
-  claim run.turn(id.site, dispatch.step + 1) is some(turn) and turn.dispatches.has(dispatch)
+proof fn shares_the_turn(run: Run, id: ServerId, steps: Int) {
+  require run.is_unforged(), run.is_honest(id), 0 <= steps <= run.server(id).replica.steps.size
+  claim run.server(id).replica.site.id == id.site
+  claim member_of(run.server(id)).site_count == run.site_count
+  claim identical(
+    run.turn(id.site, steps),
+    replay(id.site, run.site_count, run.server(id).replica.steps[..steps]),
+  )
 
   follows_the_front(run, id)
-  prove run.server(id).replica.steps[..dispatch.step + 1]
-    == run.sites[id.site].front().replica.steps[..dispatch.step + 1]
+  prove run.server(id).replica.steps[..steps] == run.sites[id.site].front().replica.steps[..steps]
 }
 
 // By induction on time: whatever a site hears was said earlier, by a site that had heard nothing
