@@ -66,10 +66,8 @@ pub type Agreement {
     attests(lock, @endorser.key.owner.site, :prepare, @endorser.log.size)
   }
 
-  // A step that's decided stays decided.
-  claim every method {
-    @endorser.key == old @endorser.key and (old @endorser.log).is_prefix_of(@endorser.log)
-  }
+  // It never takes back a vote or a step.
+  claim every method { @endorser.continues(old @endorser) }
 
 pub fn Agreement.new(key: Key) -> Agreement {
   site = key.owner.site

@@ -47,11 +47,14 @@ pub type Endorser {
   }
 
   // It never takes back a vote or a step.
-  claim every method {
-    (old @log).is_prefix_of(@log)
-      and (old @preparations).is_prefix_of(@preparations)
-      and (old @locks).is_prefix_of(@locks)
-  }
+  claim every method { @continues(old self) }
+
+pub spec fn Endorser.continues(self, earlier: Endorser) -> Bool {
+  @key == earlier.key
+    and earlier.log.is_prefix_of(@log)
+    and earlier.preparations.is_prefix_of(@preparations)
+    and earlier.locks.is_prefix_of(@locks)
+}
 
 pub spec fn attests(
   certificate: Certificate<Vote>,

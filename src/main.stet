@@ -1,9 +1,23 @@
 // The command: it reads a plan from its options, runs it, and prints the report.
 import cli
 import io
+import ./endorsement { Key }
+import ./endorser { Endorser }
+import ./liar { Liar }
 import ./plan { Plan }
+import ./replica { Replica }
 import ./report
 import ./simulation
+
+// The proofs reason from each honest server's record of what it has endorsed. These three methods
+// keep that record, and nothing else but a liar endorses anything.
+claim never uses Key.endorse except [
+  Endorser.prepare,
+  Endorser.confirm,
+  Replica.take_step,
+  Liar.overhear,
+  Liar.distort,
+]
 
 const broken_rule_code: u8 = 1
 const lost_output_code: u8 = 3

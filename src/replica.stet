@@ -25,6 +25,15 @@ pub type Replica {
     @endorsed.has(dispatch) == is_sent(@site.id, @site.voter.member.site_count, @steps, dispatch)
   }
 
+  // It never takes back a step, an endorsement or a commit.
+  claim every method { @continues(old self) }
+
+pub spec fn Replica.continues(self, earlier: Replica) -> Bool {
+  earlier.steps.is_prefix_of(@steps)
+    and earlier.endorsed.is_prefix_of(@endorsed)
+    and @site.voter.member.continues(earlier.site.voter.member)
+}
+
 pub fn Replica.new(take key: Key, site_count: SiteCount) -> Replica {
   Replica { site: Site(key.owner.site, site_count), key }
 }

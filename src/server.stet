@@ -39,6 +39,11 @@ pub type Server {
       step == @agreement.endorser.log[number].statement.step.value
     }
 
+  // It never takes back a vote, a step or a commit, or forgets what it has endorsed.
+  claim every method {
+    @agreement.endorser.continues(old @agreement.endorser) and @replica.continues(old @replica)
+  }
+
   // However an input arrived, a forged one never takes a real one's place in the inbox.
   claim every id, input in @inbox { id == input.id() and is_valid_for(input, @replica.site.id) }
 
