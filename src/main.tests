@@ -31,6 +31,37 @@ test "it prints the order, each server's progress and the message counts" with s
   })
 }
 
+// This is the run that README.md shows.
+const liars_and_an_outage = """
+  position  request    sent  committed  accepted by sites
+         1       #1  0.000s     0.210s  1 2
+         2       #2  0.200s     0.359s  1 2
+         3       #3  0.400s     2.537s  2 3
+         4       #5  0.800s     2.643s  2 3
+         5       #6  1.000s     2.643s  2 3
+         6       #4  0.600s     2.760s  2 3
+
+  requests committed by   server 1  server 2  server 3  server 4
+  site 1                 two-faced   2, down   2, down   2, down
+  site 2                         6         6    forger         6
+  site 3                         6   staller         6         6
+
+  messages        sent  lost
+  local          2,239     0
+  long-distance    127    35
+  Honest servers refused 6 bad certificates.
+
+  Finished at 2.808s, with 6 of 6 requests committed. The honest servers agree.
+  """
+
+test "it marks the liars and the servers that are down, and counts what was lost or refused"
+    with scenarios {
+  with_tool(() => {
+    options = "--liar 1.1=two-faced --liar 2.3=forger --liar 3.2=staller --outage 1@500ms.."
+    expect run_command(options) == CommandResult { stdout: "{liars_and_an_outage}\n" }
+  })
+}
+
 test "it refuses a run with no sites" with scenarios {
   with_tool(() => {
     expect run_command("--sites 0") == usage_error("--sites must be at least 1, and not too large")

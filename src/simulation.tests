@@ -84,7 +84,38 @@ test "a site or a server that comes back catches up" {
 test "a site that's down misses a request, so its client has to try the next site" {
   outage = Outage { site: 0, period: Period { until: 1ms } }
   outcome = run(Plan { requests: 1, outages: [outage] })
-  expect outcome.order is [only] and 2s < only.at < 2500ms
+  expect outcome.order is [only] and 2s < only.at < 2200ms
+}
+
+test "a site does nothing while it's down, and picks up its work as soon as it's back" {
+  expect run(Plan { sites: 1, outages: [Outage { site: 0 }] }).local.sent == 0
+
+  outage = Outage { site: 0, period: Period { until: 300ms } }
+  outcome = run(Plan { requests: 1, outages: [outage], trace: true })
+  expect outcome.departures is [first, ..] and 300ms < first.at < 305ms
+}
+
+test "a client stops trying once its request is committed" {
+  var simulation = Simulation(Plan { requests: 2, interval: 10s })
+  expect simulation.run_to_end() is :finished
+  first = Request.issue(1)
+  asked = simulation.nodes.filter(node => node.server.replica.site.has_seen(:request(first)))
+  expect asked.map(node => node.server.id().site) == [0, 0, 0, 0]
+}
+
+test "patience counts from the last change in a fault" {
+  period = each(Period { from: 10s }, Period { from: 1s, until: 10s })
+  stuck = Plan { outages: [Outage { site: 1 }, Outage { site: 2 }], patience: 2s }
+  expect run(Plan { ..stuck, cuts: [Cut { sites: [0], period }] }).ended_at == 12s
+  expect run(Plan { ..stuck, outages: stuck.outages + [Outage { site: 0, period }] }).ended_at
+    == 12s
+}
+
+test "patience counts from the last commit" {
+  outcome = run(Plan { requests: 1, cuts: [Cut { sites: [2] }], patience: 2s })
+
+  // The second site hears of the commit one trip after the first makes it.
+  expect outcome.order is [only] and 2040ms < outcome.ended_at - only.at < 2070ms
 }
 
 test "a site with two servers down has no vote" {

@@ -39,3 +39,11 @@ expect_text out usage
 
 expect_exit 2 --sites 0
 expect_text err 'at least 1'
+
+# Output that can't be written is an error, though the run went well.
+if [ -w /dev/full ]; then
+  code=0
+  "$PROGRAM" > /dev/full 2> err || code=$?
+  [ "$code" = 3 ] || { echo "a full disk: expected exit code 3, but got $code"; exit 1; }
+  expect_text err 'the output is incomplete'
+fi
