@@ -167,6 +167,82 @@ test "a liar can't displace another server's vote by replaying an old one" {
   expect server.number() == 1
 }
 
+// The steps that the server has voted for since this was last called, by their times.
+fn Agreement.take_votes(edit self, phase: Phase) -> List<Duration> {
+  @advance(1s, false, () => panic("it isn't the leader"))
+  @take_outbox().filter_map(each => {
+    :vote(vote) = each.message else return none
+    if each.to == 0 and vote.statement.phase == phase { vote.statement.step.time } else { none }
+  })
+}
+
+fn offer_of(vote: Vote, grounds: Certificate<Vote>? = none) -> Message {
+  :offer(Offer { number: vote.number, round: vote.round, step: vote.step, grounds })
+}
+
+fn asking_for(round: Size) -> Message { :complain(Complaint { number: 0, round, lock: none }) }
+
+test "a message about an earlier step doesn't displace one that overtook it" {
+  var server = Agreement(key(3))
+  server.hear(0, :decided([certified(vote_for(:confirm, 1, 1us), [0, 1, 2])]))
+
+  current = Vote { ..vote_for(:prepare, 0, 2us), number: 1 }
+  for vote in [current, vote_for(:prepare, 1, 1us)] {
+    server.hear(1, offer_of(vote))
+    for seat in 0..2 { server.hear(seat, :vote(key(seat).endorse(vote))) }
+  }
+
+  expect server.take_votes(:confirm) == [2us]
+}
+
+test "a complaint doesn't displace a later one that overtook it" {
+  var server = Agreement(key(3))
+  for seat in 0..2 {
+    for round in [1, 0] { server.hear(seat, asking_for(round)) }
+  }
+
+  server.hear(1, offer_of(vote_for(:prepare, 1, 1us)))
+  expect server.take_votes(:prepare) == [1us]
+}
+
+// A vote in a far-off round would keep the server from voting in any round before it.
+test "a leader's offer for another round gets no vote" {
+  var server = Agreement(key(3))
+  server.hear(0, offer_of(vote_for(:prepare, 1000, 1us)))
+  expect server.take_votes(:prepare).is_empty()
+  server.hear(0, offer_of(vote_for(:prepare, 0, 2us)))
+  expect server.take_votes(:prepare) == [2us]
+}
+
+test "a liar and one impatient server don't end a round" {
+  var server = Agreement(key(3))
+  server.advance(0s, true, () => panic("it isn't the leader"))
+  for tick in 1..=ticks_per_round { expect server.check_timer(base_tick * tick) }
+  server.hear(1, asking_for(1))
+  server.hear(1, offer_of(vote_for(:prepare, 1, 1us)))
+  expect server.take_votes(:prepare).is_empty()
+  server.hear(2, asking_for(1))
+  expect server.take_votes(:prepare) == [1us]
+}
+
+test "a locked server follows an offer that shows later preparations" {
+  var server = Agreement(key(3))
+  for seat in 0..3 {
+    server.hear(seat, :vote(key(seat).endorse(vote_for(:prepare, 0, 1us))))
+  }
+
+  expect server.take_votes(:confirm) == [1us]
+
+  for seat in 0..3 { server.hear(seat, asking_for(2)) }
+  server.hear(2, offer_of(vote_for(:prepare, 2, 2us)))
+  expect server.take_votes(:prepare).is_empty()
+  server.hear(
+    2,
+    offer_of(vote_for(:prepare, 2, 2us), certified(vote_for(:prepare, 1, 2us), [0, 1, 2])),
+  )
+  expect server.take_votes(:prepare) == [2us]
+}
+
 test "a step from the future gets no vote" {
   var server = Agreement(Key.issue(ServerId { site: 0, seat: 1 }))
   step = Frozen.of(Step { time: 1h, inputs: [] })

@@ -43,6 +43,12 @@ test "a server doesn't confirm a round that it has left" {
   expect endorser.confirm(certified(:prepare, 0, 1s)) is none
 }
 
+test "a server confirms a later round, whose offer it missed" {
+  var endorser = Endorser(key(0))
+  expect endorser.prepare(0, step_at(1s), none) is not none
+  expect endorser.confirm(certified(:prepare, 1, 2s)) is not none
+}
+
 test "only three confirmations of the next step decide it" {
   var endorser = Endorser(key(0))
   expect not endorser.decide(certified(:prepare, 0, 1s))

@@ -54,6 +54,18 @@ test "each dispatch crosses the slow link three times, with three endorsements" 
   )
 }
 
+test "a courier carries a dispatch once, even if a liar replays its endorsements" {
+  dispatch = Frozen.of(Dispatch { from: 1, to: 0, step: 0, messages: [:fetch(0)] })
+  peers = List.filled_by(3, at => ServerId { site: 1, seat: at + 1 })
+  message = Message.endorse(peers.map(peer => Key.issue(peer).endorse(dispatch)))
+
+  var server = Server(Key.issue(ServerId { site: 1, seat: 0 }), 2)
+  server.hear(peers[0], message)
+  expect server.act(0s) is [Packet { message: :carry(_), .. }]
+  server.hear(peers[0], message)
+  expect server.act(0s).is_empty() and server.gathering.is_empty()
+}
+
 test "a site with two silent servers says nothing to the other" {
   var pair = Pair()
   pair.run_for(1s, [ServerId { site: 0, seat: 2 }, ServerId { site: 0, seat: 3 }])

@@ -65,6 +65,37 @@ test "the majority replaces a leader that's cut off, which later catches up" {
   expect assembly.orders() == [[1, 3, 2], [1, 3, 2], [1, 3, 2]]
 }
 
+test "a leader that hears of a higher ballot stops leading" {
+  var assembly = Assembly(3)
+  assembly.run_for(1s)
+  edit leader = assembly.voters[0]
+  leader.hear(1, :heartbeat(Ballot { number: 2, leader: 1 }, 0))
+  leader.submit(Request.issue(7))
+  expect leader.finish_step() is [Outgoing { to: 1, message: :forward(_) }]
+}
+
+test "a decision lists each site that accepted it once, and no other" {
+  var assembly = Assembly(5)
+  assembly.run_for(1s)
+  assembly.submit(0, 7)
+  [Outgoing { message: :propose(proposal), .. }, ..] = assembly.voters[0].finish_step()
+      .filter(each => each.message is :propose(_))
+    else panic("no proposal")
+
+  var other = Member(0, 1)
+  ballot = Ballot { number: 9, leader: 0 }
+  promise = other.promise(ballot) else panic("no promise")
+  rival = other.propose(ballot, [promise], [Request.issue(8)]) else panic("no proposal")
+
+  for (site, accepted) in [(1, proposal), (1, proposal), (2, rival), (3, proposal)] {
+    var member = Member(site, 5)
+    assembly.voters[0].hear(site, :accept(member.accept(accepted) else panic("not accepted")))
+  }
+
+  expect assembly.voters[0].member.log is [only]
+    and only.acceptances.map(each => each.site) == [0, 1, 3]
+}
+
 test "an even split commits nothing" {
   var assembly = Assembly(4)
   assembly.run_for(1s)
