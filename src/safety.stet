@@ -82,6 +82,19 @@ spec fn Run.was_endorsed_before(
   }
 }
 
+// The rules below would say nothing if no run met that condition, so this shows that a new one
+// does.
+pub proof fn new_run_is_unforged(run: Run) {
+  require run.sites.size == run.site_count
+  require every site, each in run.sites {
+    each.taken_at.size == 0 and every server in each.servers {
+      server.id().site == site and identical(server, Server(server.replica.key, run.site_count))
+    }
+  }
+
+  claim run.is_unforged()
+}
+
 // The requests that a server has committed, in order.
 pub spec fn Run.order_at(self, id: ServerId) -> [Request] {
   require id.site < @sites.size
