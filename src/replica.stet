@@ -86,7 +86,6 @@ pub proof fn replay_continues(id: SiteId, site_count: SiteCount, steps: [Step], 
 
   if fewer < steps.size {
     replay_continues(id, site_count, steps[..steps.size - 1], fewer)
-    prove steps[..steps.size - 1][..fewer] == steps[..fewer]
   }
 }
 

@@ -212,11 +212,7 @@ proof fn new_batches_give_no_repeats(log: [Decision]) {
     any each in log { each.proposal.batch.has(request) }
   }
 
-  if log.size > 0 {
-    before = log[..log.size - 1]
-    new_batches_give_no_repeats(before)
-    prove order_of(log) == order_of(before) + log[log.size - 1].proposal.batch
-  }
+  if log.size > 0 { new_batches_give_no_repeats(log[..log.size - 1]) }
 }
 
 // An acceptance names only a ballot and a slot, but those have just one proposal.

@@ -118,7 +118,6 @@ proof fn shares_the_turn(run: Run, id: ServerId, steps: Int) {
   )
 
   follows_the_front(run, id)
-  prove run.server(id).replica.steps[..steps] == run.sites[id.site].front().replica.steps[..steps]
 }
 
 // By induction on time: whatever a site hears was said earlier, by a site that had heard nothing
@@ -135,7 +134,6 @@ proof fn turn_is_well_informed(run: Run, site: SiteId, steps: Int) {
 
   turn_is_well_informed(run, site, steps - 1)
   replica.last_turn_is_faithful(site, run.site_count, all[..steps])
-  prove all[..steps][..steps - 1] == all[..steps - 1]
   prove every input in all[steps - 1].inputs {
     if input is :dispatch(certificate) and certificate.speaks_for(certificate.statement.from) {
       every message in certificate.statement.messages { is_sound(run.members(), message) }
@@ -156,8 +154,6 @@ proof fn informed_turn_tells_the_truth(run: Run, dispatch: Dispatch) {
     and is_well_informed(run.members(), turn.site.voter)
   claim every message in dispatch.messages { is_sound(run.members(), message) }
 
-  steps = run.sites[dispatch.from].front().replica.steps[..dispatch.step + 1]
-  replica.last_turn_is_faithful(dispatch.from, run.site_count, steps)
   if run.turn(dispatch.from, dispatch.step + 1) is some(turn) {
     prove every message in dispatch.messages { is_sound(run.members(), message) } by {
       informed_voter_tells_the_truth(run.members(), turn.site.voter, message)
@@ -176,7 +172,6 @@ proof fn log_is_genuine(run: Run, id: ServerId) {
 
   own = run.server(id).replica
   follows_the_front(run, id)
-  prove own.steps == run.sites[id.site].front().replica.steps[..own.steps.size]
   turn_is_well_informed(run, id.site, own.steps.size)
   informed_voter_is_sound(run.members(), own.site.voter)
 }
