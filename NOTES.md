@@ -19,6 +19,8 @@
 
 ## Other rules
 - A message takes 0.1 to 1 ms within a site, and 40 to 60 ms between sites. All clocks agree.
+- A message is lost if a cut stands in its way when it leaves or when it arrives, or if its server is
+  down when it arrives. A fault that comes and goes in between doesn't touch it.
 - A server always knows which server a message came from.
 - The counts are of messages from one server to another, including the liars' and those that are
   lost. A client's messages aren't counted, and are never lost or cut off.

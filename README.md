@@ -61,29 +61,50 @@ and 1,000 sites about 5.
 | Within a site | src/endorser.stet | src/agreement.stet |
 | Among sites | src/paxos.stet | src/voter.stet |
 
-src/site.stet feeds each agreed step to the site's voter, and src/server.stet joins the two layers.
-src/simulation.stet supplies the clients, the network and the liars.
+src/site.stet feeds each agreed step to the site's voter, src/replica.stet endorses what comes of it,
+and src/server.stet joins the two layers. src/simulation.stet supplies the clients, the network and
+the liars. src/safety.stet states the rules of a whole run, and is only there to be proved.
 
 ## What's proved
-- A site's voter hears another site's message only from a certificate with three distinct
-  endorsements of that message from the sender's own servers.
-- With at most one liar in a site, its honest servers never decide on different steps, whatever the
-  liar endorses. This takes as given that an honest server's endorsements can't be forged.
-- Sites never commit different requests at one position, whatever is lost, repeated or reordered. This
-  takes as given that each site acts as one honest voter, so that every proposal, promise and
-  acceptance comes from the site that it names.
-- A site commits nothing without acceptances from a majority of distinct sites.
+These hold of the honest servers at every moment of a run, for any number of sites with at most one
+liar in each, whatever the liars send and whatever is lost, repeated or reordered:
+- Honest servers never commit different requests at one position.
+- No honest server commits a request twice.
+- Whatever an honest server commits, honest servers in a majority of the sites have accepted.
+- A site's honest servers never decide on different steps.
+- A site votes as one. If a dispatch has its site's certificate, each honest server there endorses
+  that same dispatch when it takes that step, and no other for that step and destination.
 
-The compiler also checks that only the simulator hands out keys and requests, which is what makes
-them unforgeable.
+They take two things as given (`Run.is_unforged`). Each honest server has a key of its own site, and
+knows how many sites there are. And endorsements can't be forged: one from an honest server exists
+only after that server has made it. The compiler backs that up, by checking that only the simulator
+hands out keys, and that honest code endorses only in the three methods that keep a record of it. That
+the simulator meets these two conditions isn't itself proved.
+
+These hold however many liars there are:
+- A site's voter hears another site's message only from a certificate with three distinct
+  endorsements of that message from the sender's own servers. No other dispatch enters a server's
+  inbox, even if a peer relays it.
+- An honest server takes only the steps that three of its site's servers confirmed, in order, and
+  never takes back a vote or a commit.
+- A leader takes up a reported lock only if three of its site's servers prepared it, and a server
+  takes no lock in a round that it has given up on.
+- A voter's clock never goes back.
+- The network delivers nothing to a server that's down, or across a cut that stands when the message
+  leaves or arrives.
+
+The proofs are about calls that return, so they don't rule out a panic or running out of memory. They
+end at each server's own order of requests, and don't cover the code that collects and prints it.
 
 ## What's only tested
-- The link between the two layers: that servers which decide on the same steps make their site one
-  honest voter. So the whole rule, that honest servers never commit different requests at one
-  position, is proved for each layer and only tested from end to end.
+- That anything is committed at all, and each request in the end. Servers that did nothing would keep
+  every rule above.
 - That a minority which is cut off commits no request that was sent afterward.
-- That each request is committed in the end, and only once.
-- The simulator, its counts and the report.
+- That a server which is down does nothing, and misses its clients' requests.
+- The rest of the simulator: its clients, its liars, its timing, its counts and the report.
+
+That no request is made up rests on the compiler's check that only the simulator can issue one.
 
 Every run also checks, as it goes, that a site's honest servers take the same steps, that all honest
-servers commit the same request at each position, and that no request is committed twice.
+servers commit the same request at each position, and that no request is committed twice. That's what
+notices the harm that two liars in one site can do.
