@@ -192,6 +192,34 @@ test "heavy loss is survived even when every vote is needed" {
   expect_complete(plan, run(plan))
 }
 
+// True if the message brings an input, or offers a step that has one.
+fn brings_input(message: server.Message) -> Bool {
+  match message {
+    :carry(_) | :relay(_) => true
+    :agreement(:offer(offer)) => offer.step.inputs.any(input => input is :dispatch(_))
+    else => false
+  }
+}
+
+// With one server down, each of its site's steps needs the liar's vote. This liar backs no step
+// that has news from another site, so its site goes on talking but stops listening.
+test "a site that a liar has made deaf doesn't hold up the others" {
+  deaf_from = each(0s, 300ms)  // Before it's elected, and after.
+  censor = ServerId { site: 0, seat: 0 }
+  var simulation = Simulation(Plan { outages: [Outage { site: 0, seat: 3 }] })
+  while simulation.audit.order.size < 6 and simulation.now < 60s {
+    is_ignored = simulation.queue.peek() is some(next)
+      and next.at >= deaf_from
+      and next.event is :arrival(_, packet)
+      and packet.to == censor
+      and brings_input(packet.message)
+
+    if is_ignored { _ = simulation.queue.pop(is_earlier) } else { simulation.handle_next_event() }
+  }
+
+  expect simulation.audit.order.size == 6
+}
+
 // The generated runs have up to five sites, and their faults begin in the first six seconds.
 type SiteIndex = Int where 0 <= it < 5
 type Millis = Int where 0 <= it <= 6000
