@@ -130,3 +130,61 @@ test "after any cuts, every site ends with each request once, in one order" (
   expect orders.all(order => order == orders[0])
   expect orders[0].sorted() == submitted.keys().sorted()
 }
+
+// A liar whose site has a server down can't make that site lie, but it decides which of the site's
+// messages get in or out, and when.
+type Kind = forward | campaign | promise | propose | accept | decided | heartbeat | fetch
+
+table kind_of(message: Message) -> Kind {
+  :forward(_)      => :forward
+  :campaign(_, _)  => :campaign
+  :promise(_)      => :promise
+  :propose(_)      => :propose
+  :accept(_)       => :accept
+  :decided(_)      => :decided
+  :heartbeat(_, _) => :heartbeat
+  :fetch(_)        => :fetch
+}
+
+// Messages in `saved` go out only when a healthy site campaigns or proposes, to spoil its attempt.
+data Censorship { unheard: List<Kind>, unsent: List<Kind>, saved: List<Kind> }
+
+fn Assembly.run_censored(edit self, time: Duration, captives: [SiteId], censorship: Censorship) {
+  var held = List<(SiteId, Outgoing)>()
+  for _ in 0..time / 100ms {
+    @run_for(100ms)
+    var is_time_to_spoil = false
+    for (from, each) in replace(edit @in_flight, []) {
+      kind = kind_of(each.message)
+      is_captive = captives.has(from)
+      if not is_captive and kind is :campaign | :propose { is_time_to_spoil = true }
+      if captives.has(each.to) and censorship.unheard.has(kind) { continue }
+      if is_captive and censorship.saved.has(kind) {
+        held.push((from, each))
+      } else if not (is_captive and censorship.unsent.has(kind)) {
+        @in_flight.push((from, each))
+      }
+    }
+
+    if is_time_to_spoil { @in_flight = replace(edit held, []) + @in_flight }
+  }
+}
+
+test "whatever a minority of sites is let hear and say, a healthy site's request is committed" (
+  extra_sites: Number,
+  picks: List<Number>,
+  censorship: Censorship,
+  asked: Number,
+  start: Number,
+) {
+  count = 3 + extra_sites % 3
+  captives = copy picks.map(pick => Size(pick % count)).first_items((count - 1) / 2)
+  healthy = List.filled_by(count, site => Size(site)).filter(site => not captives.has(site))
+  site = healthy[asked % healthy.size]
+
+  var assembly = Assembly(count)
+  assembly.run_for(100ms * start)
+  assembly.submit(site, 7)
+  assembly.run_censored(60s, captives, censorship)
+  expect assembly.orders()[site] == [7]
+}
