@@ -31,10 +31,14 @@
 - Requests that are sent close together may be committed in either order.
 - Site 1 leads at first. A leader sends a heartbeat every 0.5 s. Site 1 campaigns after 1.5 s without
   a leader, and each later site waits 0.3 s longer than the one before.
+- The sites also take turns of 5 s, starting with site 1. A site that has had a request waiting for
+  10 s campaigns in its turn, even if it hears from a leader. No other site can then take the lead
+  until that turn ends.
 - A majority is more than half of all the sites, so an even split commits nothing.
 - Liars share their keys, even across sites.
 - A run finishes when every honest server that isn't down for good has committed every request. It
   gives up once `--patience` has passed since the last commit, new request or change in a fault, and
   it stops at once if a rule breaks.
 - In a trace, a slot is one batch of requests, and ballot 2/3 is site 3's bid to lead in the second
-  round of elections.
+  round of elections. Once a site has used a turn, ballots name it, and a later turn outranks any
+  round.

@@ -106,6 +106,13 @@ test "a trace shows each certificate once, with who endorsed it" with scenarios 
   })
 }
 
+test "a trace names the turn of a ballot that has one" with scenarios {
+  with_tool(() => {
+    printed = run_command("--trace --sites 2 --requests 1 --cut 2@..11s").stdout
+    expect printed.contains("campaign for ballot 1/1\n") and printed.contains("/1 of turn 3\n")
+  })
+}
+
 test "a run that can't finish says how far it got, and isn't an error" with scenarios {
   with_tool(() => {
     stuck = run_command("--outage 2 --outage 3 --patience 2s")

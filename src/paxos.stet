@@ -10,8 +10,8 @@ part proofs/paxos
 import ./request { Request }
 import ./roster { SiteCount, SiteId }
 
-// One site's attempt to lead.
-pub data Ballot { number: Size, leader: SiteId }
+// One site's attempt to lead. A later `turn` outranks any number (see voter.stet).
+pub data Ballot { turn: Size = 0, number: Size, leader: SiteId }
 
 pub Ballot is Ordered
 

@@ -27,7 +27,10 @@ fn site_list(sites: [SiteId]) -> Text { sites.map(site => "{site + 1}").join(" "
 
 fn request_list(requests: [Request]) -> Text { requests.map(each => "#{each.number}").join(" ") }
 
-fn ballot_name(ballot: Ballot) -> Text { "ballot {ballot.number}/{ballot.leader + 1}" }
+fn ballot_name(ballot: Ballot) -> Text {
+  name = "ballot {ballot.number}/{ballot.leader + 1}"
+  if ballot.turn == 0 { name } else { "{name} of turn {ballot.turn}" }
+}
 
 fn describe(message: Message) -> Text {
   match message {

@@ -80,7 +80,7 @@ pub fn Server.act(edit self, now: Duration) -> List<Packet> {
   if @agreement.check_timer(now) and not @inbox.is_empty() { @tell_peers(:relay(@inbox.values())) }
 
   loop {
-    has_work = not @inbox.is_empty() or now >= @replica.site.voter.deadline
+    has_work = not @inbox.is_empty() or now >= @replica.site.voter.deadline()
     @agreement.advance(now, has_work, () => Step { time: now, inputs: @inbox.values() })
     if @agreement.number() == @replica.site.steps_taken { break }
     @take_steps()
@@ -91,7 +91,9 @@ pub fn Server.act(edit self, now: Duration) -> List<Packet> {
 }
 
 // When it next has to act, even if nothing arrives.
-pub fn Server.deadline(self) -> Duration { @agreement.deadline() else @replica.site.voter.deadline }
+pub fn Server.deadline(self) -> Duration {
+  @agreement.deadline() else @replica.site.voter.deadline()
+}
 
 fn Server.tell(edit self, seat: Seat, take message: Message) {
   @outbox.push(Packet { to: ServerId { site: @id().site, seat }, message })

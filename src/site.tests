@@ -41,9 +41,9 @@ test "a replayed dispatch doesn't put off an election" {
   input = certified(campaign(1), three_of_its_own)
   var site = Site(1, 3)
   _ = site.take_step(Step { time: 0s, inputs: [input] })
-  deadline = site.voter.deadline
+  deadline = site.voter.deadline()
   _ = site.take_step(Step { time: 1s, inputs: [input] })
-  expect site.voter.deadline == deadline
+  expect site.voter.deadline() == deadline
 }
 
 test "a step from the past doesn't bring on an election" {

@@ -15,6 +15,12 @@ const heartbeat_interval = 500ms
 const election_timeout = 1500ms
 const election_stagger = 300ms
 
+// Hearing from a leader doesn't show that it works. A liar whose site has a server down can keep
+// that site talking and stop it from listening. So the sites also take turns by the clock. In its
+// turn, a site with an overdue request campaigns whatever it hears, and no other can outbid it.
+const overdue_after = 10s
+const turn_length = 5s
+
 pub type Message =
   | forward(List<Request>)  // requests for the leader to propose
   // asks for a promise, and for the decisions from `slot` on
@@ -38,12 +44,12 @@ type Campaign {
 
 pub type Voter {
   pub readonly member: Member,
-  pub readonly deadline: Duration,  // When it next has to act, even if nothing arrives.
+  timer: Duration,  // When it next campaigns, or if it leads, sends a heartbeat.
   now: Duration = 0s,
   // The highest ballot that it has seen, whose leader it follows.
   highest: Ballot = paxos.no_ballot,
   campaign: Campaign? = none,
-  pending: Set<Request> = Set(),
+  pending: Map<Request, Duration> = Map(),  // When it learned of each, oldest first.
   committed: Set<Request> = Set(),
   outbox: List<Outgoing> = [],
 
@@ -65,7 +71,7 @@ pub type Voter {
   claim every decision in @member.log {
     every request in decision.proposal.batch { @committed.has(request) }
   }
-  claim every request in @pending { not @committed.has(request) }
+  claim every request, _ in @pending { not @committed.has(request) }
 
   // Its clock never goes back, whatever time a liar puts in a step.
   claim every method { @now >= old @now }
@@ -86,10 +92,38 @@ pub spec fn is_true_of(member: Member, message: Message) -> Bool {
 
 // The first site campaigns at once.
 pub fn Voter.new(site: SiteId, site_count: SiteCount) -> Voter {
-  Voter { member: Member(site, site_count), deadline: if site == 0 { 0s } else { patience(site) } }
+  Voter { member: Member(site, site_count), timer: if site == 0 { 0s } else { patience(site) } }
 }
 
 fn patience(site: SiteId) -> Duration { election_timeout + election_stagger * site }
+
+// Turns count from 1, so a ballot whose turn is 0 comes before them all.
+fn turn_at(time: Duration) -> Int { time / turn_length + 1 }
+
+fn Voter.holder_of(self, turn: Int) -> Int { (turn - 1) % @member.site_count }
+
+// When it next has to act, even if nothing arrives.
+pub fn Voter.deadline(self) -> Duration { min(@timer, @takeover_at() else @timer) }
+
+// The next time that it has both an overdue request and a turn that it hasn't used.
+fn Voter.takeover_at(self) -> Duration? {
+  if @pending.is_empty() { return none }
+  earliest = max(@now, @pending.value_at(0) + overdue_after)
+  unused = max(turn_at(earliest), @highest.turn + 1)
+  own = unused + (@member.site - @holder_of(unused)).floor_mod(@member.site_count)
+  max(earliest, turn_length * (own - 1))
+}
+
+// True if the message would let another site lead in a turn that's in use, before that turn ends.
+fn Voter.is_out_of_turn(self, message: Message) -> Bool {
+  ballot = match message {
+    :campaign(ballot, _) | :heartbeat(ballot, _) => ballot
+    :propose(proposal) => proposal.ballot
+    else => return false
+  }
+
+  ballot.turn >= turn_at(@now) and ballot.leader != @holder_of(ballot.turn)
+}
 
 // A step is `start_step`, any number of calls of `hear`, and then `finish_step`.
 pub fn Voter.start_step(edit self, time: Duration) { @now = max(@now, time) }
@@ -98,8 +132,9 @@ pub fn Voter.hear(edit self, from: SiteId, message: Message) {
   claim @heard == old @heard + [message]
 
   @heard = proof_only(@heard + [message])
+  if @is_out_of_turn(message) { return }
   match message {
-    :forward(requests) => @pending.extend(requests.filter(each => not @committed.has(each)))
+    :forward(requests) => for request in requests { _ = @add_pending(request) }
     :campaign(ballot, slot) => {
       @follow(ballot)
       if @member.promise(ballot) is some(promise) {
@@ -126,9 +161,14 @@ pub fn Voter.hear(edit self, from: SiteId, message: Message) {
 
 // Takes a request from a client.
 pub fn Voter.submit(edit self, request: Request) {
-  if @pending.has(request) or @committed.has(request) { return }
-  @pending.add(request)
-  @forward([request])
+  if @add_pending(request) { @forward([request]) }
+}
+
+// Returns true if the request is new.
+fn Voter.add_pending(edit self, request: Request) -> Bool {
+  if @pending.has(request) or @committed.has(request) { return false }
+  @pending[request] = @now
+  true
 }
 
 // Acts on what it has heard and on the time, and returns all that it has to say in this step.
@@ -136,12 +176,14 @@ pub fn Voter.finish_step(edit self) -> List<Outgoing> {
   claim every each in result { is_true_of(@member, each.message) }
   claim @heard == old @heard
 
-  if @take_office() { @deadline = @now }
-  if @now >= @deadline {
+  if @take_office() { @timer = @now }
+  if @takeover_at() == @now {
+    @start_campaign(turn_at(@now))
+  } else if @now >= @timer {
     if @campaign is some(campaign) and campaign.is_won {
       @send_heartbeat(campaign)
     } else {
-      @start_campaign()
+      @start_campaign(@highest.turn)
     }
   }
 
@@ -178,16 +220,16 @@ fn Voter.follow(edit self, ballot: Ballot) {
   if ballot < @highest { return }
   @highest = ballot
   @campaign = none
-  @deadline = @now + patience(@member.site)
+  @timer = @now + patience(@member.site)
 }
 
-fn Voter.start_campaign(edit self) {
-  ballot = Ballot { number: @highest.number + 1, leader: @member.site }
+fn Voter.start_campaign(edit self, turn: Size) {
+  ballot = Ballot { turn, number: @highest.number + 1, leader: @member.site }
   own = @member.promise(ballot)
     else panic("a voter promises nothing above the highest ballot it has seen")
   @highest = ballot
   @campaign = Campaign { ballot, promises: [own] }
-  @deadline = @now + patience(@member.site)
+  @timer = @now + patience(@member.site)
   @broadcast(:campaign(ballot, @member.log.size))
 }
 
@@ -197,7 +239,7 @@ fn Voter.send_heartbeat(edit self, campaign: Campaign) {
 
   @broadcast(:heartbeat(campaign.ballot, @member.log.size))
   if campaign.open is some(open) { @broadcast(:propose(open.proposal)) }
-  @deadline = @now + heartbeat_interval
+  @timer = @now + heartbeat_interval
 }
 
 // Returns true if its campaign has just been won.
@@ -234,7 +276,7 @@ fn Voter.commit(edit self, decision: Decision) -> Bool {
 
   if not @member.commit(decision) { return false }
   @committed.extend(decision.proposal.batch)
-  @pending.retain(request => not @committed.has(request))
+  @pending.retain((request, _) => not @committed.has(request))
   if edit @campaign is some(campaign) { campaign.open = none }
   true
 }

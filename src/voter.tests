@@ -4,6 +4,7 @@ type Assembly {
   now: Duration = 0s,
   in_flight: List<(SiteId, Outgoing)> = [],
   cut_off: List<SiteId> = [],  // These sites can only reach each other.
+  slow: List<SiteId> = [],     // The clocks of these sites run at half speed.
 }
 
 fn Assembly.new(count: SiteCount) -> Assembly {
@@ -15,7 +16,7 @@ fn Assembly.run_for(edit self, time: Duration) {
     arriving = replace(edit @in_flight, [])
     for site in 0..@voters.size {
       edit voter = @voters[site]
-      voter.start_step(@now)
+      voter.start_step(if @slow.has(site) { @now / 2 } else { @now })
       for (from, each) in arriving {
         if each.to == site and @cut_off.has(from) == @cut_off.has(site) {
           voter.hear(from, each.message)
@@ -131,8 +132,39 @@ test "after any cuts, every site ends with each request once, in one order" (
   expect orders[0].sorted() == submitted.keys().sorted()
 }
 
+// Takes a step in which it hears these messages from the first site, and returns what it says.
+fn Voter.step(edit self, time: Duration, messages: [Message] = []) -> List<Message> {
+  @start_step(time)
+  for message in messages { @hear(0, message) }
+  @finish_step().map(each => each.message)
+}
+
+test "a site with an overdue request campaigns once in its turn, though its leader is alive" {
+  // The second of three sites has turn 2 from 5s, turn 5 from 20s, and turn 8 from 35s.
+  (sent, due, turn) = each((0s, 20s, 5), (12s, 22s, 5), (15s, 35s, 8))
+  heartbeat = Message.heartbeat(Ballot { number: 1, leader: 0 }, 0)
+  var voter = Voter(1, 3)
+  for second in 0..due / 1s {
+    expect voter.step(1s * second, [heartbeat]).all(each => each is :forward(_))
+    if 1s * second == sent { voter.submit(Request.issue(7)) }
+  }
+
+  expect voter.deadline() == due
+  expect voter.step(due)
+    == List.filled(2, Message.campaign(Ballot { turn, number: 2, leader: 1 }, 0))
+  expect voter.step(due + 1s).is_empty()
+}
+
+test "once a site has used its turn, no other can outbid it until the turn ends" {
+  time = each(24999ms, 25s)
+  var voter = Voter(2, 3)
+  _ = voter.step(24s, [:campaign(Ballot { turn: 5, number: 2, leader: 1 }, 0)])
+  replies = voter.step(time, [:campaign(Ballot { turn: 5, number: 3, leader: 0 }, 0)])
+  expect replies.is_empty() == (time < 25s)
+}
+
 // A liar whose site has a server down can't make that site lie, but it decides which of the site's
-// messages get in or out, and when.
+// messages get in or out, and when. It can hold back the site's clock, too.
 type Kind = forward | campaign | promise | propose | accept | decided | heartbeat | fetch
 
 table kind_of(message: Message) -> Kind {
@@ -147,13 +179,26 @@ table kind_of(message: Message) -> Kind {
 }
 
 // Messages in `saved` go out only when a healthy site campaigns or proposes, to spoil its attempt.
-data Censorship { unheard: List<Kind>, unsent: List<Kind>, saved: List<Kind> }
+// If it `saves_time`, it holds back the clock so that the site can time out at such a moment.
+data Censorship { unheard: List<Kind>, unsent: List<Kind>, saved: List<Kind>, saves_time: Bool }
+
+// Has the site time out now, unless that would put its clock in the future.
+fn Assembly.hurry(edit self, site: SiteId) {
+  edit voter = @voters[site]
+  voter.start_step(min(voter.deadline(), @now))
+  for each in voter.finish_step() { @in_flight.push((site, each)) }
+}
 
 fn Assembly.run_censored(edit self, time: Duration, captives: [SiteId], censorship: Censorship) {
-  var held = List<(SiteId, Outgoing)>()
+  if censorship.saves_time { @slow = copy captives }
+  var held = List<(SiteId, Outgoing)>(), is_time_to_spoil = false
   for _ in 0..time / 100ms {
     @run_for(100ms)
-    var is_time_to_spoil = false
+    if is_time_to_spoil {
+      for site in copy @slow { @hurry(site) }
+    }
+
+    is_time_to_spoil = false
     for (from, each) in replace(edit @in_flight, []) {
       kind = kind_of(each.message)
       is_captive = captives.has(from)
@@ -187,4 +232,16 @@ test "whatever a minority of sites is let hear and say, a healthy site's request
   assembly.submit(site, 7)
   assembly.run_censored(60s, captives, censorship)
   expect assembly.orders()[site] == [7]
+}
+
+test "a leader that keeps its decisions to itself is replaced, even if it can outbid at will" {
+  censorship = each(
+    Censorship { unheard: [], unsent: [], saved: [:decided], saves_time: false },
+    Censorship { unheard: [], unsent: [:decided], saved: [], saves_time: true },
+  )
+
+  var assembly = Assembly(3)
+  assembly.submit(1, 7)
+  assembly.run_censored(21s, [0], censorship)
+  expect assembly.orders()[1] == [7]
 }

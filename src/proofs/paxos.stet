@@ -130,7 +130,7 @@ proof fn decision_stands(members: [Member], decision: Decision, later: Proposal)
     has_majority(decision, members.size)
   require was_proposed(members, later)
   require later.slot == decision.proposal.slot, later.ballot >= decision.proposal.ballot
-  decreases (later.ballot.number, later.ballot.leader)
+  decreases (later.ballot.turn, later.ballot.number, later.ballot.leader)
   claim later.batch == decision.proposal.batch
 
   if later.ballot == decision.proposal.ballot { return }
@@ -183,7 +183,7 @@ proof fn proposal_is_new(members: [Member], one: Member, proposal: Proposal) {
 
   require every decision in one.log { is_genuine(members, decision) }
   require was_proposed(members, proposal)
-  decreases (proposal.ballot.number, proposal.ballot.leader)
+  decreases (proposal.ballot.turn, proposal.ballot.number, proposal.ballot.leader)
   claim is_new(proposal.batch, one.log, proposal.slot)
 
   leader = members[proposal.ballot.leader]
