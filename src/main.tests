@@ -90,6 +90,14 @@ test "it exits with 1 if a rule breaks" with scenarios {
   })
 }
 
+test "it exits with 1 if forgers get a cut-off minority to commit" with scenarios {
+  with_tool(() => {
+    forgers = "--liar 1.1=forger --liar 1.2=forger --liar 1.3=forger"
+    ran = run_command("--sites 5 --cut 1,2 --requests 1 {forgers}")
+    expect ran.exit_code == 1 and ran.stdout.contains("A rule broke at")
+  })
+}
+
 const trace_with_forger = """
     time  sites  endorsed by  says
   0.002s  1 > 2  1.1 1.3 1.4  campaign for ballot 1/1
