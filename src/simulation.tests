@@ -295,3 +295,26 @@ test "whatever else goes wrong, a minority commits nothing that was sent after i
     )
   }
 }
+
+// The first `size` servers of a site are liars.
+data Gang { site: SiteIndex, size: GangSize, strategy: Strategy }
+type GangSize = Int where 0 <= it <= 4
+
+test "however many liars there are, a run that reports no broken rule has no minority's commit" (
+  minority: (SiteIndex, SiteIndex),
+  gang: Gang,
+  seed: Int,
+) {
+  set_time_limit(120s)
+  cut = Cut { sites: [minority.0, minority.1] }
+  liars = List.filled_by(gang.size, seat => liar(gang.site, seat, gang.strategy))
+  plan = Plan { sites: 5, requests: each(1, 2), liars, cuts: [cut], patience: 5s, seed }
+  outcome = run(plan)
+  if outcome.ending is :broken(_) {
+    expect gang.size > 1
+    return
+  }
+
+  expect outcome.servers.all(each => each.committed == 0 or not cut.sites.has(each.id.site))
+  expect outcome.order.all(each => not each.accepted_by.any(site => cut.sites.has(site)))
+}
