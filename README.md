@@ -106,5 +106,6 @@ end at each server's own order of requests, and don't cover the code that collec
 That no request is made up rests on the compiler's check that only the simulator can issue one.
 
 Every run also checks, as it goes, that a site's honest servers take the same steps, that all honest
-servers commit the same request at each position, and that no request is committed twice. That's what
-notices the harm that two liars in one site can do.
+servers commit the same request at each position, that no request is committed twice, and that a
+majority of sites really accepted each one. That's what notices the harm that two or more liars in
+one site can do.

@@ -1,5 +1,5 @@
 // Watches the honest servers from outside, and notices if they ever break a rule.
-import ./paxos { Decision }
+import ./paxos { Decision, Proposal }
 import ./request { Request }
 import ./roster { ServerId, SiteCount, SiteId }
 import ./site { Step }
@@ -12,6 +12,7 @@ pub type Breach =
   | different_steps(step: Size, one: ServerId, other: ServerId)
   | different_requests(position: Size, one: ServerId, other: ServerId)
   | committed_twice(Request)
+  | no_majority(Request, ServerId)
 
 pub Breach is Shown {
   fn text(self) -> Text {
@@ -21,24 +22,27 @@ pub Breach is Shown {
       :different_requests(position, one, other) =>
         "servers {one} and {other} committed different requests at position {position + 1}"
       :committed_twice(request) => "request {request.number} was committed twice"
+      :no_majority(request, server) => "server {server} committed request {request.number}, which no majority of sites had accepted"
     }
   }
 }
 
 // How much of one server's work has been checked.
-pub data Progress { steps: Size = 0, slots: Size = 0, requests: Size = 0 }
+pub data Progress { steps: Size = 0, acceptances: Size = 0, slots: Size = 0, requests: Size = 0 }
 
 pub type Audit {
   pub readonly order: List<Commit> = [],
   pub readonly last_commit_at: Duration = 0s,
+  site_count: SiteCount,
   committed: Set<Request> = Set(),
+  acceptors: Map<Proposal, Set<SiteId>> = Map(),  // The sites that really accepted each proposal.
   // Each site's steps, and who was first to take each.
   steps: List<List<(ServerId, Frozen<Step>)>>,
   progress: Map<ServerId, Progress> = Map(),
 }
 
 pub fn Audit.new(site_count: SiteCount) -> Audit {
-  Audit { steps: List.filled_by(site_count, _ => []) }
+  Audit { site_count, steps: List.filled_by(site_count, _ => []) }
 }
 
 pub fn Audit.is_committed(self, request: Request) -> Bool { @committed.has(request) }
@@ -60,8 +64,15 @@ pub fn Audit.check_step(edit self, server: ServerId, step: Frozen<Step>) {
   progress.steps += 1
 }
 
-// Checks the server's next decision.
+// Notes the next proposal that the server's copy of its site has accepted.
+pub fn Audit.note_acceptance(edit self, server: ServerId, proposal: Proposal) {
+  @acceptors.get_or_insert(proposal, Set()).add(server.site)
+  @progress.get_or_insert(server, Progress {}).acceptances += 1
+}
+
+// Checks the server's next decision. Enough liars can forge its list of acceptances.
 pub fn Audit.check_decision(edit self, server: ServerId, decision: Decision, now: Duration) {
+  acceptors = @acceptors.get_or_insert(decision.proposal, Set())
   edit progress = @progress.get_or_insert(server, Progress {})
   for request in decision.proposal.batch {
     if @order.get(progress.requests) is some(first) {
@@ -70,8 +81,10 @@ pub fn Audit.check_decision(edit self, server: ServerId, decision: Decision, now
       }
     } else {
       if not @committed.add(request) { fail Breach.committed_twice(request) }
-      accepted_by = decision.acceptances.map(each => each.site).sorted()
-      @order.push(Commit { request, server, at: now, accepted_by })
+      if acceptors.size * 2 <= @site_count { fail Breach.no_majority(request, server) }
+      named = decision.acceptances.map(each => each.site)
+      accepted_by = if named.all(site => acceptors.has(site)) { named } else { acceptors.keys() }
+      @order.push(Commit { request, server, at: now, accepted_by: accepted_by.sorted() })
     }
 
     progress.requests += 1

@@ -15,10 +15,20 @@ fn decision(numbers: [Size]) -> Decision {
   }
 }
 
+// An audit of two sites, which have both accepted each of these batches.
+fn audit_after(batches: [List<Size>]) -> Audit {
+  var audit = Audit(2)
+  for batch in batches {
+    for server in [one, distant] { audit.note_acceptance(server, decision(batch).proposal) }
+  }
+
+  audit
+}
+
 fn step_at(time: Duration) -> Frozen<Step> { Frozen.of(Step { time, inputs: [] }) }
 
 test "it notices different requests at one position" {
-  var audit = Audit(2)
+  var audit = audit_after([[7, 8], [7], [9]])
   audit.check_decision(one, decision([7, 8]), 1s)
   audit.check_decision(distant, decision([7]), 2s)
   expect audit.order.map(each => (each.request.number, each.at)) == [(7, 1s), (8, 1s)]
@@ -26,9 +36,25 @@ test "it notices different requests at one position" {
 }
 
 test "it notices a request that's committed twice" {
-  var audit = Audit(2)
+  var audit = audit_after([[7], [8, 7]])
   audit.check_decision(one, decision([7]), 1s)
   expect audit.check_decision(one, decision([8, 7]), 2s) fails :committed_twice(_)
+}
+
+test "it notices a commit that only half of the sites have accepted" {
+  var audit = Audit(2)
+  for server in [one, peer] { audit.note_acceptance(server, decision([7]).proposal) }
+  audit.note_acceptance(distant, decision([8]).proposal)
+  expect audit.check_decision(one, decision([7]), 1s) fails :no_majority(_, _)
+  expect audit.order.is_empty()
+}
+
+test "it lists the sites that really accepted a request, if the decision names others" {
+  var audit = audit_after([[7]]), stranger = Member(2, 3)
+  real = decision([7])
+  forged = stranger.accept(real.proposal) else panic("not accepted")
+  audit.check_decision(one, Decision { ..real, acceptances: [forged] }, 1s)
+  expect audit.order is [only] and only.accepted_by == [0, 1]
 }
 
 test "it notices different steps within a site" {

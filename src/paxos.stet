@@ -80,9 +80,9 @@ pub type Member {
   vote: Proposal? = none,        // The last proposal that it accepted for the slot after the log.
   proposed: Ballot = no_ballot,  // The last ballot in which it proposed something for that slot.
 
-  // All that it has ever said.
+  // All that it has ever said. The audit reads what it has accepted.
   pub readonly promises: ProofOnly<List<Promise>> = proof_only([]),
-  pub readonly accepted: ProofOnly<List<Proposal>> = proof_only([]),
+  pub readonly accepted: List<Proposal> = [],
   pub readonly bids: ProofOnly<List<Bid>> = proof_only([]),
 }
   // A minority of sites commits nothing.
@@ -203,7 +203,7 @@ pub fn Member.accept(edit self, proposal: Proposal) -> Acceptance? {
   if proposal.ballot < @promised or proposal.slot != @log.size { return none }
   @promised = proposal.ballot
   @vote = proposal
-  @accepted = proof_only(@accepted + [proposal])
+  @accepted.push(proposal)
   Acceptance { site: @site, ballot: proposal.ballot, slot: proposal.slot }
 }
 

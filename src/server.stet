@@ -2,7 +2,7 @@
 // endorses what its site has to say.
 import ./agreement { Agreement }
 import ./endorsement { Certificate, Endorsement, Key, Tally }
-import ./paxos { Decision }
+import ./paxos { Decision, Proposal }
 import ./replica { Replica }
 import ./request { Request }
 import ./roster { Seat, ServerId, SiteCount, SiteId, seats }
@@ -55,6 +55,9 @@ pub fn Server.id(self) -> ServerId { @replica.key.owner }
 
 // What it has committed. Its order of requests is these batches, one after another.
 pub fn Server.decisions(self) -> [Decision] { @replica.site.voter.member.log }
+
+// The proposals that its copy of the site has accepted.
+pub fn Server.accepted(self) -> [Proposal] { @replica.site.voter.member.accepted }
 
 // Takes a request from a client. Call `act` afterward.
 pub fn Server.submit(edit self, request: Request) { _ = @admit(:request(request)) }

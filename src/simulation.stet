@@ -179,6 +179,12 @@ fn Simulation.act(edit self, id: ServerId) {
   if @plan.is_down(id, @now) { return }
   edit node = @nodes[index_of(id)]
   var packets = node.server.act(@now)
+
+  // A liar's Server counts here too. It's true to its site, and the honest ones may lag behind.
+  for each in node.server.accepted()[@audit.progress_of(id).acceptances..] {
+    @audit.note_acceptance(id, each)
+  }
+
   if edit node.liar is some(liar) {
     packets = liar.distort(node.server, packets)
   } else {
