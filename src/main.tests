@@ -115,6 +115,14 @@ test "a trace shows each certificate once, with who endorsed it" with scenarios 
   })
 }
 
+test "a trace shows a true certificate even if only a liar carries it" with scenarios {
+  with_tool(() => {
+    options = "--trace --sites 2 --requests 1 --liar 1.1=two-faced --outage 1.2 --seed 2"
+    printed = run_command(options).stdout
+    expect printed.contains("campaign for ballot 1/1") and printed.contains("propose #1 for slot 1")
+  })
+}
+
 test "a trace names the turn of a ballot that has one" with scenarios {
   with_tool(() => {
     printed = run_command("--trace --sites 2 --requests 1 --cut 2@..11s").stdout
