@@ -318,3 +318,26 @@ test "however many liars there are, a run that reports no broken rule has no min
   expect outcome.servers.all(each => each.committed == 0 or not cut.sites.has(each.id.site))
   expect outcome.order.all(each => not each.accepted_by.any(site => cut.sites.has(site)))
 }
+
+test "a trace has every dispatch that a site acts on, and none without a true certificate" (
+  gang: Gang,
+  faults: List<Fault>,
+  seed: Int,
+) {
+  set_time_limit(120s)
+  base = plan_with(3, faults, seed)
+  liars = List.filled_by(gang.size, seat => liar(gang.site % 3, seat, gang.strategy))
+    + base.liars.filter(each => each.server.site != gang.site % 3)
+  var simulation = Simulation(Plan { ..base, requests: 3, liars, patience: 2s, trace: true })
+  ending = simulation.run_to_end() catch breach { Ending.broken(breach) }
+
+  traced = simulation.outcome(ending).departures.map(each => each.certificate)
+  expect traced.all(each => each.is_from(each.statement.from))
+  for node in simulation.nodes {
+    for input in node.server.agreement.endorser.log.flat_map(each => each.statement.step.inputs) {
+      if input is :dispatch(certificate) and node.server.replica.site.is_genuine(input) {
+        expect traced.any(each => each.statement == certificate.statement)
+      }
+    }
+  }
+}
