@@ -39,6 +39,7 @@
 - A run finishes when every honest server that isn't down for good has committed every request. It
   gives up once `--patience` has passed since the last commit, new request or change in a fault, and
   it stops at once if a rule breaks.
+- A trace shows each true certificate when any server first sends it, and no forged one.
 - In a trace, a slot is one batch of requests, and ballot 2/3 is site 3's bid to lead in the second
   round of elections. Once a site has used a turn, ballots name it, and a later turn outranks any
   round.

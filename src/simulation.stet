@@ -8,7 +8,7 @@ import ./network { Network, Traffic }
 import ./plan { Plan }
 import ./request { Request }
 import ./roster { ServerId, SiteId, seats, servers_per_site }
-import ./server { Packet, Server }
+import ./server { Message, Packet, Server }
 import ./site { Dispatch }
 
 // A client whose request isn't committed in this time tries the next site.
@@ -19,7 +19,7 @@ pub type Ending = finished | stalled | broken(Breach)
 // How one server stood at the end.
 pub data Standing { id: ServerId, committed: Size, is_down: Bool, liar: Strategy? }
 
-// The first time that an honest server sent a dispatch to another site.
+// The first time that any server, even a liar, sent a dispatch with a true certificate.
 pub data Departure { at: Duration, certificate: Certificate<Frozen<Dispatch>> }
 
 pub data Outcome {
@@ -58,7 +58,7 @@ type Simulation {
   now: Duration = 0s,
   queue: Heap<Scheduled> = Heap(),
   scheduled: Size = 0,
-  departures: Map<(SiteId, SiteId, Size), Departure> = Map(),
+  departures: Map<Dispatch, Departure> = Map(),
   nodes_done: Size = 0,  // The run no longer waits for any node before this one.
 }
 
@@ -191,18 +191,27 @@ fn Simulation.act(edit self, id: ServerId) {
     inspect(edit @audit, node.server, @now)
   }
 
-  is_traced = @plan.trace and node.liar is none
   @set_alarm(id, node.server.deadline())
   for packet in take packets {
-    if is_traced and packet.message is :carry(certificate) { @note_departure(certificate) }
+    if @plan.trace { @note_departures(packet.message) }
     if @network.send(id, packet.to, @now) is some(at) { @schedule(at, :arrival(id, packet)) }
   }
 }
 
+// Liars with three of a site's keys needn't carry a certificate. They can slip it into an offer.
+fn Simulation.note_departures(edit self, message: Message) {
+  if message is :carry(certificate) { @note_departure(certificate) }
+  :agreement(:offer(offer)) = message else return
+  for input in offer.step.inputs {
+    if input is :dispatch(certificate) { @note_departure(certificate) }
+  }
+}
+
 fn Simulation.note_departure(edit self, certificate: Certificate<Frozen<Dispatch>>) {
-  dispatch = certificate.statement
-  id = (dispatch.from, dispatch.to, dispatch.step)
-  if not @departures.has(id) { @departures[id] = Departure { at: @now, certificate } }
+  dispatch = certificate.statement.value
+  if certificate.is_from(dispatch.from) and not @departures.has(dispatch) {
+    @departures[dispatch] = Departure { at: @now, certificate }
+  }
 }
 
 // Shows the audit whatever the server has done since it last looked.

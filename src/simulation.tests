@@ -193,7 +193,7 @@ test "heavy loss is survived even when every vote is needed" {
 }
 
 // True if the message brings an input, or offers a step that has one.
-fn brings_input(message: server.Message) -> Bool {
+fn brings_input(message: Message) -> Bool {
   match message {
     :carry(_) | :relay(_) => true
     :agreement(:offer(offer)) => offer.step.inputs.any(input => input is :dispatch(_))
@@ -340,4 +340,10 @@ test "a trace has every dispatch that a site acts on, and none without a true ce
       }
     }
   }
+}
+
+test "a trace has a true certificate that liars only slip into an offer" {
+  liars = List.filled_by(3, seat => liar(0, seat, :forger))
+  outcome = run(Plan { sites: 1, requests: 1, liars, trace: true })
+  expect outcome.departures is [first, ..] and first.certificate.statement.messages is [:decided(_)]
 }
