@@ -107,5 +107,5 @@ That no request is made up rests on the compiler's check that only the simulator
 
 Every run also checks, as it goes, that a site's honest servers take the same steps, that all honest
 servers commit the same request at each position, that no request is committed twice, and that a
-majority of sites really accepted each one. That's what notices the harm that two or more liars in
+majority of sites really accepted each commit. That's what notices the harm that two or more liars in
 one site can do.

@@ -22,7 +22,8 @@ pub Breach is Shown {
       :different_requests(position, one, other) =>
         "servers {one} and {other} committed different requests at position {position + 1}"
       :committed_twice(request) => "request {request.number} was committed twice"
-      :no_majority(request, server) => "server {server} committed request {request.number}, which no majority of sites had accepted"
+      :no_majority(request, server) =>
+        "server {server} committed request {request.number} on a forged majority"
     }
   }
 }
@@ -75,13 +76,13 @@ pub fn Audit.check_decision(edit self, server: ServerId, decision: Decision, now
   acceptors = @acceptors.get_or_insert(decision.proposal, Set())
   edit progress = @progress.get_or_insert(server, Progress {})
   for request in decision.proposal.batch {
+    if acceptors.size * 2 <= @site_count { fail Breach.no_majority(request, server) }
     if @order.get(progress.requests) is some(first) {
       if first.request != request {
         fail Breach.different_requests(progress.requests, first.server, server)
       }
     } else {
       if not @committed.add(request) { fail Breach.committed_twice(request) }
-      if acceptors.size * 2 <= @site_count { fail Breach.no_majority(request, server) }
       named = decision.acceptances.map(each => each.site)
       accepted_by = if named.all(site => acceptors.has(site)) { named } else { acceptors.keys() }
       @order.push(Commit { request, server, at: now, accepted_by: accepted_by.sorted() })

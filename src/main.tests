@@ -95,7 +95,7 @@ test "it exits with 1 if forgers get a cut-off minority to commit" with scenario
     forgers = "--liar 1.1=forger --liar 1.2=forger --liar 1.3=forger"
     ran = run_command("--sites 5 --cut 1,2 --requests 1 {forgers}")
     expect ran.exit_code == 1 and ran.stdout.starts_with("No request was committed.\n")
-    expect ran.stdout.ends_with("committed request 1, which no majority of sites had accepted.\n")
+    expect ran.stdout.ends_with("committed request 1 on a forged majority.\n")
   })
 }
 

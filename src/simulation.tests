@@ -319,6 +319,13 @@ test "however many liars there are, a run that reports no broken rule has no min
   expect outcome.order.all(each => not each.accepted_by.any(site => cut.sites.has(site)))
 }
 
+test "a forged commit is reported even if the majority has committed the same request" {
+  liars = List.filled_by(4, seat => liar(0, seat, :erratic))
+  outcome = run(Plan { sites: 5, requests: 1, liars, cuts: [Cut { sites: [0, 4] }], seed: 3 })
+  expect numbers(outcome) == [1]
+  expect outcome.ending is :broken(:no_majority(_, ServerId { site: 4, .. }))
+}
+
 test "a trace has every dispatch that a site acts on, and none without a true certificate" (
   gang: Gang,
   faults: List<Fault>,
