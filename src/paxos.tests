@@ -67,3 +67,12 @@ test "a leader can't count a site that has committed more than it has" {
   expect all[1].commit(decision)
   expect propose(edit all, third, [1, 2], 9) is none
 }
+
+test "counting a majority doesn't take the square of the number of sites" {
+  set_time_limit(20s)
+  var all = members(300_000)
+  asked = List.filled_by(150_001, site => Size(site))
+  proposal = propose(edit all, first, asked, 7) else panic("not elected")
+  decision = offer(edit all, proposal, asked)
+  expect all[0].commit(decision)
+}
