@@ -52,8 +52,8 @@ may be left out. `--help` lists every option. The same options always give the s
 
 It exits with 0 if no rule broke, even if faults kept requests from being committed. It exits with 1
 if a rule broke, 2 for a bad option, and 3 if the output couldn't be written. There's no limit on a
-run's size but memory, and running out of that exits with 102. 100,000 requests take about 20 seconds,
-and 1,000 sites about 5.
+run's size but memory, and running out of that exits with 102. 100,000 requests take under a minute
+and 2 GB. 1,000 sites take about 3 seconds and 1 GB, and both grow with the square of the sites.
 
 ## How it's put together
 | | The rules that keep it safe | When to use them |

@@ -42,12 +42,12 @@ pub type Acceptance {
 // A proposal, with the evidence that lets any site commit it.
 pub data Decision { proposal: Proposal, acceptances: List<Acceptance> }
 
-pub fn Decision.is_accepted_by(self, site: SiteId) -> Bool {
-  claim result == has_accepted(self, site)
+fn Decision.acceptors(self) -> Set<SiteId> {
+  claim every site: SiteId { result.has(site) == has_accepted(self, site) }
 
-  @acceptances.any(
-    each => each.site == site and each.ballot == @proposal.ballot and each.slot == @proposal.slot
-  )
+  matching =
+    @acceptances.filter(each => each.ballot == @proposal.ballot and each.slot == @proposal.slot)
+  Set.of(matching.map(each => each.site))
 }
 
 pub spec fn has_accepted(decision: Decision, site: Int) -> Bool {
@@ -62,10 +62,10 @@ pub spec fn has_majority(decision: Decision, site_count: Int) -> Bool {
   range_list(0, site_count).count(site => has_accepted(decision, site)) * 2 > site_count
 }
 
-inline fn is_majority(site_count: SiteCount, is_in_favor: fn(SiteId) -> Bool) -> Bool {
+inline fn is_majority(site_count: SiteCount, sites: Set<SiteId>) -> Bool {
   var in_favor = 0
   for site in 0..site_count {
-    if is_in_favor(site) { in_favor += 1 }
+    if sites.has(site) { in_favor += 1 }
   }
 
   in_favor * 2 > site_count
@@ -146,12 +146,13 @@ pub fn Member.promise(edit self, ballot: Ballot) -> Promise? {
 pub fn Member.is_elected(self, ballot: Ballot, promises: [Promise]) -> Bool {
   claim result == has_mandate(promises, ballot, @log.size, @site_count)
 
-  is_majority(
-    @site_count,
-    site => promises.any(
-      each => each.site == site and each.ballot == ballot and each.slot <= @log.size
-    ),
-  )
+  usable = promises.filter(each => each.ballot == ballot and each.slot <= @log.size)
+  sites = Set.of(usable.map(each => each.site))
+  prove every site: SiteId {
+    sites.has(site) == has_promised(promises, ballot, @log.size, site)
+  }
+
+  is_majority(@site_count, sites)
 }
 
 // Proposes a batch for the next slot, at most once in each ballot. If an earlier ballot may have
@@ -214,7 +215,7 @@ pub fn Member.commit(edit self, decision: Decision) -> Bool {
   claim @log == if result { old @log + [decision] } else { old @log }
 
   if decision.proposal.slot != @log.size { return false }
-  if not is_majority(@site_count, site => decision.is_accepted_by(site)) { return false }
+  if not is_majority(@site_count, decision.acceptors()) { return false }
   @log.push(decision)
   @vote = none
   @proposed = no_ballot

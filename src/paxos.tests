@@ -69,7 +69,6 @@ test "a leader can't count a site that has committed more than it has" {
 }
 
 test "counting a majority doesn't take the square of the number of sites" {
-  set_time_limit(20s)
   var all = members(300_000)
   asked = List.filled_by(150_001, site => Size(site))
   proposal = propose(edit all, first, asked, 7) else panic("not elected")
