@@ -75,11 +75,11 @@ liar in each, whatever the liars send and whatever is lost, repeated or reordere
 - A site votes as one. If a dispatch has its site's certificate, each honest server there endorses
   that same dispatch when it takes that step, and no other for that step and destination.
 
-They take two things as given (`Run.is_unforged`). Each honest server has a key of its own site, and
-knows how many sites there are. And endorsements can't be forged: one from an honest server exists
-only after that server has made it. The compiler backs that up, by checking that only the simulator
-hands out keys, and that honest code endorses only in the three methods that keep a record of it. That
-the simulator meets these two conditions isn't itself proved.
+They rest on two conditions (`Run.is_unforged`). One is that each honest server has a key of its own
+site and knows how many sites there are, which is proved of the simulator. The other is taken as given:
+endorsements can't be forged, so one from an honest server exists only after that server has made it.
+The compiler backs that up, by checking that only the simulator hands out keys, and that honest code
+endorses only in the three methods that keep a record of it.
 
 These hold however many liars there are:
 - A site's voter hears another site's message only from a certificate with three distinct

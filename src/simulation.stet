@@ -61,6 +61,11 @@ type Simulation {
   departures: Map<Dispatch, Departure> = Map(),
   nodes_done: Size = 0,  // The run no longer waits for any node before this one.
 }
+  // Each server has its own key, and knows how many sites there are, as safety.stet requires.
+  claim every at, node in @nodes {
+    index_of(node.server.id()) == at
+      and node.server.replica.site.voter.member.site_count == @plan.sites
+  }
 
 pub fn run(plan: Plan) -> Outcome {
   var simulation = Simulation(plan)
@@ -74,7 +79,13 @@ fn Simulation.new(plan: Plan) -> Simulation {
   var simulation = Simulation { plan, nodes: [], network: Network(plan), audit: Audit(plan.sites) }
 
   for site in 0..plan.sites {
-    for seat in seats {
+    invariant simulation.nodes.size == site * servers_per_site
+      and simulation.plan.sites == plan.sites
+
+    for seat in 0..servers_per_site {
+      invariant simulation.nodes.size == site * servers_per_site + seat
+        and simulation.plan.sites == plan.sites
+
       id = ServerId { site, seat }
       simulation.nodes.push(Node { server: Server(Key.issue(id), plan.sites) })
       simulation.set_alarm(id, 0s)
