@@ -6,7 +6,12 @@
 - **Does a server forget anything in an outage?** We say no: it hears nothing and does nothing, and
   comes back as it was, as if it kept its state on disk. One that forgot would count as a liar.
 - **What about two liars in one site?** The spec promises nothing. The simulator runs it anyway, and
-  reports any rule that breaks.
+  reports any safety rule that breaks.
+- **What about a liar and a stopped server in one site?** We count that site as lost, so the others
+  have to carry on (rule 6). The liar can still delay each request by 10 s and the wait for a healthy
+  site's turn. A shorter wait would unseat more leaders that are only slow.
+- **Should `--patience` grow with the number of sites?** It doesn't. With the first 16 of 35 sites
+  down, a client needs 32 s to reach a live site, so a run of one request gives up first.
 
 ## Rules that must always hold
 1. A site's message counts only with three distinct endorsements from its own servers.

@@ -98,7 +98,8 @@ end at each server's own order of requests, and don't cover the code that collec
 
 ## What's only tested
 - That anything is committed at all, and each request in the end. Servers that did nothing would keep
-  every rule above.
+  every rule above. The tests include a liar that controls what its site hears and says, as it can
+  when another of that site's servers is down. None of the command's own liars does that.
 - That a minority which is cut off commits no request that was sent afterward.
 - That a server which is down does nothing, and misses its clients' requests.
 - The rest of the simulator: its clients, its liars, its timing, its counts and the report.
