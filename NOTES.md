@@ -1,17 +1,10 @@
 # Notes
 
 ## Open questions about the spec
-- **Does "commits nothing new" let a minority learn of old decisions?** We say yes. A request that a
-  majority accepted before a cut may still reach a cut-off site's order, since it isn't new.
-- **Does a server forget anything in an outage?** We say no: it hears nothing and does nothing, and
-  comes back as it was, as if it kept its state on disk. One that forgot would count as a liar.
-- **What about two liars in one site?** The spec promises nothing. The simulator runs it anyway, and
-  reports any safety rule that breaks.
-- **What about a liar and a stopped server in one site?** We count that site as lost, so the others
-  have to carry on (rule 6). The liar can still delay each request by 10 s and the wait for a healthy
-  site's turn. A shorter wait would unseat more leaders that are only slow.
-- **Should `--patience` grow with the number of sites?** It doesn't. With the first 16 of 35 sites
-  down, a client needs 32 s to reach a live site, so a run of one request gives up first.
+- **Is an answer wrong if its request isn't committed yet?** We say yes, even if it's a lucky guess.
+  Only three liars in a site can get one believed. But they may also just be quicker than any honest
+  server, so if a majority has accepted the request, the answer is judged when an honest server
+  commits it. It's wrong if the run gives up first.
 
 ## Rules that must always hold
 1. A site's message counts only with three distinct endorsements from its own servers.
@@ -21,17 +14,38 @@
 5. No request is committed twice, and none is made up.
 6. Every request is committed in the end, while a majority of sites can reach each other and each
    of those has three honest servers running.
+7. With at most one liar per site, a client believes only the answer that the committed order gives
+   its request, whatever liars send it.
+8. A request that's sent after another was answered sees that one's effect.
+9. A client is answered in the end if it can reach a majority of sites that can reach each other,
+   each with three honest servers running.
 
 ## Other rules
+- A request that a majority accepted before a cut may still reach a cut-off site's order, since it
+  isn't new.
+- A server forgets nothing in an outage. It hears nothing and does nothing, and comes back as it was.
+- Two or more liars in one site are allowed, and the run reports any safety rule that breaks.
+- A site with a liar and a stopped server counts as lost, so the others have to carry on (rule 6). The
+  liar can still delay each request by 10 s and the wait for a healthy site's turn.
+- `--patience` doesn't grow with the number of sites, so a run may give up before a client has worked
+  its way round to a live site.
 - A message takes 0.1 to 1 ms within a site, and 40 to 60 ms between sites. All clocks agree.
 - A message is lost if a cut stands in its way when it leaves or when it arrives, or if its server is
   down when it arrives. A fault that comes and goes in between doesn't touch it.
 - A server always knows which server a message came from.
-- The counts are of messages from one server to another, including the liars' and those that are
-  lost. A client's messages aren't counted, and are never lost or cut off.
+- The counts include the liars' messages and those that are lost. Without `--clients`, a client's
+  messages aren't counted, and are never lost or cut off.
 - Each certificate is sent over the slow link up to three times, by servers 1, 2 and 3.
-- Clients send their requests to each site in turn, starting at time 0. A client tries the next site
-  every 2 s until some honest server has committed its request.
+- Without `--clients`, requests go to each site in turn, starting at time 0. A client tries the next
+  site every 2 s until some honest server has committed its request.
+- In a file of clients, any spaces or tabs may surround a word, or come before a comment's `#`. TIME
+  is written as in the options, and can't be negative. A file with no requests is a run with none.
+- A server answers only if the client asked that server, as soon as it has carried the request out.
+  It answers again each time that it's asked again.
+- A client keeps each site's endorsements until it's answered, so the three may come from different
+  tries. An answer to an earlier request counts for nothing.
+- A forger sends a false answer as soon as it's asked, under every liar's key. A two-faced server
+  falsifies half of its answers. A staller sends a client the answer that it last held back from it.
 - The order shows when an honest server first committed each request.
 - Requests that are sent close together may be committed in either order.
 - Site 1 leads at first. A leader sends a heartbeat every 0.5 s. Site 1 campaigns after 1.5 s without
@@ -41,9 +55,10 @@
   until that turn ends.
 - A majority is more than half of all the sites, so an even split commits nothing.
 - Liars share their keys, even across sites.
-- A run finishes when every honest server that isn't down for good has committed every request. It
-  gives up once `--patience` has passed since the last commit, new request or change in a fault, and
-  it stops at once if a rule breaks.
+- A run finishes when every honest server that isn't down for good has committed every request, and
+  with `--clients`, each is answered. It gives up once `--patience` has passed since the last commit,
+  believed answer or change in a fault, and the latest time that a request is due. It stops at once if
+  a rule breaks.
 - A trace shows each true certificate when any server first sends it, and no forged one.
 - In a trace, a slot is one batch of requests, and ballot 2/3 is site 3's bid to lead in the second
   round of elections. Once a site has used a turn, ballots name it, and a later turn outranks any
