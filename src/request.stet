@@ -1,6 +1,15 @@
-// A client's request. Its field can only be set here, which stands in for the client's signature: a
-// liar can repeat, reorder or hide a request, but can't make one up.
+// A client's request. Its fields can only be set here, which stands in for the client's signature:
+// a liar can repeat, reorder or hide a request, but can't make one up or change it.
 
-pub type Request { pub readonly number: Size }
+pub type Action = book | cancel | who
 
-pub fn Request.issue(number: Size) -> Request { Request { number } }
+pub data Operation { client: Text, action: Action, appointment: Text }
+
+pub type Request {
+  pub readonly number: Size,
+  pub readonly operation: Frozen<Operation>?,  // A generated request has none, and gets no answer.
+}
+
+pub fn Request.issue(number: Size, take operation: Frozen<Operation>? = none) -> Request {
+  Request { number, operation }
+}
