@@ -5,8 +5,9 @@ limits src/main.stet
   // These make endorsements and requests unforgeable: only the simulator hands them out.
   only src/simulation may use src/endorsement.Key.issue, src/request.Request.issue
 
-  // An honest server's votes all go through its Endorser, and its dispatches through its Replica.
-  only src/endorser, src/replica, src/liar, src/counterfeit may use src/endorsement.Key.endorse
+  // An honest server's votes all go through its Endorser, its dispatches through its Replica, and
+  // its answers through its Clerk.
+  only src/endorser, src/replica, src/clerk, src/liar, src/counterfeit may use src/endorsement.Key.endorse
 
   // A voter hears another site only through the check of its certificate.
   only src/site may use src/voter.Voter.hear

@@ -1,6 +1,7 @@
 // The command: it reads a plan from its options, runs it, and prints the report.
 import cli
 import io
+import ./clerk { Clerk }
 import ./endorsement { Key }
 import ./endorser { Endorser }
 import ./liar { Liar }
@@ -9,12 +10,13 @@ import ./replica { Replica }
 import ./report
 import ./simulation
 
-// The proofs reason from each honest server's record of what it has endorsed. These three methods
+// The proofs reason from each honest server's record of what it has endorsed. These four methods
 // keep that record, and nothing else but a liar endorses anything.
 claim never uses Key.endorse except [
   Endorser.prepare,
   Endorser.confirm,
   Replica.take_step,
+  Clerk.serve,
   Liar.overhear,
   Liar.distort,
 ]

@@ -1,6 +1,8 @@
 // An honest server. It collects inputs, agrees on steps with its peers, takes those steps, and
-// endorses what its site has to say.
+// endorses what its site has to say, to other sites and to clients.
 import ./agreement { Agreement }
+import ./clerk { Clerk }
+import ./diary { Reply }
 import ./endorsement { Certificate, Endorsement, Key, Tally }
 import ./paxos { Decision, Proposal }
 import ./replica { Replica }
@@ -23,6 +25,7 @@ pub data Packet { to: ServerId, message: Message }
 pub type Server {
   pub readonly replica: Replica,
   pub readonly agreement: Agreement,
+  pub readonly clerk: Clerk,
   pub readonly forgeries_refused: Size = 0,
   inbox: Map<InputId, Input> = Map(),  // Genuine inputs that no step has included yet.
 
@@ -48,7 +51,7 @@ pub type Server {
   claim every id, input in @inbox { id == input.id() and is_valid_for(input, @replica.site.id) }
 
 pub fn Server.new(key: Key, site_count: SiteCount) -> Server {
-  Server { replica: Replica(key, site_count), agreement: Agreement(key) }
+  Server { replica: Replica(key, site_count), agreement: Agreement(key), clerk: Clerk(key) }
 }
 
 pub fn Server.id(self) -> ServerId { @replica.key.owner }
@@ -60,7 +63,10 @@ pub fn Server.decisions(self) -> [Decision] { @replica.site.voter.member.log }
 pub fn Server.accepted(self) -> [Proposal] { @replica.site.voter.member.accepted }
 
 // Takes a request from a client. Call `act` afterward.
-pub fn Server.submit(edit self, request: Request) { _ = @admit(:request(request)) }
+pub fn Server.submit(edit self, request: Request) {
+  @clerk.ask(request)
+  _ = @admit(:request(request))
+}
 
 // Takes a message, whose sender the network vouches for. Call `act` afterward.
 pub fn Server.hear(edit self, from: ServerId, message: Message) {
@@ -91,6 +97,11 @@ pub fn Server.act(edit self, now: Duration) -> List<Packet> {
 
   for each in @agreement.take_outbox() { @tell(each.to, :agreement(each.message)) }
   replace(edit @outbox, [])
+}
+
+// Returns the answers to send, each to its request's client. Call it after `act`.
+pub fn Server.answer(edit self) -> List<Endorsement<Reply>> {
+  @clerk.serve(@replica.site.voter.member.log)
 }
 
 // When it next has to act, even if nothing arrives.

@@ -1,3 +1,5 @@
+import ./request { Action, Operation }
+
 // Two sites, whose packets all take one millisecond.
 type Pair {
   servers: List<Server>,
@@ -106,4 +108,45 @@ test "another site's server has no say in a local round" {
   }
 
   expect server.act(0s).is_empty()
+}
+
+fn by_ann(number: Size, action: Action) -> Request {
+  Request.issue(number, Frozen.of(Operation { client: "ann", action, appointment: "mon" }))
+}
+
+fn Pair.answers(edit self) -> List<Text> {
+  var answers = List<Text>()
+  for edit server in @servers {
+    for each in server.answer() {
+      answers.push("{each.signer} #{each.statement.request.number} {each.statement.answer}")
+    }
+  }
+
+  answers
+}
+
+test "a server that was asked answers once, and not until the request is committed" {
+  var pair = Pair()
+  for at in [0, 0, 6] { pair.servers[at].submit(by_ann(1, :book)) }
+  pair.run_for(3ms)
+  expect pair.answers().is_empty()
+  pair.run_for(1s)
+  expect pair.answers() == ["1.1 #1 booked", "2.3 #1 booked"]
+  expect pair.answers().is_empty()
+}
+
+test "a request that's sent again is carried out once, and any site gives its original answer" {
+  var pair = Pair()
+  for request in [by_ann(1, :book), by_ann(2, :cancel)] {
+    pair.servers[0].submit(request)
+    pair.run_for(1s)
+  }
+
+  expect pair.answers() == ["1.1 #1 booked", "1.1 #2 cancelled"]
+  for at in [0, 5] { pair.servers[at].submit(by_ann(1, :book)) }
+  expect pair.answers() == ["1.1 #1 booked", "2.2 #1 booked"]
+
+  pair.servers[5].submit(by_ann(3, :who))
+  pair.run_for(1s)
+  expect pair.answers() == ["2.2 #3 free"]
 }
