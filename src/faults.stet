@@ -86,7 +86,7 @@ pub Corruption is Shown, FromText {
 }
 
 // Reads a number that counts from 1, and returns one that counts from 0.
-fn read_ordinal(text: Str) -> Size? { Size.of(try text.parse_digits(10) - 1) }
+pub fn read_ordinal(text: Str) -> Size? { Size.of(try text.parse_digits(10) - 1) }
 
 fn read_server(text: Str) -> ServerId? {
   (site, seat) = text.cut('.')
