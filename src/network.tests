@@ -53,3 +53,36 @@ test "the plan's share of the packets is lost" {
   for _ in 0..1000 { _ = network.send(sender, peer, 1s) }
   expect fewest <= network.traffic_on(:local).lost <= most
 }
+
+// When a packet each way would arrive, between this server and a client whose home is site 1.
+fn client_trips(plan: Plan, server: ServerId) -> (Duration?, Duration?) {
+  var network = Network(plan)
+  trips = (network.send_from_client(0, server, 1s), network.send_to_client(server, 0, 1s))
+  lost = [trips.0, trips.1].count(trip => trip is none)
+  expect network.client_traffic == Traffic { sent: 2, lost }
+  expect network.traffic == [Traffic {}, Traffic {}]
+  trips
+}
+
+test "a client's packets take local time at its home, and long-distance time elsewhere" {
+  (server, shortest, longest) = each((peer, 100us, 1ms), (distant, 40ms, 60ms))
+  expect client_trips(Plan { seed: each(1..=20) }, server) is (some(there), some(back))
+    and shortest <= there - 1s <= longest
+    and shortest <= back - 1s <= longest
+}
+
+test "a client's packets can be lost, near or far" {
+  expect client_trips(Plan { loss: 100 }, each(peer, distant)) is (none, none)
+}
+
+test "a cut puts a client on its home's side" {
+  plan = Plan { cuts: [Cut { sites: [each(0, 1)], period: each(as_it_leaves, as_it_arrives) }] }
+  expect client_trips(plan, distant) is (none, none)
+  expect client_trips(plan, peer) is (some(_), some(_))
+}
+
+test "an outage stops a server from hearing a client, but never stops a client" {
+  home_is_down = Plan { outages: [Outage { site: 0 }] }
+  expect client_trips(home_is_down, peer) is (none, _)
+  expect client_trips(home_is_down, distant) is (some(_), some(_))
+}

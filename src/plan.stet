@@ -71,8 +71,8 @@ pub fn Plan.is_down_for_good(self, server: ServerId, now: Duration) -> Bool {
   @outages.any(outage => outage.is_down(server, now) and outage.period.until is none)
 }
 
-pub fn Plan.can_reach(self, from: ServerId, to: ServerId, now: Duration) -> Bool {
-  claim result == not is_cut_off(self, from.site, to.site, now)
+pub fn Plan.can_reach(self, from: SiteId, to: SiteId, now: Duration) -> Bool {
+  claim result == not is_cut_off(self, from, to, now)
 
-  not @cuts.any(cut => cut.separates(from.site, to.site, now))
+  not @cuts.any(cut => cut.separates(from, to, now))
 }
