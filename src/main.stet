@@ -5,7 +5,7 @@ import ./clerk { Clerk }
 import ./endorsement { Key }
 import ./endorser { Endorser }
 import ./liar { Liar }
-import ./plan { Plan }
+import ./options { Options }
 import ./replica { Replica }
 import ./report
 import ./simulation
@@ -25,9 +25,10 @@ const broken_rule_code: u8 = 1
 const lost_output_code: u8 = 3
 
 fn main() -> u8 {
-  options = cli.read<Plan>("sitevote") catch e { return cli.report(e) }
-  outcome = simulation.run(options)
-  io.with_stdout(print => print(report.of(options, outcome))) catch e {
+  options = cli.read<Options>("sitevote") catch e { return cli.report(e) }
+  plan = options.plan()
+  outcome = simulation.run(plan)
+  io.with_stdout(print => print(report.of(plan, outcome))) catch e {
     return io.report(lost_output_code, "sitevote: the output is incomplete: {e}")
   }
 

@@ -1,42 +1,39 @@
 // What happens in a simulated run, apart from what's left to chance.
-import cli
 import ./faults { Corruption, Cut, Outage, Period }
 import ./roster { ServerId, SiteCount, SiteId }
+import ./script { Line }
 
 pub type Span = Duration where it >= 0s
 pub type Percent = Int where 0 <= it <= 100
 
-// Simulates sites of four servers that agree on an order of requests, and prints that order.
+// options.stet says what each of these means, and checks that the faults name sites that exist.
 pub data Plan {
-  sites: SiteCount = 3,  // how many sites there are
-  requests: Size = 6,  // how many requests the clients send, to each site in turn
-  interval: Span = 200ms,  // the time from one request to the next
-  liars: List<Corruption> = [],  // make a server silent, two-faced, forger, staller or erratic
-  outages: List<Outage> = [],  // stop a site or a server, as in 2, 2.4@1s.. or 2@1s..5s
-  cuts: List<Cut> = [],  // cut some sites off from the rest, as in 3 or 1,2@1s..5s
-  loss: Percent = 0,  // lose this percentage of all messages
-  patience: Span = 30s,  // give up after this long with no commit and nothing left to happen
-  seed: Int = 1,  // the same seed gives the same run
-  trace: Bool = false,  // also print each certificate that a site sends
-}
-  where liars.all(liar => liar.server.site < sites), "--liar names a site that doesn't exist",
-    Set.of(liars.map(liar => liar.server)).size == liars.size, "--liar names a server twice",
-    outages.all(outage => outage.site < sites), "--outage names a site that doesn't exist",
-    cuts.all(cut => cut.sites.all(site => site < sites)), "--cut names a site that doesn't exist"
-
-pub Plan is cli.Cli {
-  liars as "--liar SERVER=HOW",
-  outages as "--outage WHO@WHEN",
-  cuts as "--cut SITES@WHEN",
-  loss as "--loss PERCENT"
+  sites: SiteCount = 3,
+  requests: Size = 6,
+  interval: Span = 200ms,
+  script: List<Line>? = none,  // Real clients' requests, in place of `requests` and `interval`.
+  liars: List<Corruption> = [],
+  outages: List<Outage> = [],
+  cuts: List<Cut> = [],
+  loss: Percent = 0,
+  patience: Span = 30s,
+  seed: Int = 1,
+  trace: Bool = false,
 }
 
-// Requests are numbered from 1.
+pub fn Plan.request_count(self) -> Size { @script?.size else @requests }
+
+// When a generated request is sent. Requests are numbered from 1.
 pub fn Plan.sent_at(self, number: Size) -> Duration { @interval * (number - 1) }
 
 // The time of the last thing that the plan brings about.
 pub fn Plan.last_change(self) -> Duration {
-  var last = @sent_at(max(@requests, 1))
+  var last = if @script is some(lines) {
+    lines.map(line => line.at).max() else 0s
+  } else {
+    @sent_at(max(@requests, 1))
+  }
+
   for outage in @outages { last = max(last, outage.period.last_change()) }
   for cut in @cuts { last = max(last, cut.period.last_change()) }
   last

@@ -1,17 +1,21 @@
 // Runs a plan: the clients, the servers and the network between them, one event at a time.
 import random
 import ./audit { Audit, Breach, Commit }
-import ./endorsement { Certificate, Key }
+import ./client { Client }
+import ./diary { Reply }
+import ./endorsement { Certificate, Endorsement, Key }
 import ./faults { Strategy }
 import ./liar { Liar }
 import ./network { Network, Traffic }
 import ./plan { Plan }
 import ./request { Request }
 import ./roster { ServerId, SiteId, seats, servers_per_site }
+import ./script { Line }
 import ./server { Message, Packet, Server }
 import ./site { Dispatch }
 
-// A client whose request isn't committed in this time tries the next site.
+// A client tries the next site after this long with no answer, or for a generated request, no
+// commit.
 const client_timeout = 2s
 
 pub type Ending = finished | stalled | broken(Breach)
@@ -22,20 +26,32 @@ pub data Standing { id: ServerId, committed: Size, is_down: Bool, liar: Strategy
 // The first time that any server, even a liar, sent a dispatch with a true certificate.
 pub data Departure { at: Duration, certificate: Certificate<Frozen<Dispatch>> }
 
+// The answer that a client believed, and when.
+pub data Receipt { at: Duration, certificate: Certificate<Reply> }
+
+// What became of one line of the script. `sent_at` is when its client first sent it.
+pub data Exchange { line: Line, sent_at: Duration? = none, receipt: Receipt? = none }
+
 pub data Outcome {
   ending: Ending,
   ended_at: Duration,
   order: List<Commit>,
+  exchanges: List<Exchange>,  // Empty unless the plan has a script.
   servers: List<Standing>,
   departures: List<Departure>,  // Empty unless the plan asks for a trace.
   local: Traffic,
   long_distance: Traffic,
+  client_traffic: Traffic,
   forgeries_refused: Size,  // Dispatches that reached an honest server without a true certificate.
 }
 
 type Event =
   | new_request(number: Size)
   | retry(Request, site: SiteId)
+  | line_due(number: Size)
+  | timeout(Request)
+  | question(to: ServerId, Request)
+  | answer(Endorsement<Reply>)
   | arrival(from: ServerId, Packet)
   | alarm(ServerId)
   | outage_ends(SiteId)
@@ -50,11 +66,18 @@ fn is_earlier(one: Scheduled, other: Scheduled) -> Bool {
 // `alarm` is the earliest time for which it has an alarm in the queue.
 data Node { server: Server, liar: Liar? = none, alarm: Duration? = none }
 
+// A client of the script, and the numbers of the requests that it hasn't come to yet.
+data Caller { client: Client, remaining: Deque<Size> = Deque() }
+
 type Simulation {
   plan: Plan,
   nodes: List<Node>,
   network: Network,
   audit: Audit,
+  callers: Map<Text, Caller> = Map(),
+  exchanges: List<Exchange> = [],
+  answered: Size = 0,
+  last_answer_at: Duration = 0s,
   now: Duration = 0s,
   queue: Heap<Scheduled> = Heap(),
   scheduled: Size = 0,
@@ -103,14 +126,29 @@ fn Simulation.new(plan: Plan) -> Simulation {
     if outage.period.until is some(end) { simulation.schedule(end, :outage_ends(outage.site)) }
   }
 
-  if plan.requests > 0 { simulation.schedule(0s, :new_request(1)) }
+  if plan.script is some(lines) {
+    simulation.add_clients(lines)
+  } else if plan.requests > 0 {
+    simulation.schedule(0s, :new_request(1))
+  }
+
   simulation
+}
+
+fn Simulation.add_clients(edit self, lines: [Line]) {
+  for line in lines {
+    @exchanges.push(Exchange { line })
+    newcomer = Caller { client: Client(line.home, @plan.sites) }
+    @callers.get_or_insert(line.operation.client, newcomer).remaining.push_back(@exchanges.size)
+  }
+
+  for name in @callers.keys() { @schedule_next_line(name) }
 }
 
 fn Simulation.run_to_end(edit self) -> Ending {
   last_change = @plan.last_change()
   while not @is_finished() {
-    give_up_at = max(last_change, @audit.last_commit_at) + @plan.patience
+    give_up_at = max(last_change, max(@audit.last_commit_at, @last_answer_at)) + @plan.patience
     if @queue.peek() is some(next) and next.at <= give_up_at {
       @handle_next_event()
     } else {
@@ -122,12 +160,14 @@ fn Simulation.run_to_end(edit self) -> Ending {
   :finished
 }
 
-// True once every request is committed, by every honest server that isn't down for good.
+// True once every request is committed, by every honest server that isn't down for good, and each
+// one in the script is answered.
 fn Simulation.is_finished(edit self) -> Bool {
-  if @audit.order.size < @plan.requests { return false }
+  total = @plan.request_count()
+  if @audit.order.size < total or @answered < @exchanges.size { return false }
   while @nodes.get(@nodes_done) is some(node) {
     id = node.server.id()
-    is_behind = node.liar is none and @audit.progress_of(id).requests < @plan.requests
+    is_behind = node.liar is none and @audit.progress_of(id).requests < total
     if is_behind and not @plan.is_down_for_good(id, @now) { return false }
     @nodes_done += 1
   }
@@ -159,6 +199,10 @@ fn Simulation.handle_next_event(edit self) {
       @submit(Request.issue(number), (number - 1) % @plan.sites)
     }
     :retry(request, site) => if not @audit.is_committed(request) { @submit(request, site) }
+    :line_due(number) => @begin(number)
+    :timeout(request) => @ask_next_site(request)
+    :question(id, request) => @hand_over(id, request)
+    :answer(endorsement) => @deliver(endorsement)
     :arrival(from, packet) => {
       edit node = @nodes[index_of(packet.to)]
       if edit node.liar is some(liar) { liar.overhear(from, packet.message) }
@@ -178,18 +222,68 @@ fn Simulation.submit(edit self, request: Request, site: SiteId) {
   @schedule(@now + client_timeout, :retry(request, (site + 1) % @plan.sites))
   for seat in seats {
     id = ServerId { site, seat }
-    if @plan.is_down(id, @now) { continue }
-    edit node = @nodes[index_of(id)]
-    if edit node.liar is some(liar) { liar.overhear_request(request) }
-    node.server.submit(request)
-    @act(id)
+    if not @plan.is_down(id, @now) { @hand_over(id, request) }
   }
+}
+
+fn Simulation.hand_over(edit self, id: ServerId, request: Request) {
+  edit node = @nodes[index_of(id)]
+  if edit node.liar is some(liar) { liar.overhear_request(request) }
+  node.server.submit(request)
+  @act(id)
+}
+
+fn Simulation.sender_of(self, request: Request) -> edit Client {
+  operation = request.operation else panic("a generated request has no client")
+  @callers[operation.client].client
+}
+
+fn Simulation.schedule_next_line(edit self, name: Str) {
+  number = @callers[name].remaining.pop_front() else return
+  @schedule(max(@now, @exchanges[number - 1].line.at), :line_due(number))
+}
+
+fn Simulation.begin(edit self, number: Size) {
+  edit exchange = @exchanges[number - 1]
+  exchange.sent_at = @now
+  request = Request.issue(number, exchange.line.operation)
+  @sender_of(request).begin(request)
+  @ask(request)
+}
+
+fn Simulation.ask(edit self, request: Request) {
+  home = @sender_of(request).home
+  site = @sender_of(request).site
+  @schedule(@now + client_timeout, :timeout(request))
+  for seat in seats {
+    id = ServerId { site, seat }
+    if @network.send_from_client(home, id, @now) is some(at) {
+      @schedule(at, :question(id, request))
+    }
+  }
+}
+
+fn Simulation.ask_next_site(edit self, request: Request) {
+  edit client = @sender_of(request)
+  if client.open != request { return }
+  client.turn_to_next_site()
+  @ask(request)
+}
+
+fn Simulation.deliver(edit self, endorsement: Endorsement<Reply>) {
+  request = endorsement.statement.request
+  certificate = @sender_of(request).hear(endorsement) else return
+  @exchanges[request.number - 1].receipt = Receipt { at: @now, certificate }
+  @answered += 1
+  @last_answer_at = @now
+  @schedule_next_line(@exchanges[request.number - 1].line.operation.client)
 }
 
 fn Simulation.act(edit self, id: ServerId) {
   if @plan.is_down(id, @now) { return }
   edit node = @nodes[index_of(id)]
   var packets = node.server.act(@now)
+  answers = node.server.answer()
 
   // A liar's Server counts here too. It's true to its site, and the honest ones may lag behind.
   for each in node.server.accepted()[@audit.progress_of(id).acceptances..] {
@@ -206,6 +300,11 @@ fn Simulation.act(edit self, id: ServerId) {
   for packet in take packets {
     if @plan.trace { @note_departures(packet.message) }
     if @network.send(id, packet.to, @now) is some(at) { @schedule(at, :arrival(id, packet)) }
+  }
+
+  for answer in take answers {
+    home = @sender_of(answer.statement.request).home
+    if @network.send_to_client(id, home, @now) is some(at) { @schedule(at, :answer(answer)) }
   }
 }
 
@@ -249,10 +348,12 @@ fn Simulation.outcome(self, ending: Ending) -> Outcome {
     ending,
     ended_at: @now,
     order: @audit.order,
+    exchanges: @exchanges,
     servers: @nodes.map(node => @standing(node.server.id())),
     departures: @departures.values(),
     local: @network.traffic_on(:local),
     long_distance: @network.traffic_on(:long_distance),
+    client_traffic: @network.client_traffic,
     forgeries_refused: @nodes.sum(node => if node.liar is none {
       node.server.forgeries_refused
     } else {

@@ -1,5 +1,6 @@
 import ./faults { Corruption, Cut, Outage, Period }
 import ./roster { Seat, SiteCount }
+import ./script
 
 fn numbers(outcome: Outcome) -> List<Size> { outcome.order.map(each => each.request.number) }
 
@@ -353,4 +354,84 @@ test "a trace has a true certificate that liars only slip into an offer" {
   liars = List.filled_by(3, seat => liar(0, seat, :forger))
   outcome = run(Plan { sites: 1, requests: 1, liars, trace: true })
   expect outcome.departures is [first, ..] and first.certificate.statement.messages is [:decided(_)]
+}
+
+fn scripted(text: Str, plan: Plan = Plan {}) -> Plan {
+  Plan { ..plan, script: script.parse(text, plan.sites) }
+}
+
+// When the request was first sent, when it was answered, and by which site.
+fn timing(exchange: Exchange) -> (Duration, Duration, SiteId) {
+  receipt = exchange.receipt else panic("it wasn't answered")
+  sent_at = exchange.sent_at else panic("it wasn't sent")
+  (sent_at, receipt.at, receipt.certificate.endorsements[0].signer.site)
+}
+
+test "a client sends each line at its time, or when the one before is answered" {
+  outcome = run(scripted("1s ann 2 book mon\n0s ann 2 who mon\n5s ann 2 who mon"))
+  expect outcome.ending is :finished
+  expect outcome.exchanges.map(timing) is [(first, answered, 1), (second, _, 1), (third, _, 1)]
+    and first == 1s
+    and second == answered
+    and third == 5s
+
+  // Each request goes to four servers once, and each of them answers.
+  expect outcome.client_traffic == Traffic { sent: 3 * 8 }
+}
+
+test "a client tries the next site every 2 s, and stays with the one that it believed" {
+  outages = [Outage { site: 3 }, Outage { site: 4, period: Period { until: 10s } }]
+  outcome = run(scripted("1s ann 4 book mon\n20s ann 4 who mon", Plan { sites: 5, outages }))
+  expect outcome.exchanges.map(timing) is [(sent, first, 0), (_, second, 0)]
+    and sent == 1s
+    and 5s < first < 5300ms
+    and second < 20300ms
+}
+
+test "a client goes on asking after its request is committed, and waits for a late answer" {
+  // Its home is cut off once it has forwarded the request, and hears of the commit at the next
+  // heartbeat after 4.1s. By then the client has turned to site 3, which is down.
+  cut = Cut { sites: [1], period: Period { from: 2110ms, until: 4100ms } }
+  outage = Outage { site: 2, period: Period { from: 3s } }
+  outcome = run(scripted("2s ann 2 book mon", Plan { cuts: [cut], outages: [outage] }))
+  expect outcome.order is [only] and only.at < 2200ms
+  expect outcome.exchanges.map(timing) is [(_, at, 1)] and 4100ms < at < 6s
+  expect outcome.client_traffic == Traffic { sent: 3 * 4, lost: 4 }
+}
+
+test "a run isn't finished until every request is answered" {
+  // The client's home is lost once it has forwarded the request, and the client is cut off with it.
+  period = Period { from: 2010ms }
+  stranded = Plan {
+    outages: [Outage { site: 1, period }],
+    cuts: [Cut { sites: [1], period: Period { from: 2110ms } }],
+    patience: 5s,
+  }
+
+  outcome = run(scripted("2s ann 2 book mon", stranded))
+  expect outcome.ending is :stalled and committed_by_site(outcome) == [1, 0, 1]
+}
+
+test "patience counts from the latest time in the script, even if that line is never sent" {
+  stuck = Plan { cuts: [Cut { sites: [0] }], patience: 2s }
+  expect run(scripted("0s ann 1 who mon", stuck)).ended_at == 2s
+  expect run(scripted("0s ann 1 who mon\n9s ann 1 who mon\n1s ann 1 who mon", stuck)).ended_at
+    == 11s
+}
+
+test "patience counts from the last answer" {
+  // Only site 2 gives the client an answer, and site 3 never catches up.
+  faults = Plan {
+    outages: [Outage { site: 0, period: Period { until: 1ms } }],
+    cuts: [Cut { sites: [2] }],
+    patience: 3s,
+  }
+
+  outcome = run(scripted("0s ann 1 who mon", faults))
+  expect outcome.exchanges.map(timing) is [(_, at, 1)] and outcome.ended_at == at + 3s
+}
+
+test "an empty script is over at once" {
+  outcome = run(scripted(""))
+  expect outcome.ending is :finished and outcome.ended_at == 0s
 }
