@@ -1,4 +1,5 @@
-// Watches the honest servers from outside, and notices if they ever break a rule.
+// Watches the honest servers and the clients from outside, and notices if a rule ever breaks.
+import ./diary { Diary, Reply }
 import ./paxos { Decision, Proposal }
 import ./request { Request }
 import ./roster { ServerId, SiteCount, SiteId }
@@ -13,6 +14,7 @@ pub type Breach =
   | different_requests(position: Size, one: ServerId, other: ServerId)
   | committed_twice(Request)
   | no_majority(Request, ServerId)
+  | wrong_answer(Reply)
 
 pub Breach is Shown {
   fn text(self) -> Text {
@@ -24,6 +26,8 @@ pub Breach is Shown {
       :committed_twice(request) => "request {request.number} was committed twice"
       :no_majority(request, server) =>
         "server {server} committed request {request.number} on a forged majority"
+      :wrong_answer(reply) =>
+        "a client believed a wrong answer to request {reply.request.number} ({reply.answer})"
     }
   }
 }
@@ -40,6 +44,8 @@ pub type Audit {
   // Each site's steps, and who was first to take each.
   steps: List<List<(ServerId, Frozen<Step>)>>,
   progress: Map<ServerId, Progress> = Map(),
+  diary: Diary = Diary(),              // What comes of the order.
+  early: Map<Request, Reply> = Map(),  // Answers that were believed before they could be checked.
 }
 
 pub fn Audit.new(site_count: SiteCount) -> Audit {
@@ -86,6 +92,8 @@ pub fn Audit.check_decision(edit self, server: ServerId, decision: Decision, now
       named = decision.acceptances.map(each => each.site)
       accepted_by = if named.all(site => acceptors.has(site)) { named } else { acceptors.keys() }
       @order.push(Commit { request, server, at: now, accepted_by: accepted_by.sorted() })
+      @diary.carry_out(request)
+      if @early.swap_remove(request) is some(reply) { check_against(@diary, reply) }
     }
 
     progress.requests += 1
@@ -93,4 +101,27 @@ pub fn Audit.check_decision(edit self, server: ServerId, decision: Decision, now
 
   progress.slots += 1
   @last_commit_at = now
+}
+
+// Checks an answer that a client has just believed. Three liars can pass on a true one before any
+// honest server has committed its request, so if a majority has accepted that, the check waits.
+pub fn Audit.check_answer(edit self, reply: Reply) {
+  if not @is_committed(reply.request) and @is_accepted(reply.request) {
+    @early[reply.request] = reply
+  } else {
+    check_against(@diary, reply)
+  }
+}
+
+// Call this if the run gives up. The order then has no answer for any check that's still waiting.
+pub fn Audit.check_end(self) {
+  for _, reply in @early { check_against(@diary, reply) }
+}
+
+fn Audit.is_accepted(self, request: Request) -> Bool {
+  @acceptors.any((proposal, sites) => sites.size * 2 > @site_count and proposal.batch.has(request))
+}
+
+fn check_against(diary: Diary, reply: Reply) {
+  if diary.answer_to(reply.request) != reply.answer { fail Breach.wrong_answer(reply) }
 }

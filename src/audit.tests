@@ -1,14 +1,21 @@
+import ./diary { Answer }
 import ./paxos { Ballot, Member }
+import ./request { Operation }
 
 const one = ServerId { site: 0, seat: 0 }
 const peer = ServerId { site: 0, seat: 1 }
 const distant = ServerId { site: 1, seat: 0 }
 
+// Each request books the same appointment.
+fn booking(number: Size) -> Request {
+  Request.issue(number, Frozen.of(Operation { client: "ann", action: :book, appointment: "mon" }))
+}
+
 fn decision(numbers: [Size]) -> Decision {
   var member = Member(0, 1)
   ballot = Ballot { number: 1, leader: 0 }
   promise = member.promise(ballot) else panic("no promise")
-  batch = numbers.map(number => Request.issue(number))
+  batch = numbers.map(booking)
   Decision {
     proposal: member.propose(ballot, [promise], batch) else panic("no proposal"),
     acceptances: [],
@@ -62,4 +69,36 @@ test "it notices different steps within a site" {
   audit.check_step(one, step_at(1s))
   audit.check_step(distant, step_at(2s))
   expect audit.check_step(peer, step_at(2s)) fails :different_steps(0, _, _)
+}
+
+fn reply(number: Size, answer: Answer) -> Reply { Reply { request: booking(number), answer } }
+
+test "it notices an answer that isn't the one that the order gives" {
+  var audit = audit_after([[7, 8]])
+  audit.check_decision(one, decision([7, 8]), 1s)
+  audit.check_answer(reply(7, :booked))
+  audit.check_answer(reply(8, :taken_by("ann")))
+  expect audit.check_answer(reply(8, each(:booked, :taken_by("bob")))) fails :wrong_answer(_)
+}
+
+test "it notices at once an answer to a request that no majority has accepted" {
+  var audit = audit_after([[8]])
+  audit.note_acceptance(one, decision([7]).proposal)
+  expect audit.check_answer(reply(7, :booked)) fails :wrong_answer(_)
+}
+
+test "an answer that outruns the honest servers is judged when one of them commits its request" {
+  var right = audit_after([[7]]), wrong = audit_after([[7]])
+  right.check_answer(reply(7, :booked))
+  right.check_decision(one, decision([7]), 1s)
+  right.check_end()
+
+  wrong.check_answer(reply(7, :taken_by("ann")))
+  expect wrong.check_decision(one, decision([7]), 1s) fails :wrong_answer(_)
+}
+
+test "an answer is wrong if no honest server ever commits its request" {
+  var audit = audit_after([[7]])
+  audit.check_answer(reply(7, :booked))
+  expect audit.check_end() fails :wrong_answer(_)
 }

@@ -153,6 +153,7 @@ fn Simulation.run_to_end(edit self) -> Ending {
       @handle_next_event()
     } else {
       @now = give_up_at
+      @audit.check_end()
       return :stalled
     }
   }
@@ -276,6 +277,7 @@ fn Simulation.deliver(edit self, endorsement: Endorsement<Reply>) {
   @exchanges[request.number - 1].receipt = Receipt { at: @now, certificate }
   @answered += 1
   @last_answer_at = @now
+  @audit.check_answer(certificate.statement)
   @schedule_next_line(@exchanges[request.number - 1].line.operation.client)
 }
 
