@@ -1,4 +1,5 @@
 // The best fakes that the liars can make, with all of their keys and whatever they have overheard.
+import ./diary { Answer, Reply }
 import ./endorsement { Certificate, Endorsement, Key }
 import ./paxos { Ballot, Decision, Member }
 import ./request { Request }
@@ -13,6 +14,20 @@ pub fn certificate<T: Copy>(
 ) -> Certificate<T> {
   own = keys.map(key => key.endorse(statement))
   Certificate { statement, endorsements: own + own + overheard }
+}
+
+// Returns another answer that the request could have had.
+pub fn opposite(reply: Reply) -> Reply {
+  answer: Answer = match reply.answer {
+    :booked => :taken_by(reply.request.client())
+    :taken_by(_) => :booked
+    :cancelled => :not_yours
+    :not_yours => :cancelled
+    :free => :held_by(reply.request.client())
+    :held_by(_) => :free
+  }
+
+  Reply { ..reply, answer }
 }
 
 // Makes up decisions, by playing the parts of a majority of sites. Nothing but a certificate stands

@@ -3,6 +3,7 @@
 import random
 import ./agreement { Complaint, Offer }
 import ./counterfeit { Mint }
+import ./diary { Reply }
 import ./endorsement { Endorsement, Key }
 import ./endorser { Phase, Vote }
 import ./faults { Strategy }
@@ -26,6 +27,8 @@ pub type Liar {
   // So that two liars don't echo each other forever.
   echoed: Set<(Seat, Phase, Size, Size)> = Set(),
   memory: List<Message> = [],
+  asked: List<Request> = [],  // What clients have sent it since it last acted.
+  last_answers: Map<Text, Endorsement<Reply>> = Map(),  // Its Server's latest for each client.
   outbox: List<Packet> = [],
 }
 
@@ -41,6 +44,7 @@ pub fn Liar.new(
 
 pub fn Liar.overhear_request(edit self, request: Request) {
   @first_request = @first_request else request
+  @asked.push(request)
 }
 
 // Sees a message on its way to the liar's Server.
@@ -68,6 +72,34 @@ pub fn Liar.distort(edit self, inner: Server, packets: [Packet]) -> List<Packet>
   }
 
   replace(edit @outbox, [])
+}
+
+// Returns what it sends to clients in place of its Server's answers.
+pub fn Liar.mislead(
+  edit self,
+  inner: Server,
+  answers: [Endorsement<Reply>],
+) -> List<Endorsement<Reply>> {
+  asked = replace(edit @asked, [])
+  stale = answers.filter_map(each => @last_answers.put(each.statement.request.client(), each))
+  match @tactic {
+    :silent => []
+    :two_faced => answers.map(each => if @rng.chance(0.5) {
+      @key.endorse(counterfeit.opposite(each.statement))
+    } else {
+      each
+    })
+    :forger => asked.flat_map(request => @forge_answer(inner, request))
+    :staller => stale
+    :erratic => copy answers
+  }
+}
+
+// It doesn't wait for a commit, so that its lie gets there first.
+fn Liar.forge_answer(self, inner: Server, request: Request) -> List<Endorsement<Reply>> {
+  some(operation) = request.operation else return []
+  answer = inner.clerk.diary.answer_to(request) else inner.clerk.diary.preview(operation.value)
+  counterfeit.certificate(counterfeit.opposite(Reply { request, answer }), @gang, []).endorsements
 }
 
 fn Liar.send(edit self, to: ServerId, take message: Message) {

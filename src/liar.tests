@@ -1,5 +1,6 @@
 // A run that survives its liars shows nothing unless they really lie.
 import ./endorsement { Certificate }
+import ./request { Operation }
 
 const own = ServerId { site: 0, seat: 0 }
 const peer = ServerId { site: 0, seat: 1 }
@@ -59,4 +60,41 @@ test "an erratic liar is by turns honest, silent, two-faced, a forger and a stal
   expect offered.has(step) and offered.size < 1000
   expect offered.any(each => each.time == step.time - 1us)
   expect offered.any(has_forgery) and offered.any(each => each.time == 0s)
+}
+
+fn who(number: Size) -> Request {
+  Request.issue(number, Frozen.of(Operation { client: "ann", action: :who, appointment: "mon" }))
+}
+
+// What a liar tells a client that asks 1,000 times, if the true answer is always `free`. The
+// other liar is at another site.
+fn answers_sent(strategy: Strategy) -> List<List<Text>> {
+  key = Key.issue(own)
+  inner = Server(key, 2)
+  var liar = Liar(strategy, key, [key, Key.issue(ServerId { site: 1, seat: 2 })], 2, random.new(1))
+
+  List.filled_by(1000, at => {
+    liar.overhear_request(who(at + 1))
+    _ = liar.distort(inner, [])
+    liar.mislead(inner, [key.endorse(Reply { request: who(at + 1), answer: :free })]).map(each => {
+      age = if each.statement.request == who(at + 1) { "" } else { "old " }
+      "{each.signer} {age}{each.statement.answer}"
+    })
+  })
+}
+
+const forged_answers: List<Text> = [
+  "1.1 held by ann", "2.3 held by ann", "1.1 held by ann", "2.3 held by ann",
+]
+
+test "each kind of liar misleads clients in its own way" {
+  (strategy, kinds): (Strategy, List<List<Text>>) = each(
+    (:silent, [[]]),
+    (:two_faced, [["1.1 free"], ["1.1 held by ann"]]),
+    (:forger, [forged_answers]),
+    (:staller, [[], ["1.1 old free"]]),
+    (:erratic, [[], ["1.1 free"], ["1.1 held by ann"], ["1.1 old free"], forged_answers]),
+  )
+
+  expect Set.of(answers_sent(strategy)) == Set.of(kinds)
 }

@@ -19,6 +19,7 @@ claim never uses Key.endorse except [
   Clerk.serve,
   Liar.overhear,
   Liar.distort,
+  Liar.mislead,
 ]
 
 const broken_rule_code: u8 = 1

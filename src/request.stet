@@ -13,3 +13,8 @@ pub type Request {
 pub fn Request.issue(number: Size, take operation: Frozen<Operation>? = none) -> Request {
   Request { number, operation }
 }
+
+pub fn Request.client(self) -> Str {
+  some(operation) = @operation else panic("a generated request has no client")
+  operation.client
+}

@@ -234,10 +234,7 @@ fn Simulation.hand_over(edit self, id: ServerId, request: Request) {
   @act(id)
 }
 
-fn Simulation.sender_of(self, request: Request) -> edit Client {
-  operation = request.operation else panic("a generated request has no client")
-  @callers[operation.client].client
-}
+fn Simulation.sender_of(self, request: Request) -> edit Client { @callers[request.client()].client }
 
 fn Simulation.schedule_next_line(edit self, name: Str) {
   number = @callers[name].remaining.pop_front() else return
@@ -278,14 +275,14 @@ fn Simulation.deliver(edit self, endorsement: Endorsement<Reply>) {
   @answered += 1
   @last_answer_at = @now
   @audit.check_answer(certificate.statement)
-  @schedule_next_line(@exchanges[request.number - 1].line.operation.client)
+  @schedule_next_line(request.client())
 }
 
 fn Simulation.act(edit self, id: ServerId) {
   if @plan.is_down(id, @now) { return }
   edit node = @nodes[index_of(id)]
   var packets = node.server.act(@now)
-  answers = node.server.answer()
+  var answers = node.server.answer()
 
   // A liar's Server counts here too. It's true to its site, and the honest ones may lag behind.
   for each in node.server.accepted()[@audit.progress_of(id).acceptances..] {
@@ -294,6 +291,7 @@ fn Simulation.act(edit self, id: ServerId) {
 
   if edit node.liar is some(liar) {
     packets = liar.distort(node.server, packets)
+    answers = liar.mislead(node.server, answers)
   } else {
     inspect(edit @audit, node.server, @now)
   }

@@ -435,3 +435,30 @@ test "an empty script is over at once" {
   outcome = run(scripted(""))
   expect outcome.ending is :finished and outcome.ended_at == 0s
 }
+
+test "three forgers in one site make a client believe a wrong answer, and the run stops there" {
+  site = each(0..3)
+  liars = List.filled_by(3, seat => liar(site, seat, :forger))
+  outcome = run(scripted("0s ann {site + 1} book mon", Plan { liars }))
+  expect outcome.ending is :broken(:wrong_answer(reply)) and reply.answer == :taken_by("ann")
+  expect outcome.exchanges.map(timing) is [(_, at, _)] and at == outcome.ended_at
+}
+
+test "forgers in three sites, or two in one, fool no client" {
+  liars: List<Corruption> = each(
+    List.filled_by(3, site => liar(site, site, :forger)),
+    List.filled_by(2, seat => liar(1, seat, :forger)),
+  )
+
+  outcome = run(scripted("0s ann 2 book mon", Plan { liars }))
+  expect outcome.ending is :finished
+  expect outcome.exchanges[0].receipt?.certificate.statement.answer == :booked
+}
+
+test "a true answer from liars that no honest server has caught up with breaks no rule" {
+  // With this seed they forge nothing, and they answer before site 2 hears of the commit.
+  liars = List.filled_by(4, seat => liar(0, seat, :erratic))
+  outcome = run(scripted("0s ann 1 book mon", Plan { sites: 2, liars, seed: 91 }))
+  expect outcome.ending is :finished
+  expect outcome.exchanges.map(timing) is [(_, at, 0)] and at < outcome.order[0].at
+}
