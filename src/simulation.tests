@@ -1,4 +1,5 @@
 import ./faults { Corruption, Cut, Outage, Period }
+import ./request { Action }
 import ./roster { Seat, SiteCount }
 import ./script
 
@@ -202,20 +203,24 @@ fn brings_input(message: Message) -> Bool {
   }
 }
 
-// With one server down, each of its site's steps needs the liar's vote. This liar backs no step
-// that has news from another site, so its site goes on talking but stops listening.
+// With one server down, each of its site's steps needs the liar's vote. The liar here is server
+// 1.1. It backs no step that has news from another site, so its site goes on talking but stops
+// listening.
+fn Simulation.handle_or_censor(edit self, deaf_from: Duration) {
+  is_ignored = @queue.peek() is some(next)
+    and next.at >= deaf_from
+    and next.event is :arrival(_, packet)
+    and packet.to == ServerId { site: 0, seat: 0 }
+    and brings_input(packet.message)
+
+  if is_ignored { _ = @queue.pop(is_earlier) } else { @handle_next_event() }
+}
+
 test "a site that a liar has made deaf doesn't hold up the others" {
   deaf_from = each(0s, 300ms)  // Before it's elected, and after.
-  censor = ServerId { site: 0, seat: 0 }
   var simulation = Simulation(Plan { outages: [Outage { site: 0, seat: 3 }] })
   while simulation.audit.order.size < 6 and simulation.now < 60s {
-    is_ignored = simulation.queue.peek() is some(next)
-      and next.at >= deaf_from
-      and next.event is :arrival(_, packet)
-      and packet.to == censor
-      and brings_input(packet.message)
-
-    if is_ignored { _ = simulation.queue.pop(is_earlier) } else { simulation.handle_next_event() }
+    simulation.handle_or_censor(deaf_from)
   }
 
   expect simulation.audit.order.size == 6
@@ -461,4 +466,131 @@ test "a true answer from liars that no honest server has caught up with breaks n
   outcome = run(scripted("0s ann 1 book mon", Plan { sites: 2, liars, seed: 91 }))
   expect outcome.ending is :finished
   expect outcome.exchanges.map(timing) is [(_, at, 0)] and at < outcome.order[0].at
+}
+
+// With so few clients and appointments, generated requests often contend.
+type Person = ann | bob | cy
+type Day = mon | tue
+data Visit { at: Millis, person: Person, action: Action, day: Day }
+type Visits = List<Visit> where it.size <= 12
+
+fn with_visits(visits: [Visit], plan: Plan) -> Plan {
+  lines = visits.map(each => {
+    home = (Int(each.person) + plan.seed.floor_mod(5)) % plan.sites + 1
+    "{each.at}ms {each.person.name} {home} {each.action.name} {each.day.name}"
+  })
+
+  scripted(lines.join("\n"), plan)
+}
+
+// The ticket's service, worked out from the order alone. It gives each answer by request number.
+fn model_answers(visits: [Visit], order: [Size]) -> Map<Size, Text> {
+  var holders: [Text; 2] = ["", ""], answers = Map<Size, Text>()
+  for number in order {
+    visit = visits[number - 1]
+    edit holder = holders[Int(visit.day)]
+    answers[number] = match visit.action {
+      :book if holder == "" => {
+        holder = visit.person.name
+        "booked"
+      }
+      :book => "taken by {holder}"
+      :cancel if holder == visit.person.name => {
+        holder = ""
+        "cancelled"
+      }
+      :cancel => "not yours"
+      :who => if holder == "" { "free" } else { "held by {holder}" }
+    }
+  }
+
+  answers
+}
+
+// Each answer that was believed is certified, and is the order's. A request that was sent after it
+// comes later in that order.
+fn expect_truthful(visits: [Visit], outcome: Outcome) {
+  order = numbers(outcome)
+  answers = model_answers(visits, order)
+  for at, exchange in outcome.exchanges {
+    some(receipt) = exchange.receipt else continue
+    expect receipt.certificate.statement.request.number == at + 1
+    expect receipt.certificate.is_from(timing(exchange).2)
+    expect answers.get(at + 1) == "{receipt.certificate.statement.answer}"
+
+    position = order.find(at + 1) else panic("it wasn't committed")
+    for number in order[..position] {
+      expect outcome.exchanges[number - 1].sent_at is some(sent_at) and sent_at < receipt.at
+    }
+  }
+}
+
+test "with any passing faults and one liar per site, every client is told the truth" (
+  last_site: SiteIndex,
+  visits: Visits,
+  faults: List<Fault>,
+  seed: Int,
+) {
+  set_time_limit(120s)
+  plan = with_visits(visits, plan_with(last_site + 1, faults, seed))
+  outcome = run(plan)
+  expect_complete(Plan { ..plan, requests: visits.size }, outcome)
+  expect_truthful(visits, outcome)
+
+  var ready_at = [0s; 3]
+  for at, visit in visits {
+    (sent_at, answered_at, _) = timing(outcome.exchanges[at])
+    expect sent_at == max(1ms * visit.at, ready_at[Int(visit.person)])
+    ready_at[Int(visit.person)] = answered_at
+  }
+}
+
+test "a client that can reach a working majority is answered, though other sites are lost for good" (
+  lost: (SiteIndex, SiteIndex),
+  from: Millis,
+  visits: Visits,
+  faults: List<Fault>,
+  seed: Int,
+) {
+  set_time_limit(120s)
+  period = Period { from: 1ms * from }
+  base = plan_with(5, faults, seed)
+  plan = Plan {
+    ..with_visits(visits, base),
+    cuts: base.cuts + [Cut { sites: [lost.0], period }],
+    outages: base.outages + [Outage { site: lost.1, period }],
+    patience: 1m,
+  }
+
+  outcome = run(plan)
+  expect outcome.ending is not :broken(_)
+  expect_truthful(visits, outcome)
+  for exchange in outcome.exchanges {
+    if exchange.line.home != lost.0 {
+      expect exchange.receipt is not none
+    } else if exchange.sent_at is some(sent_at) and sent_at >= period.from {
+      expect exchange.receipt is none
+    }
+  }
+}
+
+test "however many liars there are, a run that reports no broken rule has fooled no client" (
+  gang: Gang,
+  visits: Visits,
+  seed: Int,
+) {
+  set_time_limit(120s)
+  liars = List.filled_by(gang.size, seat => liar(gang.site % 3, seat, gang.strategy))
+  outcome = run(with_visits(visits, Plan { liars, patience: 3s, seed }))
+  if outcome.ending is :broken(_) { expect gang.size > 1 } else { expect_truthful(visits, outcome) }
+}
+
+test "a client is answered even if a liar has made its home deaf" {
+  deaf_from = each(0s, 300ms)
+  plan =
+    scripted("1s ann 1 book mon\n1s ann 1 who mon", Plan { outages: [Outage { site: 0, seat: 3 }] })
+  var simulation = Simulation(plan)
+  while simulation.answered < 2 and simulation.now < 60s { simulation.handle_or_censor(deaf_from) }
+  expect simulation.exchanges.map(each => each.receipt?.certificate.statement.answer)
+    == [some(:booked), some(:held_by("ann"))]
 }
