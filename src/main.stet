@@ -8,6 +8,7 @@ import ./liar { Liar }
 import ./options { Options }
 import ./replica { Replica }
 import ./report
+import ./script { BadLine }
 import ./simulation
 
 // The proofs reason from each honest server's record of what it has endorsed. These four methods
@@ -23,11 +24,19 @@ claim never uses Key.endorse except [
 ]
 
 const broken_rule_code: u8 = 1
+const bad_file_code: u8 = 2
 const lost_output_code: u8 = 3
 
 fn main() -> u8 {
   options = cli.read<Options>("sitevote") catch e { return cli.report(e) }
-  plan = options.plan()
+  plan = options.plan() catch e {
+    return match e {
+      BadLine(bad) =>
+        io.report(bad_file_code, "sitevote: --clients: line {bad.number}: {bad.problem.message}")
+      io.Error(reason) => io.report(bad_file_code, "sitevote: --clients: {reason}")
+    }
+  }
+
   outcome = simulation.run(plan)
   io.with_stdout(print => print(report.of(plan, outcome))) catch e {
     return io.report(lost_output_code, "sitevote: the output is incomplete: {e}")

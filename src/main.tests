@@ -1,5 +1,5 @@
 // These tests run the real main on a simulated machine.
-import server/scenarios { CommandResult, run_command }
+import server/scenarios { CommandResult, run_command, write_file }
 
 fn with_tool(scene: fn()) { scenarios.run(main, autostart: false, scene) }
 
@@ -139,5 +139,103 @@ test "a run that can't finish says how far it got, and isn't an error" with scen
     )
     expect run_command("--cut 3 --patience 3s").stdout
       .contains("6 of 6 requests committed, but not everywhere.")
+  })
+}
+
+fn run_clients(file: [u8], options: Str = "") -> CommandResult {
+  write_file("day.txt", file)
+  run_command("--clients day.txt {options}")
+}
+
+const clinic = """
+  0s cy 3 book mon-9
+  3s cy 3 book tue-9
+  4s cy 3 cancel mon-9
+  12s bob 2 book tue-9
+  12s bob 2 who mon-9
+  13s ann 1 book mon-9
+  """
+
+// This is the run with clients that README.md shows.
+const clinic_with_a_cut = """
+  position  request     sent  committed  accepted by sites
+         1       #1   0.000s     0.282s  1 3
+         2       #4  12.000s    12.138s  1 2
+         3       #5  12.182s    12.335s  1 2
+         4       #6  13.000s    13.100s  1 2
+
+  request  client  action  appointment  answer          sent  answered  endorsed by
+       #1  cy      book    mon-9        booked        0.000s    0.336s  3.2 3.3 3.4
+       #2  cy      book    tue-9        no answer     3.000s
+       #3  cy      cancel  mon-9        not sent
+       #4  bob     book    tue-9        booked       12.000s   12.182s  2.2 2.3 2.4
+       #5  bob     who     mon-9        held by cy   12.182s   12.378s  2.2 2.3 2.4
+       #6  ann     book    mon-9        taken by cy  13.000s   13.101s  1.1 1.2 1.3
+  The median wait was 0.182s, and the longest was 0.336s.
+
+  requests committed by  server 1  server 2  server 3  server 4
+  site 1                        4         4         4         4
+  site 2                        4         4         4         4
+  site 3                        1         1         1         1
+
+  messages        sent  lost
+  local          7,611     0
+  long-distance    741   396
+  client           116    56
+
+  Gave up at 43.146s, with 4 of 6 requests committed, and 4 answered. No honest servers disagree.
+  """
+
+test "with clients, it also prints their answers, their waits and their messages" with scenarios {
+  with_tool(() => {
+    expect run_clients(clinic, "--cut 3@2s..") == CommandResult { stdout: "{clinic_with_a_cut}\n" }
+  })
+}
+
+test "the verdict tells a missing answer from a server that's behind" with scenarios {
+  with_tool(() => {
+    booking = "2s ann 2 book mon-9"
+    expect run_clients(booking).stdout
+      .contains("1 of 1 request committed, and 1 answered. The honest")
+    expect run_clients(booking, "--cut 3 --patience 1s").stdout
+      .contains("committed, but not everywhere, and 1 answered.")
+    expect run_clients(booking, "--cut 2@2110ms.. --patience 1s").stdout
+      .contains("committed, but not everywhere, and 0 answered.")
+
+    unanswered = run_clients(booking, "--cut 2@2110ms.. --outage 2@2110ms.. --patience 1s").stdout
+    expect unanswered.contains("1 of 1 request committed, and 0 answered.")
+    expect unanswered.contains("no answer  2.000s\nNo request was answered.\n")
+  })
+}
+
+test "it names the first bad line of a file of clients" with scenarios {
+  with_tool(() => {
+    two_homes = "# Two homes\n0s ann 1 book mon-9\n\n1s ann 2 who mon-9\n2s bob 4 who mon-9\n"
+    expect run_clients(two_homes) == CommandResult {
+      exit_code: 2,
+      stderr: "sitevote: --clients: line 4: HOME has to be the same on all of a client's lines\n",
+    }
+
+    not_text = run_clients(concat(["# caf", [0xe9], "\n0s ann 1 who caf", [0xe9]]))
+    expect not_text.exit_code == 2 and not_text.stderr.contains("line 2: APPOINTMENT")
+  })
+}
+
+test "it refuses a file of clients that it can't read" with scenarios {
+  with_tool(() => {
+    expect run_command("--clients day.txt") == CommandResult {
+      exit_code: 2,
+      stderr: "sitevote: --clients: \"day.txt\": no such file or folder\n",
+    }
+  })
+}
+
+test "it refuses clients with an option for generated requests, even at its default"
+    with scenarios {
+  with_tool(() => {
+    expect run_clients("0s ann 1 book mon-9\n", "--requests 6")
+      == usage_error("--clients can't be used with --requests")
+    expect run_clients("0s ann 1 book mon-9\n", "--interval 200ms")
+      == usage_error("--clients can't be used with --interval")
   })
 }

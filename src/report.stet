@@ -1,24 +1,21 @@
 // What the command prints about a run.
 import unicode
+import ./endorsement { Certificate }
+import ./network { Traffic }
 import ./paxos { Ballot }
 import ./plan { Plan }
 import ./request { Request }
 import ./roster { SiteId, servers_per_site }
-import ./simulation { Departure, Outcome, Standing }
+import ./simulation { Departure, Exchange, Outcome, Standing }
 import ./voter { Message }
 
 pub fn of(plan: Plan, outcome: Outcome) -> Text {
-  summary = [
-    order(plan, outcome),
-    standings(outcome),
-    traffic(outcome),
-    "{verdict(plan, outcome)}\n",
-  ].join("\n")
-  if outcome.departures.is_empty() {
-    summary
-  } else {
-    "{departures(outcome.departures)}\n{summary}"
-  }
+  var parts = List<Text>()
+  if not outcome.departures.is_empty() { parts.push(departures(outcome.departures)) }
+  parts.push(order(plan, outcome))
+  if plan.script is not none { parts.push(exchanges(outcome.exchanges)) }
+  parts.append([standings(outcome), traffic(plan, outcome), "{verdict(plan, outcome)}\n"])
+  parts.join("\n")
 }
 
 fn seconds(time: Duration) -> Text { "{time.ms() / 1000}.{(time.ms() % 1000).zero_pad(3)}s" }
@@ -26,6 +23,10 @@ fn seconds(time: Duration) -> Text { "{time.ms() / 1000}.{(time.ms() % 1000).zer
 fn site_list(sites: [SiteId]) -> Text { sites.map(site => "{site + 1}").join(" ") }
 
 fn request_list(requests: [Request]) -> Text { requests.map(each => "#{each.number}").join(" ") }
+
+fn endorsers<T>(certificate: Certificate<T>) -> Text {
+  certificate.endorsements.map(each => "{each.signer}").join(" ")
+}
 
 fn ballot_name(ballot: Ballot) -> Text {
   name = "ballot {ballot.number}/{ballot.leader + 1}"
@@ -52,7 +53,7 @@ fn departures(all: [Departure]) -> Text {
     rows.push([
       seconds(departure.at),
       "{dispatch.from + 1} > {dispatch.to + 1}",
-      departure.certificate.endorsements.map(each => "{each.signer}").join(" "),
+      endorsers(departure.certificate),
       dispatch.messages.map(describe).join(", "),
     ])
   }
@@ -69,13 +70,54 @@ fn order(plan: Plan, outcome: Outcome) -> Text {
     rows.push([
       "{position + 1}",
       "#{number}",
-      seconds(plan.sent_at(number)),
+      seconds(first_sent_at(plan, outcome, number)),
       seconds(commit.at),
       site_list(commit.accepted_by),
     ])
   }
 
   unicode.format_table(rows, [:right, :right, :right, :right, :left])
+}
+
+fn first_sent_at(plan: Plan, outcome: Outcome, number: Size) -> Duration {
+  if plan.script is none { return plan.sent_at(number) }
+  outcome.exchanges[number - 1].sent_at else panic("no request is made up")
+}
+
+fn answer(exchange: Exchange) -> Text {
+  if exchange.receipt is some(receipt) { return "{receipt.certificate.statement.answer}" }
+  if exchange.sent_at is none { "not sent" } else { "no answer" }
+}
+
+fn exchanges(all: [Exchange]) -> Text {
+  var rows: List<List<Text>> = [
+    ["request", "client", "action", "appointment", "answer", "sent", "answered", "endorsed by"],
+  ]
+  for at, exchange in all {
+    operation = exchange.line.operation
+    var row: List<Text> = [
+      "#{at + 1}",
+      operation.client,
+      operation.action.name,
+      operation.appointment,
+      answer(exchange),
+    ]
+    if exchange.sent_at is some(sent_at) { row.push(seconds(sent_at)) }
+    if exchange.receipt is some(receipt) {
+      row.append([seconds(receipt.at), endorsers(receipt.certificate)])
+    }
+
+    rows.push(row)
+  }
+
+  listing = unicode.format_table(rows, [:right, :left, :left, :left, :left, :right, :right, :left])
+  "{listing}{waits(all.filter_map(each => try each.receipt?.at - try each.sent_at))}\n"
+}
+
+fn waits(all: [Duration]) -> Text {
+  longest = all.max() else return "No request was answered."
+  median = all.sorted()[(all.size - 1) / 2]
+  "The median wait was {seconds(median)}, and the longest was {seconds(longest)}."
 }
 
 fn standing(server: Standing) -> Text {
@@ -96,16 +138,17 @@ fn standings(outcome: Outcome) -> Text {
   unicode.format_table(rows, [:left, :right, :right, :right, :right])
 }
 
-fn traffic(outcome: Outcome) -> Text {
-  rows: List<List<Text>> = [
+fn traffic_row(name: Str, counts: Traffic) -> List<Text> {
+  [name, counts.sent.with_commas(), counts.lost.with_commas()]
+}
+
+fn traffic(plan: Plan, outcome: Outcome) -> Text {
+  var rows: List<List<Text>> = [
     ["messages", "sent", "lost"],
-    ["local", outcome.local.sent.with_commas(), outcome.local.lost.with_commas()],
-    [
-      "long-distance",
-      outcome.long_distance.sent.with_commas(),
-      outcome.long_distance.lost.with_commas(),
-    ],
+    traffic_row("local", outcome.local),
+    traffic_row("long-distance", outcome.long_distance),
   ]
+  if plan.script is not none { rows.push(traffic_row("client", outcome.client_traffic)) }
 
   counts = unicode.format_table(rows, [:left, :right, :right])
   if outcome.forgeries_refused == 0 { return counts }
@@ -114,12 +157,21 @@ fn traffic(outcome: Outcome) -> Text {
 
 fn verdict(plan: Plan, outcome: Outcome) -> Text {
   at = seconds(outcome.ended_at)
-  tally = "{outcome.order.size.with_commas()} of {plan.requests.with_noun("request", "requests")} committed"
+  total = plan.request_count()
+  committed =
+    "{outcome.order.size.with_commas()} of {total.with_noun("request", "requests")} committed"
+  answered = outcome.exchanges.count(each => each.receipt is not none)
+  answers = if plan.script is none { "" } else { ", and {answered.with_commas()} answered" }
   match outcome.ending {
-    :finished => "Finished at {at}, with {tally}. The honest servers agree."
+    :finished => "Finished at {at}, with {committed}{answers}. The honest servers agree."
     :stalled => {
-      caveat = if outcome.order.size == plan.requests { ", but not everywhere" } else { "" }
-      "Gave up at {at}, with {tally}{caveat}. No honest servers disagree."
+      // A run can also give up just for want of an answer.
+      is_uneven = answered == outcome.exchanges.size
+        or outcome.servers.any(
+          each => each.liar is none and not each.is_down and each.committed < total
+        )
+      caveat = if outcome.order.size == total and is_uneven { ", but not everywhere" } else { "" }
+      "Gave up at {at}, with {committed}{caveat}{answers}. No honest servers disagree."
     }
     :broken(breach) => "A rule broke at {at}: {breach}."
   }
