@@ -1,6 +1,7 @@
 // The command: it reads a plan from its options, runs it, and prints the report.
 import cli
 import io
+import system
 import ./clerk { Clerk }
 import ./endorsement { Key }
 import ./endorser { Endorser }
@@ -38,9 +39,15 @@ fn main() -> u8 {
   }
 
   outcome = simulation.run(plan)
-  io.with_stdout(print => print(report.of(plan, outcome))) catch e {
+  output = if options.answers { report.answers_only(outcome) } else { report.of(plan, outcome) }
+  io.with_stdout(print => print(output)) catch e {
     return io.report(lost_output_code, "sitevote: the output is incomplete: {e}")
   }
 
-  if outcome.ending is :broken(_) { broken_rule_code } else { 0 }
+  if outcome.ending is not :broken(_) { return 0 }
+  if options.answers {
+    Log.line("sitevote: {system.unquoted_line(report.verdict(plan, outcome))}")
+  }
+
+  broken_rule_code
 }

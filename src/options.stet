@@ -23,13 +23,16 @@ pub data Options {
   patience: Span = usual.patience,
   seed: Int = usual.seed,  // the same seed gives the same run
   trace: Bool = false,     // also print each certificate that a site sends
+  answers: Bool = false,   // print only the answer to each of the clients' requests
 }
   where liars.all(liar => liar.server.site < sites), "--liar names a site that doesn't exist",
     Set.of(liars.map(liar => liar.server)).size == liars.size, "--liar names a server twice",
     outages.all(outage => outage.site < sites), "--outage names a site that doesn't exist",
     cuts.all(cut => cut.sites.all(site => site < sites)), "--cut names a site that doesn't exist",
     clients is none or requests is none, "--clients can't be used with --requests",
-    clients is none or interval is none, "--clients can't be used with --interval"
+    clients is none or interval is none, "--clients can't be used with --interval",
+    not answers or clients is not none, "--answers needs --clients",
+    not (answers and trace), "--answers can't be used with --trace"
 
 pub Options is cli.Cli {
   clients as "--clients FILE",

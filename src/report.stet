@@ -18,6 +18,18 @@ pub fn of(plan: Plan, outcome: Outcome) -> Text {
   parts.join("\n")
 }
 
+pub fn answers_only(outcome: Outcome) -> Text {
+  var lines = ""
+  for at, exchange in outcome.exchanges {
+    asked = exchange.line.operation
+    lines.add(
+      "#{at + 1} {asked.client} {asked.action.name} {asked.appointment}: {answer(exchange)}\n"
+    )
+  }
+
+  lines
+}
+
 fn seconds(time: Duration) -> Text { "{time.ms() / 1000}.{(time.ms() % 1000).zero_pad(3)}s" }
 
 fn site_list(sites: [SiteId]) -> Text { sites.map(site => "{site + 1}").join(" ") }
@@ -155,7 +167,7 @@ fn traffic(plan: Plan, outcome: Outcome) -> Text {
   "{counts}Honest servers refused {outcome.forgeries_refused.with_noun("bad certificate", "bad certificates")}.\n"
 }
 
-fn verdict(plan: Plan, outcome: Outcome) -> Text {
+pub fn verdict(plan: Plan, outcome: Outcome) -> Text {
   at = seconds(outcome.ended_at)
   total = plan.request_count()
   committed =
