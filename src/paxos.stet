@@ -235,6 +235,13 @@ pub spec fn is_federation(members: [Member]) -> Bool {
 // The requests that a log commits, in order.
 pub spec fn order_of(log: [Decision]) -> [Request] { log.flat_map(each => each.proposal.batch) }
 
+pub proof fn order_continues(shorter: [Decision], longer: [Decision]) {
+  require shorter.is_prefix_of(longer)
+  claim order_of(shorter).is_prefix_of(order_of(longer))
+
+  same_batches_give_same_order(shorter, longer)
+}
+
 // Sites never commit different requests at one position, whatever is lost, repeated or reordered.
 // `one` and `other` may be any copies of the members, such as those of servers that lag behind.
 pub proof fn orders_agree(members: [Member], one: Member, other: Member) {

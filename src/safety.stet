@@ -1,10 +1,11 @@
-// The rules that hold of a whole run, from the servers' votes to the order of requests.
+// The rules that hold of a whole run, from the servers' votes to the answers that clients believe.
 //
 // Nothing here is built. It joins what's proved of each layer: a site's honest servers take the
 // same steps (endorser.stet), so they're copies of one voter (replica.stet), which tells the truth
 // (voter.stet), and truthful voters agree (paxos.stet).
 part proofs/safety
 
+import ./diary { Reply, gives, gives_at }
 import ./endorsement { Certificate }
 import ./endorser { Endorser, is_site }
 import ./paxos { Decision, Member, Proposal, has_no_repeats, order_of }
@@ -177,4 +178,83 @@ pub proof fn commits_need_a_majority(run: Run, id: ServerId, decision: Decision)
     paxos.acceptance_is_real(run.members(), decision, site)
     prove run.members()[site] == member_of(run.sites[site].front())
   }
+}
+
+// True of a certificate that a client has believed. `Client.hear` proves that it speaks for a site.
+// As for a dispatch, it's taken as given that each honest server that backs it really endorsed it.
+pub spec fn Run.has_certified(self, site: SiteId, certificate: Certificate<Reply>) -> Bool {
+  certificate.speaks_for(site) and @sites.get(site) is some(each) and every seat in 0..4 {
+    if seat != each.liar and certificate.is_backed_by(site, seat) {
+      each.servers[seat].clerk.endorsed.has(certificate.statement)
+    }
+  }
+}
+
+// With at most one liar per site, a client believes no answer until an honest server has committed
+// its request.
+pub proof fn believed_answers_are_committed(
+  run: Run,
+  site: SiteId,
+  certificate: Certificate<Reply>,
+) {
+  require run.has_certified(site, certificate)
+  claim any id: ServerId {
+    run.is_honest(id) and gives(run.order_at(id), certificate.statement)
+  }
+
+  backer_has_committed(run, site, certificate)
+}
+
+// And it believes only the answer that the committed order gives that request, at any honest
+// server.
+pub proof fn believed_answers_are_true(
+  run: Run,
+  site: SiteId,
+  certificate: Certificate<Reply>,
+  id: ServerId,
+  position: Int,
+) {
+  require run.is_unforged(), run.has_certified(site, certificate), run.is_honest(id)
+  require 0 <= position < run.order_at(id).size
+  require run.order_at(id)[position] == certificate.statement.request
+  claim gives_at(run.order_at(id), position, certificate.statement)
+
+  backer_has_committed(run, site, certificate)
+  answers_agree(run, honest_backer(run, site, certificate), id, position, certificate.statement)
+}
+
+// True if this is a later moment of the same run. Server's claims show that no commit is taken
+// back.
+pub spec fn Run.continues(self, earlier: Run) -> Bool {
+  every id: ServerId {
+    if earlier.is_honest(id) {
+      @is_honest(id) and earlier.server(id).decisions().is_prefix_of(@server(id).decisions())
+    }
+  }
+}
+
+// A request that's sent after another was answered comes after it in every honest server's order,
+// so its answer shows that one's effect. Until it was sent, no server could have committed it.
+pub proof fn later_requests_see_the_effect(
+  earlier: Run,
+  site: SiteId,
+  certificate: Certificate<Reply>,
+  run: Run,
+  id: ServerId,
+  position: Int,
+) {
+  require earlier.has_certified(site, certificate), run.continues(earlier)
+  require run.is_unforged(), run.is_honest(id), 0 <= position < run.order_at(id).size
+  require every other: ServerId {
+    if earlier.is_honest(other) { not earlier.order_at(other).has(run.order_at(id)[position]) }
+  }
+
+  claim gives(run.order_at(id)[..position], certificate.statement)
+
+  backer = honest_backer(earlier, site, certificate)
+  backer_has_committed(earlier, site, certificate)
+  paxos.order_continues(earlier.server(backer).decisions(), run.server(backer).decisions())
+  orders_match(run, backer, id)
+  prove earlier.order_at(backer).size <= position
+  diary.answer_stands(earlier.order_at(backer), run.order_at(id)[..position], certificate.statement)
 }

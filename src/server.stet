@@ -47,6 +47,11 @@ pub type Server {
     @agreement.endorser.continues(old @agreement.endorser) and @replica.continues(old @replica)
   }
 
+  // It answers from what it has committed, under its own key, and forgets no answer.
+  claim @clerk.key.owner == @replica.key.owner
+    and @clerk.log.is_prefix_of(@replica.site.voter.member.log)
+  claim every method { (old @clerk.endorsed).is_prefix_of(@clerk.endorsed) }
+
   // However an input arrived, a forged one never takes a real one's place in the inbox.
   claim every id, input in @inbox { id == input.id() and is_valid_for(input, @replica.site.id) }
 

@@ -195,3 +195,54 @@ proof fn voters_are_honest(run: Run) {
     log_is_genuine(run, ServerId { site, seat: run.sites[site].front_seat() })
   }
 }
+
+// Three endorsements of an answer include an honest server's.
+spec fn honest_backer(run: Run, site: SiteId, certificate: Certificate<Reply>) -> ServerId {
+  require run.has_certified(site, certificate)
+  claim result.site == site and run.is_honest(result)
+  claim run.server(result).clerk.endorsed.has(certificate.statement)
+
+  for seat in 0..3 {
+    if seat != run.sites[site].liar and certificate.is_backed_by(site, seat) {
+      return ServerId { site, seat }
+    }
+  }
+
+  ServerId { site, seat: 3 }
+}
+
+proof fn backer_has_committed(run: Run, site: SiteId, certificate: Certificate<Reply>) {
+  require run.has_certified(site, certificate)
+  claim gives(run.order_at(honest_backer(run, site, certificate)), certificate.statement)
+
+  server = run.server(honest_backer(run, site, certificate))
+  paxos.order_continues(server.clerk.log, server.decisions())
+  diary.answer_stands(
+    order_of(server.clerk.log),
+    order_of(server.decisions()),
+    certificate.statement,
+  )
+}
+
+proof fn orders_match(run: Run, one: ServerId, other: ServerId) {
+  require run.is_unforged(), run.is_honest(one), run.is_honest(other)
+  claim every position in 0..min(run.order_at(one).size, run.order_at(other).size) {
+    run.order_at(one)[position] == run.order_at(other)[position]
+  } by {
+    honest_servers_agree(run, one, other, position)
+  }
+}
+
+// A request has just one position, and every honest server has the same requests before it.
+proof fn answers_agree(run: Run, one: ServerId, other: ServerId, position: Int, reply: Reply) {
+  require run.is_unforged(), run.is_honest(one), run.is_honest(other)
+  require gives(run.order_at(one), reply)
+  require 0 <= position < run.order_at(other).size, run.order_at(other)[position] == reply.request
+  claim gives_at(run.order_at(other), position, reply)
+
+  orders_match(run, one, other)
+  nothing_is_committed_twice(run, one)
+  nothing_is_committed_twice(run, other)
+  prove position < run.order_at(one).size and gives_at(run.order_at(one), position, reply)
+  prove run.order_at(one)[..position] == run.order_at(other)[..position]
+}
