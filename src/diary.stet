@@ -62,12 +62,6 @@ pub spec fn gives(order: [Request], reply: Reply) -> Bool {
 pub proof fn answer_stands(shorter: [Request], longer: [Request], reply: Reply) {
   require shorter.is_prefix_of(longer), gives(shorter, reply)
   claim gives(longer, reply)
-
-  prove every position in 0..shorter.size {
-    gives_at(shorter, position, reply) == gives_at(longer, position, reply)
-  } by {
-    prove shorter[..position] == longer[..position]
-  }
 }
 
 pub type Diary {

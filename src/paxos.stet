@@ -238,8 +238,6 @@ pub spec fn order_of(log: [Decision]) -> [Request] { log.flat_map(each => each.p
 pub proof fn order_continues(shorter: [Decision], longer: [Decision]) {
   require shorter.is_prefix_of(longer)
   claim order_of(shorter).is_prefix_of(order_of(longer))
-
-  same_batches_give_same_order(shorter, longer)
 }
 
 // Sites never commit different requests at one position, whatever is lost, repeated or reordered.

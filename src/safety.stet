@@ -255,6 +255,8 @@ pub proof fn later_requests_see_the_effect(
   backer_has_committed(earlier, site, certificate)
   paxos.order_continues(earlier.server(backer).decisions(), run.server(backer).decisions())
   orders_match(run, backer, id)
+
+  // All that the backer had committed when it answered comes before the later request.
   prove earlier.order_at(backer).size <= position
   diary.answer_stands(earlier.order_at(backer), run.order_at(id)[..position], certificate.statement)
 }

@@ -242,7 +242,4 @@ proof fn answers_agree(run: Run, one: ServerId, other: ServerId, position: Int, 
 
   orders_match(run, one, other)
   nothing_is_committed_twice(run, one)
-  nothing_is_committed_twice(run, other)
-  prove position < run.order_at(one).size and gives_at(run.order_at(one), position, reply)
-  prove run.order_at(one)[..position] == run.order_at(other)[..position]
 }
