@@ -18,3 +18,29 @@ expect_order 30000 --interval 10ms --liar 1.1 --liar 2.2 --liar 3.3 \
 
 expect_order 100000 --interval 0s
 expect_order 20 --sites 200 --liar 1.1=forger --outage 1@500ms..
+
+# Checks that each of this many clients, this many ms apart, books, looks up and cancels its own
+# appointment, and that exactly one of them gets the one that they all want.
+expect_answers() {
+  count=$1
+  awk -v count="$count" -v gap="$2" 'BEGIN {
+    for (n = 0; n < count; n++) {
+      start = n * gap "ms c" n " " n % 3 + 1
+      print start " book a" n "\n" start " who a" n "\n" start " cancel a" n "\n" start " book last"
+    }
+  }' > clients
+  shift 2
+  "$PROGRAM" --clients clients --answers "$@" > out
+  winner=$(awk '/ last: booked$/ { print $2; exit }' out)
+  awk -v count="$count" -v winner="$winner" 'BEGIN {
+    for (n = 0; n < count; n++) {
+      print "#" 4 * n + 1 " c" n " book a" n ": booked"
+      print "#" 4 * n + 2 " c" n " who a" n ": held by c" n
+      print "#" 4 * n + 3 " c" n " cancel a" n ": cancelled"
+      print "#" 4 * n + 4 " c" n " book last: " ("c" n == winner ? "booked" : "taken by " winner)
+    }
+  }' | cmp - out
+}
+
+expect_answers 25000 0
+expect_answers 5000 20 --liar 1.1 --liar 2.2 --liar 3.3 --loss 5 --outage 1@20s..60s

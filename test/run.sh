@@ -34,6 +34,16 @@ expect_text out 'but not everywhere'
 expect_exit 1 --requests 30 --liar 1.1=two-faced --liar 1.2=two-faced
 expect_text out 'A rule broke'
 
+echo '1.5s ann 2 book mon-9' > day.txt
+expect_exit 0 --clients day.txt --answers
+expect_text out '#1 ann book mon-9: booked'
+
+expect_exit 1 --clients day.txt --answers --liar 2.1=forger --liar 2.2=forger --liar 2.3=forger
+expect_text err 'a wrong answer'
+
+expect_exit 2 --clients missing.txt
+expect_text err 'no such file'
+
 expect_exit 0 --help
 expect_text out usage
 
