@@ -5,7 +5,8 @@ A simulator of a service that survives both a corrupted server and the loss of a
 Each site has four servers. They agree on every step that their site takes, which outvotes one liar,
 and three of them endorse each message that the site sends. The sites then run Paxos over slow links,
 each as a single voter. The command prints the order of the requests, how far each server got, and
-how many local and long-distance messages it took.
+how many local and long-distance messages it took. Given a file of clients, it also books their
+appointments, and shows what each was told and how long it waited.
 
 ## Running it
 Build it with `stet release -o out/sitevote`. This run has a liar in every site, and loses the leading
@@ -45,15 +46,59 @@ may be left out. `--help` lists every option. The same options always give the s
 | A liar that is | Does this |
 |-|-|
 | `silent` | sends nothing |
-| `two-faced` | offers its peers different steps, and backs each peer's vote to that peer alone |
-| `forger` | sends made-up decisions, under certificates padded with repeated, foreign and stale endorsements |
-| `staller` | offers empty steps, calls for far-off rounds and replays old messages |
+| `two-faced` | offers its peers different steps, and backs each peer's vote to that peer alone. Half of its answers are false |
+| `forger` | sends made-up decisions, under certificates padded with repeated, foreign and stale endorsements, and false answers |
+| `staller` | offers empty steps, calls for far-off rounds and replays old messages and answers |
 | `erratic` | keeps switching among those and honesty. It's the default, as in `--liar 2.4` |
 
 It exits with 0 if no rule broke, even if faults kept requests from being committed. It exits with 1
-if a rule broke, 2 for a bad option, and 3 if the output couldn't be written. There's no limit on a
-run's size but memory, and running out of that exits with 102. 100,000 requests take under a minute
-and 2 GB. 1,000 sites take about 3 seconds and 1 GB, and both grow with the square of the sites.
+if a rule broke, 2 for a bad option or file, and 3 if the output couldn't be written. There's no limit
+on a run's size but memory, and running out of that exits with 102. 100,000 requests take under a
+minute and about 2 GB. 1,000 sites take about 3 seconds and 1 GB, and both grow with the square of the
+sites.
+
+## Clients
+`--clients FILE` replaces the generated requests, so it can't go with `--requests` or `--interval`.
+Each line is `TIME NAME HOME ACTION APPOINTMENT`. Names and appointments use a to z, digits and
+hyphens, and HOME is a site, the same on all of a client's lines. Blank lines and those that start with
+`#` are skipped.
+
+    $ cat day.txt
+    0s cy 3 book mon-9
+    3s cy 3 book tue-9
+    4s cy 3 cancel mon-9
+    12s bob 2 book tue-9
+    12s bob 2 who mon-9
+    13s ann 1 book mon-9
+    $ out/sitevote --clients day.txt --cut 3@2s..
+    …
+    request  client  action  appointment  answer          sent  answered  endorsed by
+         #1  cy      book    mon-9        booked        0.000s    0.336s  3.2 3.3 3.4
+         #2  cy      book    tue-9        no answer     3.000s
+         #3  cy      cancel  mon-9        not sent
+         #4  bob     book    tue-9        booked       12.000s   12.182s  2.2 2.3 2.4
+         #5  bob     who     mon-9        held by cy   12.182s   12.378s  2.2 2.3 2.4
+         #6  ann     book    mon-9        taken by cy  13.000s   13.101s  1.1 1.2 1.3
+    The median wait was 0.182s, and the longest was 0.336s.
+    …
+
+| Action | Answer | Or else |
+|-|-|-|
+| `book` | `booked`, if it was free | `taken by NAME`, even to its holder |
+| `cancel` | `cancelled`, if the client held it | `not yours` |
+| `who` | `free` | `held by NAME` |
+
+A client sends its lines in order, each at its TIME, or when the one before is answered if that's
+later. It believes an answer only with three distinct endorsements from one site. It asks the site that
+it last believed, at first its home, and the next site after each 2 s without an answer. Its messages
+travel as if it were at its home, so they can be lost or cut off, but an outage never stops it.
+
+A request with `no answer` may still have been committed. A wait counts from the first sending, and of
+two medians the report gives the lower. `--answers` prints only a line for each request, such as
+`#1 cy book mon-9: booked`, and any broken rule goes to standard error. It can't go with `--trace`.
+
+Idle time is simulated too, since the leader keeps sending heartbeats. With three sites, each hour up to
+the latest TIME costs about half a second and 35 MB.
 
 ## How it's put together
 | | The rules that keep it safe | When to use them |
@@ -62,8 +107,10 @@ and 2 GB. 1,000 sites take about 3 seconds and 1 GB, and both grow with the squa
 | Among sites | src/paxos.stet | src/voter.stet |
 
 src/site.stet feeds each agreed step to the site's voter, src/replica.stet endorses what comes of it,
-and src/server.stet joins the two layers. src/simulation.stet supplies the clients, the network and
-the liars. src/safety.stet states the rules of a whole run, and is only there to be proved.
+and src/server.stet joins the two layers. src/clerk.stet carries out the committed requests in a
+src/diary.stet and endorses the answers, and src/client.stet decides whether to believe them.
+src/simulation.stet runs the servers, the clients, the network and the liars. src/safety.stet states
+the rules of a whole run, and is only there to be proved.
 
 ## What's proved
 These hold of the honest servers at every moment of a run, for any number of sites with at most one
@@ -74,12 +121,16 @@ liar in each, whatever the liars send and whatever is lost, repeated or reordere
 - A site's honest servers never decide on different steps.
 - A site votes as one. If a dispatch has its site's certificate, each honest server there endorses
   that same dispatch when it takes that step, and no other for that step and destination.
+- A client believes an answer only once an honest server has committed its request, and only the
+  answer that the committed order gives it.
+- If no honest server had committed a request when another was answered, it comes after that one in
+  the order. So a request that's sent after another was answered sees that one's effect.
 
-They rest on two conditions (`Run.is_unforged`). One is that each honest server has a key of its own
+They rest on two conditions (`Run.is_unforged`, and for answers `Run.has_certified`). One is that each honest server has a key of its own
 site and knows how many sites there are, which is proved of the simulator. The other is taken as given:
 endorsements can't be forged, so one from an honest server exists only after that server has made it.
 The compiler backs that up, by checking that only the simulator hands out keys, and that honest code
-endorses only in the three methods that keep a record of it.
+endorses only in the four methods that keep a record of it.
 
 These hold however many liars there are:
 - A site's voter hears another site's message only from a certificate with three distinct
@@ -90,23 +141,32 @@ These hold however many liars there are:
 - A leader takes up a reported lock only if three of its site's servers prepared it, and a server
   takes no lock in a round that it has given up on.
 - A voter's clock never goes back.
+- A client believes only three distinct endorsements from one site's servers, all of one answer to the
+  request that it's waiting on.
+- An honest server endorses only the answer that its own order gives a request, by the table above.
+  Nobody loses an appointment there except by cancelling it.
 - The network delivers nothing to a server that's down, or across a cut that stands when the message
-  leaves or arrives.
+  leaves or arrives, even to or from a client.
 
 The proofs are about calls that return, so they don't rule out a panic or running out of memory. They
-end at each server's own order of requests, and don't cover the code that collects and prints it.
+end at each server's own order of requests and at the certificate that a client takes, and don't cover
+the code that collects and prints those.
 
 ## What's only tested
 - That anything is committed at all, and each request in the end. Servers that did nothing would keep
   every rule above. The tests include a liar that controls what its site hears and says, as it can
   when another of that site's servers is down. None of the command's own liars does that.
+- That a client which can reach a working majority is answered in the end, and that a request which is
+  sent again is answered again. A client that believed nothing would keep every rule above.
 - That a minority which is cut off commits no request that was sent afterward.
 - That a server which is down does nothing, and misses its clients' requests.
-- The rest of the simulator: its clients, its liars, its timing, its counts and the report.
+- The rest of the simulator: reading the file, when and where its clients send, its liars, its timing,
+  its counts and the report.
 
-That no request is made up rests on the compiler's check that only the simulator can issue one.
+That no request is made up, changed or committed before it's sent rests on the compiler's check that
+only the simulator can issue one.
 
 Every run also checks, as it goes, that a site's honest servers take the same steps, that all honest
-servers commit the same request at each position, that no request is committed twice, and that a
-majority of sites really accepted each commit. That's what notices the harm that two or more liars in
-one site can do.
+servers commit the same request at each position, that no request is committed twice, that a majority
+of sites really accepted each commit, and that each answer a client believes is the one that the order
+gives. That's what notices the harm that two or more liars in one site can do.
