@@ -62,6 +62,12 @@ test "it marks the liars and the servers that are down, and counts what was lost
   })
 }
 
+test "--interval spaces out the generated requests" with scenarios {
+  with_tool(() => {
+    expect run_command("--requests 2 --interval 3s").stdout.contains("#2  3.000s")
+  })
+}
+
 test "it refuses a run with no sites" with scenarios {
   with_tool(() => {
     expect run_command("--sites 0") == usage_error("--sites must be at least 1, and not too large")

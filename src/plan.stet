@@ -6,7 +6,7 @@ import ./script { Line }
 pub type Span = Duration where it >= 0s
 pub type Percent = Int where 0 <= it <= 100
 
-// options.stet says what each of these means, and checks that the faults name sites that exist.
+// options.stet says what each of these means, and refuses a command line that breaks the `where`.
 pub data Plan {
   sites: SiteCount = 3,
   requests: Size = 6,
@@ -20,6 +20,10 @@ pub data Plan {
   seed: Int = 1,
   trace: Bool = false,
 }
+  where liars.all(liar => liar.server.site < sites),
+    Set.of(liars.map(liar => liar.server)).size == liars.size,
+    outages.all(outage => outage.site < sites),
+    cuts.all(cut => cut.sites.all(site => site < sites))
 
 pub fn Plan.request_count(self) -> Size { @script?.size else @requests }
 
