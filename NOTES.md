@@ -1,10 +1,11 @@
 # Notes
 
 ## Open questions about the spec
-- **Is an answer wrong if its request isn't committed yet?** We say yes, even if it's a lucky guess.
-  Only three liars in a site can get one believed. But they may also just be quicker than any honest
-  server, so if a majority has accepted the request, the answer is judged when an honest server
-  commits it. It's wrong if the run gives up first.
+- **Does the service take a request up when it's proposed, or when it's committed?** We say when the
+  leading site proposes it, since the sites learn of a commit at different times, and have to agree
+  on one. The two are usually 0.1 s apart. But if the leader has just lost its majority, its proposal
+  may be committed much later, and keeps its time. A client can then be told `on hold` of a hold that
+  has already lapsed, as it can whenever an answer is held up. Rules 10 to 12 still hold.
 
 ## Rules that must always hold
 1. A site's message counts only with three distinct endorsements from its own servers.
@@ -19,8 +20,25 @@
 8. A request that's sent after another was answered sees that one's effect.
 9. A client is answered in the end if it can reach a majority of sites that can reach each other,
    each with three honest servers running.
+10. With at most one liar per site, the service takes each request up at one moment, which lies between
+    its first sending and its answer. A hold is granted, or found standing or lapsed, as of that moment.
+11. So a hold that isn't cancelled stands for at least `--hold` from when it was first sent. A booking
+    never lapses.
+12. And a request that's first sent more than `--hold` after a hold was answered never finds that hold
+    standing.
 
 ## Other rules
+- An answer that's believed before its request is committed is wrong, even if it's a lucky guess. But
+  three liars may just be quicker than any honest server, so if a majority has accepted the request,
+  the answer is judged when an honest server commits it. It's wrong if the run gives up first.
+- A hold has lapsed for a request that's taken up exactly `--hold` after it was granted.
+- A request is never taken up before the one ahead of it in the order, so a hold that one request has
+  found lapsed never stands again.
+- A liar can hold back its site's clock, and so have a request taken up early, but never before it was
+  first sent. A client tells the truth about when that was.
+- Once a hold has lapsed, its holder is like any other client: `cancel` answers `not yours`, and `book`
+  or `hold` gets the appointment if it's still free.
+- A run doesn't wait for its holds to lapse.
 - A request that a majority accepted before a cut may still reach a cut-off site's order, since it
   isn't new.
 - A server forgets nothing in an outage. It hears nothing and does nothing, and comes back as it was.
