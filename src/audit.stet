@@ -1,5 +1,5 @@
 // Watches the honest servers and the clients from outside, and notices if a rule ever breaks.
-import ./diary { Diary, Reply }
+import ./diary { Diary, HoldLength, Reply }
 import ./paxos { Decision, Proposal }
 import ./request { Request }
 import ./roster { ServerId, SiteCount, SiteId }
@@ -44,12 +44,12 @@ pub type Audit {
   // Each site's steps, and who was first to take each.
   steps: List<List<(ServerId, Frozen<Step>)>>,
   progress: Map<ServerId, Progress> = Map(),
-  diary: Diary = Diary(),              // What comes of the order.
+  diary: Diary,                        // What comes of the order.
   early: Map<Request, Reply> = Map(),  // Answers that were believed before they could be checked.
 }
 
-pub fn Audit.new(site_count: SiteCount) -> Audit {
-  Audit { site_count, steps: List.filled_by(site_count, _ => []) }
+pub fn Audit.new(site_count: SiteCount, hold_length: HoldLength) -> Audit {
+  Audit { site_count, steps: List.filled_by(site_count, _ => []), diary: Diary(hold_length) }
 }
 
 pub fn Audit.is_committed(self, request: Request) -> Bool { @committed.has(request) }

@@ -24,7 +24,7 @@ fn decision(numbers: [Size]) -> Decision {
 
 // An audit of two sites, which have both accepted each of these batches.
 fn audit_after(batches: [List<Size>]) -> Audit {
-  var audit = Audit(2)
+  var audit = Audit(2, 10s)
   for batch in batches {
     for server in [one, distant] { audit.note_acceptance(server, decision(batch).proposal) }
   }
@@ -49,7 +49,7 @@ test "it notices a request that's committed twice" {
 }
 
 test "it notices a commit that only half of the sites have accepted" {
-  var audit = Audit(2)
+  var audit = Audit(2, 10s)
   for server in [one, peer] { audit.note_acceptance(server, decision([7]).proposal) }
   audit.note_acceptance(distant, decision([8]).proposal)
   expect audit.check_decision(one, decision([7]), 1s) fails :no_majority(_, _)
@@ -65,7 +65,7 @@ test "it lists the sites that really accepted a request, if the decision names o
 }
 
 test "it notices different steps within a site" {
-  var audit = Audit(2)
+  var audit = Audit(2, 10s)
   audit.check_step(one, step_at(1s))
   audit.check_step(distant, step_at(2s))
   expect audit.check_step(peer, step_at(2s)) fails :different_steps(0, _, _)

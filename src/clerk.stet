@@ -1,13 +1,13 @@
 // How a server answers its clients. It carries out the committed requests in order, and endorses
 // the answer to each one that it's asked about.
-import ./diary { Diary, Reply, answer_stands, gives }
+import ./diary { Diary, HoldLength, Reply, answer_stands, gives }
 import ./endorsement { Endorsement, Key }
 import ./paxos { Decision, order_of }
 import ./request { Request }
 
 pub type Clerk {
   pub readonly key: Key,
-  pub readonly diary: Diary = Diary(),
+  pub readonly diary: Diary,
   slots_done: Size = 0,
   waiting: Set<Request> = Set(),  // It was asked about these before it had carried them out.
   due: List<Request> = [],        // It can answer these now.
@@ -19,10 +19,13 @@ pub type Clerk {
   claim @slots_done == @log.size and @diary.order == order_of(@log)
 
   // It endorses only the answers that the committed order gives, and never forgets one.
-  claim every reply in @endorsed { gives(order_of(@log), reply) }
+  claim every reply in @endorsed { gives(order_of(@log), @diary.hold_length, reply) }
   claim every method { @key == old @key and (old @endorsed).is_prefix_of(@endorsed) }
+  claim every method { @diary.hold_length == old @diary.hold_length }
 
-pub fn Clerk.new(take key: Key) -> Clerk { Clerk { key } }
+pub fn Clerk.new(take key: Key, hold_length: HoldLength) -> Clerk {
+  Clerk { key, diary: Diary(hold_length) }
+}
 
 pub fn Clerk.ask(edit self, request: Request) {
   if request.operation is none { return }
@@ -47,9 +50,9 @@ pub fn Clerk.serve(edit self, log: [Decision]) -> List<Endorsement<Reply>> {
     }
   }
 
-  prove every reply in @endorsed { gives(order_of(log), reply) } by {
+  prove every reply in @endorsed { gives(order_of(log), @diary.hold_length, reply) } by {
     paxos.order_continues(@log, log)
-    answer_stands(order_of(@log), order_of(log), reply)
+    answer_stands(order_of(@log), order_of(log), @diary.hold_length, reply)
   }
 
   replies = replace(edit @due, []).map(request => Reply {

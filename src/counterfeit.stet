@@ -19,8 +19,8 @@ pub fn certificate<T: Copy>(
 // Returns another answer that the request could have had.
 pub fn opposite(reply: Reply) -> Reply {
   answer: Answer = match reply.answer {
-    :booked => :taken_by(reply.request.client())
-    :taken_by(_) => :booked
+    :booked | :on_hold => :taken_by(reply.request.client())
+    :taken_by(_) => if reply.request.is_hold() { :on_hold } else { :booked }
     :cancelled => :not_yours
     :not_yours => :cancelled
     :free => :held_by(reply.request.client())

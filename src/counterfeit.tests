@@ -5,3 +5,14 @@ test "a site that took a minted decision at its word would commit it" {
     expect victim.commit(mint.decision_after(victim.log, Request.issue(number)))
   }
 }
+
+test "a false answer to a hold is one that a hold could get" {
+  hold = Request.issue(1, Frozen.of(request.Operation {
+    client: "ann",
+    action: :hold,
+    appointment: "mon",
+  }))
+
+  expect opposite(Reply { request: hold, answer: :on_hold }).answer == :taken_by("ann")
+  expect opposite(Reply { request: hold, answer: :taken_by("bob") }).answer == :on_hold
+}

@@ -1,12 +1,16 @@
 // The service: who holds each appointment, and the answer that each request got.
 import ./request { Operation, Request }
 
-pub type Answer = booked | taken_by(Text) | cancelled | not_yours | free | held_by(Text)
+// How long a hold stands. Every server has to use the same length.
+pub type HoldLength = Duration where it > 0s
+
+pub type Answer = booked | on_hold | taken_by(Text) | cancelled | not_yours | free | held_by(Text)
 
 pub Answer is Shown {
   fn text(self) -> Text {
     match self {
       :booked => "booked"
+      :on_hold => "on hold"
       :taken_by(holder) => "taken by {holder}"
       :cancelled => "cancelled"
       :not_yours => "not yours"
@@ -19,23 +23,47 @@ pub Answer is Shown {
 // What a server endorses for a client. It names the request, so it can't pass for another's answer.
 pub data Reply { request: Request, answer: Answer }
 
+// A client's title to an appointment. A hold has the time when it was granted, and a booking has
+// none.
+data Title { client: Text, held_since: Duration? }
+
 // These say what an order of requests means, without the code that carries it out.
-spec fn holder_after(order: [Request], appointment: Text) -> Text? {
+
+// When the service took up the last request: not before it was sent, or before the one ahead of it.
+pub spec fn moment_of(order: [Request]) -> Duration {
+  last = order.last() else return 0s
+  max(moment_of(order[..order.size - 1]), last.operation?.sent_at else 0s)
+}
+
+spec fn unless_lapsed(title: Title?, moment: Duration, length: Duration) -> Title? {
+  if title?.held_since is some(since) and moment - since >= length { none } else { title }
+}
+
+// The latest title that was granted and not cancelled. It may have lapsed since.
+spec fn title_after(order: [Request], length: Duration, appointment: Text) -> Title? {
   last = try order.last()
-  before = holder_after(order[..order.size - 1], appointment)
+  before = title_after(order[..order.size - 1], length, appointment)
   some(operation) = last.operation else return before
   if operation.appointment != appointment { return before }
+
+  client = operation.client
+  found = unless_lapsed(before, moment_of(order), length)
   match operation.action {
-    :book => before else operation.client
-    :cancel => if before == operation.client { none } else { before }
-    :who => before
+    :book if found is none or found?.client == client => Title { client, held_since: none }
+    :hold if found is none => Title { client, held_since: moment_of(order) }
+    :cancel if found?.client == client => none
+    else => before
   }
 }
 
-spec fn is_right(answer: Answer, operation: Operation, holder: Text?) -> Bool {
+spec fn is_right(answer: Answer, operation: Operation, found: Title?) -> Bool {
+  holder = found?.client
+  is_own_hold = holder == operation.client and found?.held_since is not none
   match answer {
-    :booked => operation.action is :book and holder is none
-    :taken_by(name) => operation.action is :book and holder == name
+    :booked => operation.action is :book and (holder is none or is_own_hold)
+    :on_hold => operation.action is :hold and holder is none
+    :taken_by(name) => holder == name
+      and (operation.action is :hold or (operation.action is :book and not is_own_hold))
     :cancelled => operation.action is :cancel and holder == operation.client
     :not_yours => operation.action is :cancel and holder != operation.client
     :free => operation.action is :who and holder is none
@@ -43,44 +71,55 @@ spec fn is_right(answer: Answer, operation: Operation, holder: Text?) -> Bool {
   }
 }
 
+// The title that stands when the request at this position is taken up.
+spec fn found_at(order: [Request], length: Duration, position: Int, appointment: Text) -> Title? {
+  require 0 <= position < order.size
+
+  title = title_after(order[..position], length, appointment)
+  unless_lapsed(title, moment_of(order[..position + 1]), length)
+}
+
 // True if the order has this request at this position, and gives it this answer.
-pub spec fn gives_at(order: [Request], position: Int, reply: Reply) -> Bool {
+pub spec fn gives_at(order: [Request], length: Duration, position: Int, reply: Reply) -> Bool {
   0 <= position < order.size
     and order[position] == reply.request
     and reply.request.operation is some(operation)
     and is_right(
       reply.answer,
       operation.value,
-      holder_after(order[..position], operation.appointment),
+      found_at(order, length, position, operation.appointment),
     )
 }
 
-pub spec fn gives(order: [Request], reply: Reply) -> Bool {
-  any position in 0..order.size { gives_at(order, position, reply) }
+pub spec fn gives(order: [Request], length: Duration, reply: Reply) -> Bool {
+  any position in 0..order.size { gives_at(order, length, position, reply) }
 }
 
-pub proof fn answer_stands(shorter: [Request], longer: [Request], reply: Reply) {
-  require shorter.is_prefix_of(longer), gives(shorter, reply)
-  claim gives(longer, reply)
+pub proof fn answer_stands(shorter: [Request], longer: [Request], length: Duration, reply: Reply) {
+  require shorter.is_prefix_of(longer), gives(shorter, length, reply)
+  claim gives(longer, length, reply)
 }
 
 pub type Diary {
-  holders: Map<Text, Text> = Map(),
+  pub readonly hold_length: HoldLength,
+  now: Duration = 0s,                // When the latest request was taken up.
+  titles: Map<Text, Title> = Map(),  // A hold that has lapsed stays here until it's replaced.
   answers: Map<Request, Answer> = Map(),
   pub readonly order: ProofOnly<List<Request>> = proof_only([]),  // All that it has carried out.
 }
+  claim @now == moment_of(@order)
   claim every appointment: Text {
-    @holders.get(appointment) == holder_after(@order, appointment)
+    @titles.get(appointment) == title_after(@order, @hold_length, appointment)
   }
-  claim every request, answer in @answers { gives(@order, Reply { request, answer }) }
+  claim every request, answer in @answers { gives(@order, @hold_length, Reply { request, answer }) }
   claim every request in @order { request.operation is none or @answers.has(request) }
 
-pub fn Diary.new() -> Diary { Diary {} }
+pub fn Diary.new(hold_length: HoldLength) -> Diary { Diary { hold_length } }
 
 // The answer that the request got when it was carried out, if it has been.
 pub fn Diary.answer_to(self, request: Request) -> Answer? {
   claim if result is some(answer) {
-    gives(@order, Reply { request, answer })
+    gives(@order, @hold_length, Reply { request, answer })
   } else {
     request.operation is none or not @order.has(request)
   }
@@ -88,15 +127,32 @@ pub fn Diary.answer_to(self, request: Request) -> Answer? {
   @answers.get(request)
 }
 
-// The answer that the operation would get if it came next.
-pub fn Diary.preview(self, operation: Operation) -> Answer {
-  claim is_right(result, operation, holder_after(@order, operation.appointment))
+fn Diary.standing_title(self, appointment: Str, moment: Duration) -> read Title? {
+  title = try @titles.get(appointment)
+  if title.held_since is some(since) and moment - since >= @hold_length { none } else { title }
+}
 
-  holder = @holders.get(operation.appointment)
+// The answer that the operation would get if it came next, and were taken up at this moment.
+pub fn Diary.preview(self, operation: Operation, moment: Duration) -> Answer {
+  claim is_right(
+    result,
+    operation,
+    unless_lapsed(title_after(@order, @hold_length, operation.appointment), moment, @hold_length),
+  )
+
+  some(title) = @standing_title(operation.appointment, moment) else return match operation.action {
+    :book => :booked
+    :hold => :on_hold
+    :cancel => :not_yours
+    :who => :free
+  }
+
+  is_own = title.client == operation.client
   match operation.action {
-    :book => if holder is some(name) { :taken_by(name) } else { :booked }
-    :cancel => if holder == operation.client { :cancelled } else { :not_yours }
-    :who => if holder is some(name) { :held_by(name) } else { :free }
+    :book if is_own and title.held_since is not none => :booked
+    :book | :hold => :taken_by(title.client)
+    :cancel => if is_own { :cancelled } else { :not_yours }
+    :who => :held_by(title.client)
   }
 }
 
@@ -104,26 +160,40 @@ pub fn Diary.preview(self, operation: Operation) -> Answer {
 pub fn Diary.carry_out(edit self, request: Request) {
   claim @order == old @order + [request]
 
-  // Nobody loses an appointment, except by cancelling it.
-  claim every appointment, client in old @holders {
-    @holders.get(appointment) == client
+  // Nobody loses an appointment, except by cancelling it or letting a hold run out.
+  claim every appointment, title in old @titles {
+    @titles.get(appointment)?.client == title.client
+      or (title.held_since is some(since) and @now - since >= @hold_length)
       or (request.operation is some(operation)
-        and operation.value == Operation { client, action: :cancel, appointment })
+        and operation.client == title.client
+        and operation.action is :cancel
+        and operation.appointment == appointment)
+  }
+
+  // And a booking never turns into a hold.
+  claim every appointment, title in old @titles {
+    title.held_since is not none or @titles.get(appointment)?.held_since is none
   }
 
   spec before = @order
+  moment = max(@now, request.operation?.sent_at else 0s)
   if request.operation is some(operation) {
-    answer = @preview(operation.value)
-    if answer is :booked { @holders[operation.appointment] = operation.client }
-    if answer is :cancelled { @holders.swap_remove(operation.appointment) }
-    prove gives_at(before + [request], before.size, Reply { request, answer })
+    answer = @preview(operation.value, moment)
+    if answer is :booked | :on_hold {
+      held_since = if answer is :on_hold { some(moment) } else { none }
+      @titles[operation.appointment] = Title { client: operation.client, held_since }
+    }
+
+    if answer is :cancelled { @titles.swap_remove(operation.appointment) }
+    prove gives_at(before + [request], @hold_length, before.size, Reply { request, answer })
     @answers[request] = answer
   }
 
+  @now = moment
   @order = proof_only(@order + [request])
   prove every earlier, answer in old @answers {
-    gives(@order, Reply { request: earlier, answer })
+    gives(@order, @hold_length, Reply { request: earlier, answer })
   } by {
-    answer_stands(before, @order, Reply { request: earlier, answer })
+    answer_stands(before, @order, @hold_length, Reply { request: earlier, answer })
   }
 }

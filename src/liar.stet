@@ -98,7 +98,8 @@ pub fn Liar.mislead(
 // It doesn't wait for a commit, so that its lie gets there first.
 fn Liar.forge_answer(self, inner: Server, request: Request) -> List<Endorsement<Reply>> {
   some(operation) = request.operation else return []
-  answer = inner.clerk.diary.answer_to(request) else inner.clerk.diary.preview(operation.value)
+  diary = inner.clerk.diary
+  answer = diary.answer_to(request) else diary.preview(operation.value, operation.sent_at)
   counterfeit.certificate(counterfeit.opposite(Reply { request, answer }), @gang, []).endorsements
 }
 

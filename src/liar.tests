@@ -13,7 +13,7 @@ fn honest_offer() -> Offer {
 // What a liar sends over 1,000 turns, in each of which its Server would send this message.
 fn distorted(strategy: Strategy, message: Message) -> List<Message> {
   key = Key.issue(own)
-  inner = Server(key, 2)
+  inner = Server(key, 2, 10s)
   var liar = Liar(strategy, key, [key], 2, random.new(1)), sent = List<Message>()
   liar.overhear_request(Request.issue(1))
   for _ in 0..1000 {
@@ -70,7 +70,7 @@ fn who(number: Size) -> Request {
 // other liar is at another site.
 fn answers_sent(strategy: Strategy) -> List<List<Text>> {
   key = Key.issue(own)
-  inner = Server(key, 2)
+  inner = Server(key, 2, 10s)
   var liar = Liar(strategy, key, [key, Key.issue(ServerId { site: 1, seat: 2 })], 2, random.new(1))
 
   List.filled_by(1000, at => {

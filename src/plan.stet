@@ -1,4 +1,5 @@
 // What happens in a simulated run, apart from what's left to chance.
+import ./diary { HoldLength }
 import ./faults { Corruption, Cut, Outage, Period }
 import ./roster { ServerId, SiteCount, SiteId }
 import ./script { Line }
@@ -12,6 +13,7 @@ pub data Plan {
   requests: Size = 6,
   interval: Span = 200ms,
   script: List<Line>? = none,  // Real clients' requests, in place of `requests` and `interval`.
+  hold: HoldLength = 10s,
   liars: List<Corruption> = [],
   outages: List<Outage> = [],
   cuts: List<Cut> = [],

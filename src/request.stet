@@ -1,9 +1,14 @@
 // A client's request. Its fields can only be set here, which stands in for the client's signature:
 // a liar can repeat, reorder or hide a request, but can't make one up or change it.
 
-pub type Action = book | cancel | who
+pub type Action = book | cancel | who | hold
 
-pub data Operation { client: Text, action: Action, appointment: Text }
+pub data Operation {
+  client: Text,
+  action: Action,
+  appointment: Text,
+  sent_at: Duration = 0s,  // Its client sets this when it first sends it, and retries keep it.
+}
 
 pub type Request {
   pub readonly number: Size,
@@ -18,3 +23,5 @@ pub fn Request.client(self) -> Str {
   some(operation) = @operation else panic("a generated request has no client")
   operation.client
 }
+
+pub fn Request.is_hold(self) -> Bool { @operation?.action == :hold }

@@ -5,7 +5,7 @@
 // (voter.stet), and truthful voters agree (paxos.stet).
 part proofs/safety
 
-import ./diary { Reply, gives, gives_at }
+import ./diary { HoldLength, Reply, gives, gives_at }
 import ./endorsement { Certificate }
 import ./endorser { Endorser, is_site }
 import ./paxos { Decision, Member, Proposal, has_no_repeats, order_of }
@@ -17,7 +17,7 @@ import ./site { Dispatch, Step }
 import ./voter { Message, Voter, is_true_of }
 
 // A run as it stands at some moment, after any losses, delays, repeats, cuts and outages.
-pub spec data Run { site_count: SiteCount, sites: List<SiteRun> }
+pub spec data Run { site_count: SiteCount, hold_length: HoldLength, sites: List<SiteRun> }
 
 pub spec data SiteRun {
   servers: [Server; 4],
@@ -89,7 +89,8 @@ pub proof fn new_run_is_unforged(run: Run) {
   require run.sites.size == run.site_count
   require every site, each in run.sites {
     each.taken_at.size == 0 and every server in each.servers {
-      server.id().site == site and identical(server, Server(server.replica.key, run.site_count))
+      server.id().site == site
+        and identical(server, Server(server.replica.key, run.site_count, run.hold_length))
     }
   }
 
@@ -182,10 +183,12 @@ pub proof fn commits_need_a_majority(run: Run, id: ServerId, decision: Decision)
 
 // True of a certificate that a client has believed. `Client.hear` proves that it speaks for a site.
 // As for a dispatch, it's taken as given that each honest server that backs it really endorsed it.
+// Such a server was started with the run's length of a hold.
 pub spec fn Run.has_certified(self, site: SiteId, certificate: Certificate<Reply>) -> Bool {
   certificate.speaks_for(site) and @sites.get(site) is some(each) and every seat in 0..4 {
     if seat != each.liar and certificate.is_backed_by(site, seat) {
       each.servers[seat].clerk.endorsed.has(certificate.statement)
+        and each.servers[seat].clerk.diary.hold_length == @hold_length
     }
   }
 }
@@ -199,7 +202,7 @@ pub proof fn believed_answers_are_committed(
 ) {
   require run.has_certified(site, certificate)
   claim any id: ServerId {
-    run.is_honest(id) and gives(run.order_at(id), certificate.statement)
+    run.is_honest(id) and gives(run.order_at(id), run.hold_length, certificate.statement)
   }
 
   backer_has_committed(run, site, certificate)
@@ -217,7 +220,7 @@ pub proof fn believed_answers_are_true(
   require run.is_unforged(), run.has_certified(site, certificate), run.is_honest(id)
   require 0 <= position < run.order_at(id).size
   require run.order_at(id)[position] == certificate.statement.request
-  claim gives_at(run.order_at(id), position, certificate.statement)
+  claim gives_at(run.order_at(id), run.hold_length, position, certificate.statement)
 
   backer_has_committed(run, site, certificate)
   answers_agree(run, honest_backer(run, site, certificate), id, position, certificate.statement)
@@ -226,7 +229,7 @@ pub proof fn believed_answers_are_true(
 // True if this is a later moment of the same run. Server's claims show that no commit is taken
 // back.
 pub spec fn Run.continues(self, earlier: Run) -> Bool {
-  every id: ServerId {
+  @hold_length == earlier.hold_length and every id: ServerId {
     if earlier.is_honest(id) {
       @is_honest(id) and earlier.server(id).decisions().is_prefix_of(@server(id).decisions())
     }
@@ -249,7 +252,7 @@ pub proof fn later_requests_see_the_effect(
     if earlier.is_honest(other) { not earlier.order_at(other).has(run.order_at(id)[position]) }
   }
 
-  claim gives(run.order_at(id)[..position], certificate.statement)
+  claim gives(run.order_at(id)[..position], run.hold_length, certificate.statement)
 
   backer = honest_backer(earlier, site, certificate)
   backer_has_committed(earlier, site, certificate)
@@ -258,5 +261,10 @@ pub proof fn later_requests_see_the_effect(
 
   // All that the backer had committed when it answered comes before the later request.
   prove earlier.order_at(backer).size <= position
-  diary.answer_stands(earlier.order_at(backer), run.order_at(id)[..position], certificate.statement)
+  diary.answer_stands(
+    earlier.order_at(backer),
+    run.order_at(id)[..position],
+    run.hold_length,
+    certificate.statement,
+  )
 }

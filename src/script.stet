@@ -12,7 +12,7 @@ pub table Problem | message: LogLine {
   bad_time        | "TIME has to be a length of time, such as 0s, 250ms or 1.5s"
   bad_name        | "NAME can only have a to z, digits and hyphens"
   bad_home        | "HOME has to be the number of a site that exists"
-  bad_action      | "ACTION has to be book, cancel or who"
+  bad_action      | "ACTION has to be book, cancel, who or hold"
   bad_appointment | "APPOINTMENT can only have a to z, digits and hyphens"
   second_home     | "HOME has to be the same on all of a client's lines"
 }

@@ -2,7 +2,7 @@
 // endorses what its site has to say, to other sites and to clients.
 import ./agreement { Agreement }
 import ./clerk { Clerk }
-import ./diary { Reply }
+import ./diary { HoldLength, Reply }
 import ./endorsement { Certificate, Endorsement, Key, Tally }
 import ./paxos { Decision, Proposal }
 import ./replica { Replica }
@@ -55,8 +55,12 @@ pub type Server {
   // However an input arrived, a forged one never takes a real one's place in the inbox.
   claim every id, input in @inbox { id == input.id() and is_valid_for(input, @replica.site.id) }
 
-pub fn Server.new(key: Key, site_count: SiteCount) -> Server {
-  Server { replica: Replica(key, site_count), agreement: Agreement(key), clerk: Clerk(key) }
+pub fn Server.new(key: Key, site_count: SiteCount, hold_length: HoldLength) -> Server {
+  Server {
+    replica: Replica(key, site_count),
+    agreement: Agreement(key),
+    clerk: Clerk(key, hold_length),
+  }
 }
 
 pub fn Server.id(self) -> ServerId { @replica.key.owner }

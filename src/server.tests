@@ -10,7 +10,10 @@ type Pair {
 
 fn Pair.new() -> Pair {
   Pair {
-    servers: List.filled_by(8, at => Server(Key.issue(ServerId { site: at / 4, seat: at % 4 }), 2)),
+    servers: List.filled_by(
+      8,
+      at => Server(Key.issue(ServerId { site: at / 4, seat: at % 4 }), 2, 10s),
+    ),
   }
 }
 
@@ -61,7 +64,7 @@ test "a courier carries a dispatch once, even if a liar replays its endorsements
   peers = List.filled_by(3, at => ServerId { site: 1, seat: at + 1 })
   message = Message.endorse(peers.map(peer => Key.issue(peer).endorse(dispatch)))
 
-  var server = Server(Key.issue(ServerId { site: 1, seat: 0 }), 2)
+  var server = Server(Key.issue(ServerId { site: 1, seat: 0 }), 2, 10s)
   server.hear(peers[0], message)
   expect server.act(0s) is [Packet { message: :carry(_), .. }]
   server.hear(peers[0], message)
@@ -79,7 +82,7 @@ test "a forged certificate is refused, and isn't passed on" {
   statement = Frozen.of(Dispatch { from: 0, to: 1, step: 0, messages: [:fetch(0)] })
   forged = Certificate { statement, endorsements: List.filled(3, liar.endorse(statement)) }
 
-  var server = Server(Key.issue(ServerId { site: 1, seat: 0 }), 2)
+  var server = Server(Key.issue(ServerId { site: 1, seat: 0 }), 2, 10s)
   server.hear(liar.owner, :carry(forged))
   expect server.act(0s).is_empty()
   expect server.forgeries_refused == 1
@@ -91,7 +94,7 @@ test "a forged dispatch that a peer relays doesn't take the real one's place" {
   genuine = Certificate { statement: real, endorsements }
   forged = Certificate { ..genuine, statement: Frozen.of(Dispatch { ..real.value, messages: [] }) }
 
-  var server = Server(Key.issue(ServerId { site: 1, seat: 0 }), 2)
+  var server = Server(Key.issue(ServerId { site: 1, seat: 0 }), 2, 10s)
   server.hear(ServerId { site: 1, seat: 3 }, :relay([:dispatch(forged)]))
   server.hear(ServerId { site: 0, seat: 0 }, :carry(genuine))
   expect server.forgeries_refused == 1
@@ -101,7 +104,7 @@ test "a forged dispatch that a peer relays doesn't take the real one's place" {
 }
 
 test "another site's server has no say in a local round" {
-  var server = Server(Key.issue(ServerId { site: 1, seat: 0 }), 2)
+  var server = Server(Key.issue(ServerId { site: 1, seat: 0 }), 2, 10s)
   for seat in 1..4 {
     complaint = agreement.Complaint { number: 0, round: 1, lock: none }
     server.hear(ServerId { site: 0, seat }, :agreement(:complain(complaint)))

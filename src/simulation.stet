@@ -8,7 +8,7 @@ import ./faults { Strategy }
 import ./liar { Liar }
 import ./network { Network, Traffic }
 import ./plan { Plan }
-import ./request { Request }
+import ./request { Operation, Request }
 import ./roster { ServerId, SiteId, seats, servers_per_site }
 import ./script { Line }
 import ./server { Message, Packet, Server }
@@ -84,10 +84,12 @@ type Simulation {
   departures: Map<Dispatch, Departure> = Map(),
   nodes_done: Size = 0,  // The run no longer waits for any node before this one.
 }
-  // Each server has its own key, and knows how many sites there are, as safety.stet requires.
+  // Each server has its own key, and knows how many sites there are and how long a hold stands, as
+  // safety.stet requires.
   claim every at, node in @nodes {
     index_of(node.server.id()) == at
       and node.server.replica.site.voter.member.site_count == @plan.sites
+      and node.server.clerk.diary.hold_length == @plan.hold
   }
 
 pub fn run(plan: Plan) -> Outcome {
@@ -99,18 +101,21 @@ pub fn run(plan: Plan) -> Outcome {
 fn index_of(id: ServerId) -> Size { id.site * servers_per_site + id.seat }
 
 fn Simulation.new(plan: Plan) -> Simulation {
-  var simulation = Simulation { plan, nodes: [], network: Network(plan), audit: Audit(plan.sites) }
+  var simulation = Simulation {
+    plan,
+    nodes: [],
+    network: Network(plan),
+    audit: Audit(plan.sites, plan.hold),
+  }
 
   for site in 0..plan.sites {
-    invariant simulation.nodes.size == site * servers_per_site
-      and simulation.plan.sites == plan.sites
+    invariant simulation.nodes.size == site * servers_per_site and simulation.plan == plan
 
     for seat in 0..servers_per_site {
-      invariant simulation.nodes.size == site * servers_per_site + seat
-        and simulation.plan.sites == plan.sites
+      invariant simulation.nodes.size == site * servers_per_site + seat and simulation.plan == plan
 
       id = ServerId { site, seat }
-      simulation.nodes.push(Node { server: Server(Key.issue(id), plan.sites) })
+      simulation.nodes.push(Node { server: Server(Key.issue(id), plan.sites, plan.hold) })
       simulation.set_alarm(id, 0s)
     }
   }
@@ -244,7 +249,8 @@ fn Simulation.schedule_next_line(edit self, name: Str) {
 fn Simulation.begin(edit self, number: Size) {
   edit exchange = @exchanges[number - 1]
   exchange.sent_at = @now
-  request = Request.issue(number, exchange.line.operation)
+  operation = Operation { ..exchange.line.operation.value, sent_at: @now }
+  request = Request.issue(number, Frozen.of(operation))
   @sender_of(request).begin(request)
   @ask(request)
 }

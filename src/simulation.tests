@@ -480,21 +480,28 @@ fn with_visits(visits: [Visit], plan: Plan) -> Plan {
     "{each.at}ms {each.person.name} {home} {each.action.name} {each.day.name}"
   })
 
-  scripted(lines.join("\n"), plan)
+  scripted(lines.join("\n"), Plan { ..plan, hold: 1h })
 }
 
 // The ticket's service, worked out from the order alone. It gives each answer by request number.
+// No hold lapses in these runs.
 fn model_answers(visits: [Visit], order: [Size]) -> Map<Size, Text> {
-  var holders: [Text; 2] = ["", ""], answers = Map<Size, Text>()
+  var holders: [Text; 2] = ["", ""], is_hold = [false, false], answers = Map<Size, Text>()
   for number in order {
     visit = visits[number - 1]
     edit holder = holders[Int(visit.day)]
     answers[number] = match visit.action {
-      :book if holder == "" => {
+      :book if holder == "" or (holder == visit.person.name and is_hold[Int(visit.day)]) => {
         holder = visit.person.name
+        is_hold[Int(visit.day)] = false
         "booked"
       }
-      :book => "taken by {holder}"
+      :hold if holder == "" => {
+        holder = visit.person.name
+        is_hold[Int(visit.day)] = true
+        "on hold"
+      }
+      :book | :hold => "taken by {holder}"
       :cancel if holder == visit.person.name => {
         holder = ""
         "cancelled"

@@ -213,13 +213,18 @@ spec fn honest_backer(run: Run, site: SiteId, certificate: Certificate<Reply>) -
 
 proof fn backer_has_committed(run: Run, site: SiteId, certificate: Certificate<Reply>) {
   require run.has_certified(site, certificate)
-  claim gives(run.order_at(honest_backer(run, site, certificate)), certificate.statement)
+  claim gives(
+    run.order_at(honest_backer(run, site, certificate)),
+    run.hold_length,
+    certificate.statement,
+  )
 
   server = run.server(honest_backer(run, site, certificate))
   paxos.order_continues(server.clerk.log, server.decisions())
   diary.answer_stands(
     order_of(server.clerk.log),
     order_of(server.decisions()),
+    run.hold_length,
     certificate.statement,
   )
 }
@@ -236,9 +241,9 @@ proof fn orders_match(run: Run, one: ServerId, other: ServerId) {
 // A request has just one position, and every honest server has the same requests before it.
 proof fn answers_agree(run: Run, one: ServerId, other: ServerId, position: Int, reply: Reply) {
   require run.is_unforged(), run.is_honest(one), run.is_honest(other)
-  require gives(run.order_at(one), reply)
+  require gives(run.order_at(one), run.hold_length, reply)
   require 0 <= position < run.order_at(other).size, run.order_at(other)[position] == reply.request
-  claim gives_at(run.order_at(other), position, reply)
+  claim gives_at(run.order_at(other), run.hold_length, position, reply)
 
   orders_match(run, one, other)
   nothing_is_committed_twice(run, one)
