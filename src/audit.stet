@@ -1,7 +1,7 @@
 // Watches the honest servers and the clients from outside, and notices if a rule ever breaks.
 import ./diary { Diary, HoldLength, Reply }
 import ./paxos { Decision, Proposal }
-import ./request { Request }
+import ./request { Entry, Request }
 import ./roster { ServerId, SiteCount, SiteId }
 import ./site { Step }
 
@@ -81,7 +81,8 @@ pub fn Audit.note_acceptance(edit self, server: ServerId, proposal: Proposal) {
 pub fn Audit.check_decision(edit self, server: ServerId, decision: Decision, now: Duration) {
   acceptors = @acceptors.get_or_insert(decision.proposal, Set())
   edit progress = @progress.get_or_insert(server, Progress {})
-  for request in decision.proposal.batch {
+  batch = decision.proposal.batch
+  for request in batch.requests {
     if acceptors.size * 2 <= @site_count { fail Breach.no_majority(request, server) }
     if @order.get(progress.requests) is some(first) {
       if first.request != request {
@@ -92,7 +93,7 @@ pub fn Audit.check_decision(edit self, server: ServerId, decision: Decision, now
       named = decision.acceptances.map(each => each.site)
       accepted_by = if named.all(site => acceptors.has(site)) { named } else { acceptors.keys() }
       @order.push(Commit { request, server, at: now, accepted_by: accepted_by.sorted() })
-      @diary.carry_out(request)
+      @diary.carry_out(Entry { request, time: batch.time })
       if @early.swap_remove(request) is some(reply) { check_against(@diary, reply) }
     }
 
@@ -119,7 +120,9 @@ pub fn Audit.check_end(self) {
 }
 
 fn Audit.is_accepted(self, request: Request) -> Bool {
-  @acceptors.any((proposal, sites) => sites.size * 2 > @site_count and proposal.batch.has(request))
+  @acceptors.any(
+    (proposal, sites) => sites.size * 2 > @site_count and proposal.batch.requests.has(request)
+  )
 }
 
 fn check_against(diary: Diary, reply: Reply) {

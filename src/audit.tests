@@ -1,5 +1,5 @@
 import ./diary { Answer }
-import ./paxos { Ballot, Member }
+import ./paxos { Ballot, Batch, Member }
 import ./request { Operation }
 
 const one = ServerId { site: 0, seat: 0 }
@@ -15,7 +15,7 @@ fn decision(numbers: [Size]) -> Decision {
   var member = Member(0, 1)
   ballot = Ballot { number: 1, leader: 0 }
   promise = member.promise(ballot) else panic("no promise")
-  batch = numbers.map(booking)
+  batch = Batch { time: 0s, requests: numbers.map(booking) }
   Decision {
     proposal: member.propose(ballot, [promise], batch) else panic("no proposal"),
     acceptances: [],

@@ -3,7 +3,7 @@
 import ./diary { Diary, HoldLength, Reply, answer_stands, gives }
 import ./endorsement { Endorsement, Key }
 import ./paxos { Decision, order_of }
-import ./request { Request }
+import ./request { Entry, Request }
 
 pub type Clerk {
   pub readonly key: Key,
@@ -42,10 +42,10 @@ pub fn Clerk.serve(edit self, log: [Decision]) -> List<Endorsement<Reply>> {
     invariant @diary.order == order_of(log[..slot])
 
     batch = log[slot].proposal.batch
-    for at, request in batch {
-      invariant @diary.order == order_of(log[..slot]) + batch[..at]
+    for at, request in batch.requests {
+      invariant @diary.order == order_of(log[..slot]) + batch.entries()[..at]
 
-      @diary.carry_out(request)
+      @diary.carry_out(Entry { request, time: batch.time })
       if @waiting.swap_remove(request) { @due.push(request) }
     }
   }

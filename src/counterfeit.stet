@@ -1,7 +1,7 @@
 // The best fakes that the liars can make, with all of their keys and whatever they have overheard.
 import ./diary { Answer, Reply }
 import ./endorsement { Certificate, Endorsement, Key }
-import ./paxos { Ballot, Decision, Member }
+import ./paxos { Ballot, Batch, Decision, Member }
 import ./request { Request }
 import ./roster { SiteCount }
 
@@ -47,8 +47,8 @@ pub fn Mint.decision_after(edit self, log: [Decision], request: Request) -> Deci
 
   ballot = Ballot { number: @puppets[0].promised.number + 1, leader: 0 }
   promises = @puppets.map(puppet => puppet.site).filter_map(site => @puppets[site].promise(ballot))
-  proposal =
-    @puppets[0].propose(ballot, promises, [request]) else panic("the puppets are a majority")
+  batch = Batch { time: 0s, requests: [request] }
+  proposal = @puppets[0].propose(ballot, promises, batch) else panic("the puppets are a majority")
 
   var made = Decision { proposal, acceptances: [] }
   for edit puppet in @puppets {

@@ -1,5 +1,5 @@
 // The service: who holds each appointment, and the answer that each request got.
-import ./request { Operation, Request }
+import ./request { Entry, Operation, Request }
 
 // How long a hold stands. Every server has to use the same length.
 pub type HoldLength = Duration where it > 0s
@@ -29,10 +29,11 @@ data Title { client: Text, held_since: Duration? }
 
 // These say what an order of requests means, without the code that carries it out.
 
-// When the service took up the last request: not before it was sent, or before the one ahead of it.
-pub spec fn moment_of(order: [Request]) -> Duration {
+// When the service took up the last request. That's when it was proposed, but a liar can hold back
+// the leader's clock, so it's never before the request was sent, or before the one ahead of it.
+pub spec fn moment_of(order: [Entry]) -> Duration {
   last = order.last() else return 0s
-  max(moment_of(order[..order.size - 1]), last.operation?.sent_at else 0s)
+  max(moment_of(order[..order.size - 1]), max(last.time, last.request.operation?.sent_at else 0s))
 }
 
 spec fn unless_lapsed(title: Title?, moment: Duration, length: Duration) -> Title? {
@@ -40,10 +41,10 @@ spec fn unless_lapsed(title: Title?, moment: Duration, length: Duration) -> Titl
 }
 
 // The latest title that was granted and not cancelled. It may have lapsed since.
-spec fn title_after(order: [Request], length: Duration, appointment: Text) -> Title? {
+spec fn title_after(order: [Entry], length: Duration, appointment: Text) -> Title? {
   last = try order.last()
   before = title_after(order[..order.size - 1], length, appointment)
-  some(operation) = last.operation else return before
+  some(operation) = last.request.operation else return before
   if operation.appointment != appointment { return before }
 
   client = operation.client
@@ -72,7 +73,7 @@ spec fn is_right(answer: Answer, operation: Operation, found: Title?) -> Bool {
 }
 
 // The title that stands when the request at this position is taken up.
-spec fn found_at(order: [Request], length: Duration, position: Int, appointment: Text) -> Title? {
+spec fn found_at(order: [Entry], length: Duration, position: Int, appointment: Text) -> Title? {
   require 0 <= position < order.size
 
   title = title_after(order[..position], length, appointment)
@@ -80,9 +81,9 @@ spec fn found_at(order: [Request], length: Duration, position: Int, appointment:
 }
 
 // True if the order has this request at this position, and gives it this answer.
-pub spec fn gives_at(order: [Request], length: Duration, position: Int, reply: Reply) -> Bool {
+pub spec fn gives_at(order: [Entry], length: Duration, position: Int, reply: Reply) -> Bool {
   0 <= position < order.size
-    and order[position] == reply.request
+    and order[position].request == reply.request
     and reply.request.operation is some(operation)
     and is_right(
       reply.answer,
@@ -91,11 +92,11 @@ pub spec fn gives_at(order: [Request], length: Duration, position: Int, reply: R
     )
 }
 
-pub spec fn gives(order: [Request], length: Duration, reply: Reply) -> Bool {
+pub spec fn gives(order: [Entry], length: Duration, reply: Reply) -> Bool {
   any position in 0..order.size { gives_at(order, length, position, reply) }
 }
 
-pub proof fn answer_stands(shorter: [Request], longer: [Request], length: Duration, reply: Reply) {
+pub proof fn answer_stands(shorter: [Entry], longer: [Entry], length: Duration, reply: Reply) {
   require shorter.is_prefix_of(longer), gives(shorter, length, reply)
   claim gives(longer, length, reply)
 }
@@ -105,14 +106,16 @@ pub type Diary {
   now: Duration = 0s,                // When the latest request was taken up.
   titles: Map<Text, Title> = Map(),  // A hold that has lapsed stays here until it's replaced.
   answers: Map<Request, Answer> = Map(),
-  pub readonly order: ProofOnly<List<Request>> = proof_only([]),  // All that it has carried out.
+  pub readonly order: ProofOnly<List<Entry>> = proof_only([]),  // All that it has carried out.
 }
   claim @now == moment_of(@order)
   claim every appointment: Text {
     @titles.get(appointment) == title_after(@order, @hold_length, appointment)
   }
   claim every request, answer in @answers { gives(@order, @hold_length, Reply { request, answer }) }
-  claim every request in @order { request.operation is none or @answers.has(request) }
+  claim every entry in @order {
+    entry.request.operation is none or @answers.has(entry.request)
+  }
 
 pub fn Diary.new(hold_length: HoldLength) -> Diary { Diary { hold_length } }
 
@@ -121,7 +124,7 @@ pub fn Diary.answer_to(self, request: Request) -> Answer? {
   claim if result is some(answer) {
     gives(@order, @hold_length, Reply { request, answer })
   } else {
-    request.operation is none or not @order.has(request)
+    request.operation is none or every entry in @order { entry.request != request }
   }
 
   @answers.get(request)
@@ -157,14 +160,14 @@ pub fn Diary.preview(self, operation: Operation, moment: Duration) -> Answer {
 }
 
 // Takes the next request of the committed order, which never has one twice.
-pub fn Diary.carry_out(edit self, request: Request) {
-  claim @order == old @order + [request]
+pub fn Diary.carry_out(edit self, entry: Entry) {
+  claim @order == old @order + [entry]
 
   // Nobody loses an appointment, except by cancelling it or letting a hold run out.
   claim every appointment, title in old @titles {
     @titles.get(appointment)?.client == title.client
       or (title.held_since is some(since) and @now - since >= @hold_length)
-      or (request.operation is some(operation)
+      or (entry.request.operation is some(operation)
         and operation.client == title.client
         and operation.action is :cancel
         and operation.appointment == appointment)
@@ -176,7 +179,8 @@ pub fn Diary.carry_out(edit self, request: Request) {
   }
 
   spec before = @order
-  moment = max(@now, request.operation?.sent_at else 0s)
+  request = entry.request
+  moment = max(@now, max(entry.time, request.operation?.sent_at else 0s))
   if request.operation is some(operation) {
     answer = @preview(operation.value, moment)
     if answer is :booked | :on_hold {
@@ -185,12 +189,12 @@ pub fn Diary.carry_out(edit self, request: Request) {
     }
 
     if answer is :cancelled { @titles.swap_remove(operation.appointment) }
-    prove gives_at(before + [request], @hold_length, before.size, Reply { request, answer })
+    prove gives_at(before + [entry], @hold_length, before.size, Reply { request, answer })
     @answers[request] = answer
   }
 
   @now = moment
-  @order = proof_only(@order + [request])
+  @order = proof_only(@order + [entry])
   prove every earlier, answer in old @answers {
     gives(@order, @hold_length, Reply { request: earlier, answer })
   } by {

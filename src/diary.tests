@@ -5,7 +5,7 @@ fn answers_to(operations: [Operation]) -> List<Text> {
   var diary = Diary(10s), requests = List<Request>()
   for at, operation in operations {
     requests.push(Request.issue(at + 1, Frozen.of(operation)))
-    diary.carry_out(requests[at])
+    diary.carry_out(Entry { request: requests[at], time: 0s })
   }
 
   requests.map(request => "{diary.answer_to(request) else panic("no answer")}")
@@ -52,7 +52,7 @@ test "one appointment has no bearing on another" {
 
 test "a generated request gets no answer" {
   var diary = Diary(10s)
-  diary.carry_out(Request.issue(1))
+  diary.carry_out(Entry { request: Request.issue(1), time: 0s })
   expect diary.answer_to(Request.issue(1)) is none
 }
 
@@ -104,4 +104,27 @@ test "a request that was overtaken doesn't bring back a hold, and its own isn't 
     (3s, "cy", :hold),
     (21s, "bob", :who),
   ]) == ["on hold", "free", "on hold", "held by cy"]
+}
+
+// What `who` answers after a hold. Each of the two was first sent, and proposed, at these times.
+fn who_after_hold(hold: (Duration, Duration), who: (Duration, Duration)) -> Answer? {
+  var diary = Diary(10s), answer: Answer? = none
+  for at, (action, (sent_at, time)) in [(Action.hold, hold), (Action.who, who)] {
+    operation = Operation { client: "ann", action, appointment: "mon", sent_at }
+    request = Request.issue(at + 1, Frozen.of(operation))
+    diary.carry_out(Entry { request, time })
+    answer = diary.answer_to(request)
+  }
+
+  answer
+}
+
+test "a request is taken up when it's proposed, and not when it was sent" {
+  expect who_after_hold((0s, 5s), (14s, 14s)) == :held_by("ann")
+  expect who_after_hold((0s, 5s), (6s, 15s)) == :free
+}
+
+test "a leader's slow clock neither cuts a hold short nor keeps it standing" {
+  expect who_after_hold((20s, 0s), (29s, 29s)) == :held_by("ann")
+  expect who_after_hold((20s, 20s), (30s, 20s)) == :free
 }

@@ -7,7 +7,7 @@
 // every slot that its site hasn't committed, so a leader only has to ask for promises once.
 part proofs/paxos
 
-import ./request { Request }
+import ./request { Entry, Request }
 import ./roster { SiteCount, SiteId }
 
 // One site's attempt to lead. A later `turn` outranks any number (see voter.stet).
@@ -18,10 +18,18 @@ pub Ballot is Ordered
 // This is below every ballot that can be promised.
 pub const no_ballot = Ballot { number: 0, leader: 0 }
 
+// The time is agreed on with the requests, so that every site finds the same holds lapsed. A leader
+// that carries on with an earlier ballot's batch keeps its time.
+pub data Batch { time: Duration, requests: List<Request> }
+
+pub spec fn Batch.entries(self) -> [Entry] {
+  @requests.map(request => Entry { request, time: @time })
+}
+
 pub type Proposal {
   pub readonly ballot: Ballot,
   pub readonly slot: Size,
-  pub readonly batch: List<Request>,
+  pub readonly batch: Batch,
 }
 
 // The site will accept nothing below this ballot. `slot` is the first that it hasn't committed, and
@@ -157,12 +165,7 @@ pub fn Member.is_elected(self, ballot: Ballot, promises: [Promise]) -> Bool {
 
 // Proposes a batch for the next slot, at most once in each ballot. If an earlier ballot may have
 // decided that slot, it proposes that ballot's batch in place of `fresh`.
-pub fn Member.propose(
-  edit self,
-  ballot: Ballot,
-  promises: [Promise],
-  fresh: [Request],
-) -> Proposal? {
+pub fn Member.propose(edit self, ballot: Ballot, promises: [Promise], fresh: Batch) -> Proposal? {
   claim if result is some(proposal) { @bids == old @bids + [Bid { proposal, promises }] }
   claim if result is some(proposal) { proposal.batch == fresh or is_carried_on(proposal, promises) }
 
@@ -172,7 +175,7 @@ pub fn Member.propose(
 
   earlier = highest_vote(promises, ballot, @log.size)
   batch = if earlier is some(vote) { vote.batch } else { copy fresh }
-  if batch.is_empty() { return none }
+  if batch.requests.is_empty() { return none }
 
   proposal = Proposal { ballot, slot: @log.size, batch }
   @proposed = ballot
@@ -232,8 +235,10 @@ pub spec fn is_federation(members: [Member]) -> Bool {
   }
 }
 
-// The requests that a log commits, in order.
-pub spec fn order_of(log: [Decision]) -> [Request] { log.flat_map(each => each.proposal.batch) }
+// The requests that a log commits, in order, with their times.
+pub spec fn order_of(log: [Decision]) -> [Entry] {
+  log.flat_map(each => each.proposal.batch.entries())
+}
 
 pub proof fn order_continues(shorter: [Decision], longer: [Decision]) {
   require shorter.is_prefix_of(longer)
@@ -262,7 +267,8 @@ pub proof fn orders_agree(members: [Member], one: Member, other: Member) {
 // True if each batch that it has proposed was an earlier ballot's, or else was new to its log.
 pub spec fn Member.proposes_no_repeats(self) -> Bool {
   every bid in @bids {
-    is_carried_on(bid.proposal, bid.promises) or is_new(bid.proposal.batch, @log, bid.proposal.slot)
+    is_carried_on(bid.proposal, bid.promises)
+      or is_new(bid.proposal.batch.requests, @log, bid.proposal.slot)
   }
 }
 
@@ -274,9 +280,11 @@ pub proof fn order_has_no_repeats(members: [Member], one: Member) {
   }
 
   require every decision in one.log { is_genuine(members, decision) }
-  claim has_no_repeats(order_of(one.log))
+  claim has_no_repeats(order_of(one.log).map(each => each.request))
 
-  prove every slot in 0..one.log.size { is_new(one.log[slot].proposal.batch, one.log, slot) } by {
+  prove every slot in 0..one.log.size {
+    is_new(one.log[slot].proposal.batch.requests, one.log, slot)
+  } by {
     proposal_is_new(members, one, one.log[slot].proposal)
   }
 

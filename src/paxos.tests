@@ -4,7 +4,10 @@ const third = Ballot { number: 2, leader: 2 }
 
 fn members(count: SiteCount) -> List<Member> { List.filled_by(count, site => Member(site, count)) }
 
-fn batch(number: Size) -> List<Request> { [Request.issue(number)] }
+// Each batch has a time of its own.
+fn batch(number: Size) -> Batch {
+  Batch { time: 1s * number, requests: [Request.issue(number)] }
+}
 
 // Asks these sites for promises, and has the ballot's leader propose a request.
 fn propose(edit all: List<Member>, ballot: Ballot, asked: [SiteId], number: Size) -> Proposal? {

@@ -50,7 +50,8 @@ fn describe(message: Message) -> Text {
     :forward(requests) => "forward {request_list(requests)}"
     :campaign(ballot, _) => "campaign for {ballot_name(ballot)}"
     :promise(promise) => "promise {ballot_name(promise.ballot)}"
-    :propose(proposal) => "propose {request_list(proposal.batch)} for slot {proposal.slot + 1}"
+    :propose(proposal) =>
+      "propose {request_list(proposal.batch.requests)} for slot {proposal.slot + 1}"
     :accept(acceptance) => "accept slot {acceptance.slot + 1}"
     :decided(decision) => "slot {decision.proposal.slot + 1} is decided"
     :heartbeat(_, _) => "heartbeat"

@@ -25,3 +25,7 @@ pub fn Request.client(self) -> Str {
 }
 
 pub fn Request.is_hold(self) -> Bool { @operation?.action == :hold }
+
+// A position in the committed order. `time` is when its request was proposed, by the leader's
+// clock.
+pub data Entry { request: Request, time: Duration }

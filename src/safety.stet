@@ -10,7 +10,7 @@ import ./endorsement { Certificate }
 import ./endorser { Endorser, is_site }
 import ./paxos { Decision, Member, Proposal, has_no_repeats, order_of }
 import ./replica { Turn, replay }
-import ./request { Request }
+import ./request { Entry }
 import ./roster { Seat, ServerId, SiteCount, SiteId }
 import ./server { Server }
 import ./site { Dispatch, Step }
@@ -97,8 +97,8 @@ pub proof fn new_run_is_unforged(run: Run) {
   claim run.is_unforged()
 }
 
-// The requests that a server has committed, in order.
-pub spec fn Run.order_at(self, id: ServerId) -> [Request] {
+// The requests that a server has committed, in order, with their times.
+pub spec fn Run.order_at(self, id: ServerId) -> [Entry] {
   require id.site < @sites.size
 
   order_of(@server(id).decisions())
@@ -131,7 +131,8 @@ pub proof fn site_votes_as_one(
   )
 }
 
-// With at most one liar per site, honest servers never commit different requests at one position.
+// With at most one liar per site, honest servers never commit different requests at one position,
+// or give one different times.
 pub proof fn honest_servers_agree(run: Run, one: ServerId, other: ServerId, position: Int) {
   require run.is_unforged(), run.is_honest(one), run.is_honest(other)
   require 0 <= position < run.order_at(one).size, position < run.order_at(other).size
@@ -151,7 +152,7 @@ pub proof fn honest_servers_agree(run: Run, one: ServerId, other: ServerId, posi
 // With at most one liar per site, no honest server commits a request twice.
 pub proof fn nothing_is_committed_twice(run: Run, id: ServerId) {
   require run.is_unforged(), run.is_honest(id)
-  claim has_no_repeats(run.order_at(id))
+  claim has_no_repeats(run.order_at(id).map(each => each.request))
 
   voters_are_honest(run)
   log_is_genuine(run, id)
@@ -219,7 +220,7 @@ pub proof fn believed_answers_are_true(
 ) {
   require run.is_unforged(), run.has_certified(site, certificate), run.is_honest(id)
   require 0 <= position < run.order_at(id).size
-  require run.order_at(id)[position] == certificate.statement.request
+  require run.order_at(id)[position].request == certificate.statement.request
   claim gives_at(run.order_at(id), run.hold_length, position, certificate.statement)
 
   backer_has_committed(run, site, certificate)
@@ -249,7 +250,9 @@ pub proof fn later_requests_see_the_effect(
   require earlier.has_certified(site, certificate), run.continues(earlier)
   require run.is_unforged(), run.is_honest(id), 0 <= position < run.order_at(id).size
   require every other: ServerId {
-    if earlier.is_honest(other) { not earlier.order_at(other).has(run.order_at(id)[position]) }
+    if earlier.is_honest(other) {
+      every each in earlier.order_at(other) { each.request != run.order_at(id)[position].request }
+    }
   }
 
   claim gives(run.order_at(id)[..position], run.hold_length, certificate.statement)

@@ -34,7 +34,7 @@ fn Pair.run_for(edit self, time: Duration, silent: [ServerId] = []) {
 }
 
 fn has_committed(server: Server, request: Request) -> Bool {
-  server.decisions() is [only] and only.proposal.batch == [request]
+  server.decisions() is [only] and only.proposal.batch.requests == [request]
 }
 
 test "a request that reaches one server is committed, with any one server silent at each site" {

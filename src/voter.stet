@@ -4,7 +4,7 @@
 // has no clock and no randomness: the same calls always give the same messages.
 part proofs/voter
 
-import ./paxos { Acceptance, Ballot, Decision, Member, Promise, Proposal }
+import ./paxos { Acceptance, Ballot, Batch, Decision, Member, Promise, Proposal }
 import ./request { Request }
 import ./roster { SiteCount, SiteId }
 
@@ -51,6 +51,7 @@ pub type Voter {
   campaign: Campaign? = none,
   pending: Map<Request, Duration> = Map(),  // When it learned of each, oldest first.
   committed: Set<Request> = Set(),
+  knows_of_hold: Bool = false,  // True once a hold has been pending or committed.
   outbox: List<Outgoing> = [],
 
   pub readonly heard: ProofOnly<List<Message>> = proof_only([]),  // All that it has ever heard.
@@ -69,7 +70,7 @@ pub type Voter {
   // It never proposes a request that it has committed, unless an earlier ballot forces it to.
   claim @member.proposes_no_repeats()
   claim every decision in @member.log {
-    every request in decision.proposal.batch { @committed.has(request) }
+    every request in decision.proposal.batch.requests { @committed.has(request) }
   }
   claim every request, _ in @pending { not @committed.has(request) }
 
@@ -168,6 +169,7 @@ pub fn Voter.submit(edit self, request: Request) {
 fn Voter.add_pending(edit self, request: Request) -> Bool {
   if @pending.has(request) or @committed.has(request) { return false }
   @pending[request] = @now
+  if request.is_hold() { @knows_of_hold = true }
   true
 }
 
@@ -253,7 +255,11 @@ fn Voter.take_office(edit self) -> Bool {
 fn Voter.propose(edit self) {
   edit campaign = @campaign else return
   if campaign.open is not none { return }
-  proposal = @member.propose(campaign.ballot, campaign.promises, @pending.keys()) else return
+
+  // Until there's a hold, no answer depends on the time. Leaving it out keeps such runs as they
+  // are, even where several liars forge a batch or shift a step's time.
+  fresh = Batch { time: if @knows_of_hold { @now } else { 0s }, requests: @pending.keys() }
+  proposal = @member.propose(campaign.ballot, campaign.promises, fresh) else return
   campaign.open = Decision { proposal, acceptances: [] }
   @broadcast(:propose(proposal))
   if @member.accept(proposal) is some(own) { @count(own) }
@@ -275,7 +281,9 @@ fn Voter.commit(edit self, decision: Decision) -> Bool {
   proved require is_founded(@member, @heard, decision)
 
   if not @member.commit(decision) { return false }
-  @committed.extend(decision.proposal.batch)
+  requests = decision.proposal.batch.requests
+  @committed.extend(requests)
+  if requests.any(request => request.is_hold()) { @knows_of_hold = true }
   @pending.retain((request, _) => not @committed.has(request))
   if edit @campaign is some(campaign) { campaign.open = none }
   true

@@ -1,3 +1,5 @@
+import ./request { Operation }
+
 // Voters that talk directly, with no servers. A message takes one step, which is 100ms.
 type Assembly {
   voters: List<Voter>,
@@ -36,7 +38,9 @@ fn Assembly.submit(edit self, site: SiteId, number: Size) {
 
 fn Assembly.orders(self) -> List<List<Size>> {
   @voters.map(
-    voter => voter.member.log.flat_map(each => each.proposal.batch.map(request => request.number))
+    voter => voter.member.log.flat_map(
+      each => each.proposal.batch.requests.map(request => request.number)
+    )
   )
 }
 
@@ -86,7 +90,8 @@ test "a decision lists each site that accepted it once, and no other" {
   var other = Member(0, 1)
   ballot = Ballot { number: 9, leader: 0 }
   promise = other.promise(ballot) else panic("no promise")
-  rival = other.propose(ballot, [promise], [Request.issue(8)]) else panic("no proposal")
+  rival = other.propose(ballot, [promise], Batch { time: 0s, requests: [Request.issue(8)] })
+    else panic("no proposal")
 
   for (site, accepted) in [(1, proposal), (1, proposal), (2, rival), (3, proposal)] {
     var member = Member(site, 5)
@@ -95,6 +100,22 @@ test "a decision lists each site that accepted it once, and no other" {
 
   expect assembly.voters[0].member.log is [only]
     and only.acceptances.map(each => each.site) == [0, 1, 3]
+}
+
+test "from the first hold on, a batch has its leader's time, even if that leader only committed the hold" {
+  hold = Request.issue(2, Frozen.of(Operation { client: "ann", action: :hold, appointment: "mon" }))
+  var assembly = Assembly(3)
+  assembly.run_for(1s)
+  assembly.submit(0, 1)
+  assembly.run_for(1s)
+  assembly.voters[0].submit(hold)
+  assembly.run_for(1s)
+
+  assembly.cut_off = [0]
+  assembly.run_for(5s)
+  assembly.submit(1, 3)
+  assembly.run_for(1s)
+  expect assembly.voters[2].member.log.map(each => each.proposal.batch.time) == [0s, 2s, 8s]
 }
 
 test "an even split commits nothing" {

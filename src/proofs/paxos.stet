@@ -166,7 +166,7 @@ proof fn majorities_meet(members: [Member], decision: Decision, bid: Bid) {
 // True if the batch repeats no request, and has none that the log commits before this slot.
 spec fn is_new(batch: [Request], log: [Decision], slot: Int) -> Bool {
   has_no_repeats(batch) and every at, decision in log {
-    at >= slot or every request in batch { not decision.proposal.batch.has(request) }
+    at >= slot or every request in batch { not decision.proposal.batch.requests.has(request) }
   }
 }
 
@@ -184,7 +184,7 @@ proof fn proposal_is_new(members: [Member], one: Member, proposal: Proposal) {
   require every decision in one.log { is_genuine(members, decision) }
   require was_proposed(members, proposal)
   decreases (proposal.ballot.turn, proposal.ballot.number, proposal.ballot.leader)
-  claim is_new(proposal.batch, one.log, proposal.slot)
+  claim is_new(proposal.batch.requests, one.log, proposal.slot)
 
   leader = members[proposal.ballot.leader]
   if leader.bids.first_where(each => each.proposal == proposal) is some(bid) {
@@ -205,11 +205,11 @@ proof fn proposal_is_new(members: [Member], one: Member, proposal: Proposal) {
 }
 
 proof fn new_batches_give_no_repeats(log: [Decision]) {
-  require every slot, decision in log { is_new(decision.proposal.batch, log, slot) }
+  require every slot, decision in log { is_new(decision.proposal.batch.requests, log, slot) }
   decreases log.size
-  claim has_no_repeats(order_of(log))
-  claim every request in order_of(log) {
-    any each in log { each.proposal.batch.has(request) }
+  claim has_no_repeats(order_of(log).map(each => each.request))
+  claim every entry in order_of(log) {
+    any each in log { each.proposal.batch.requests.has(entry.request) }
   }
 
   if log.size > 0 { new_batches_give_no_repeats(log[..log.size - 1]) }

@@ -242,7 +242,8 @@ proof fn orders_match(run: Run, one: ServerId, other: ServerId) {
 proof fn answers_agree(run: Run, one: ServerId, other: ServerId, position: Int, reply: Reply) {
   require run.is_unforged(), run.is_honest(one), run.is_honest(other)
   require gives(run.order_at(one), run.hold_length, reply)
-  require 0 <= position < run.order_at(other).size, run.order_at(other)[position] == reply.request
+  require 0 <= position < run.order_at(other).size,
+    run.order_at(other)[position].request == reply.request
   claim gives_at(run.order_at(other), run.hold_length, position, reply)
 
   orders_match(run, one, other)
