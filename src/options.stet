@@ -1,6 +1,7 @@
 // The command line, and the plan that it asks for.
 import cli
 import io
+import ./diary { HoldLength }
 import ./faults { Corruption, Cut, Outage }
 import ./plan { Percent, Plan, Span }
 import ./roster { SiteCount }
@@ -11,10 +12,11 @@ const usual = Plan {}
 // Simulates sites of four servers that agree on an order of requests, and prints that order.
 pub data Options {
   sites: SiteCount = usual.sites,  // how many sites there are
-  // These two have no defaults here, so that --clients can tell whether they were given.
+  // `requests`, `interval` and `hold` have no defaults here, so that it's plain if they were given.
   requests: Size? = none,          // how many requests to generate, for each site in turn, if not 6
   interval: Span? = none,          // the time from one generated request to the next, if not 200ms
   clients: cli.File? = none,       // take the requests from lines such as: 1.5s ann 2 book mon-9
+  hold: HoldLength? = none,        // how long a client's hold stands, if not 10s
   liars: List<Corruption> = [],    // make a server silent, two-faced, forger, staller or erratic
   outages: List<Outage> = [],      // stop a site or a server, as in 2, 2.4@1s.. or 2@1s..5s
   cuts: List<Cut> = [],            // cut some sites off from the rest, as in 3 or 1,2@1s..5s
@@ -31,6 +33,7 @@ pub data Options {
     cuts.all(cut => cut.sites.all(site => site < sites)), "--cut names a site that doesn't exist",
     clients is none or requests is none, "--clients can't be used with --requests",
     clients is none or interval is none, "--clients can't be used with --interval",
+    hold is none or clients is not none, "--hold needs --clients",
     not answers or clients is not none, "--answers needs --clients",
     not (answers and trace), "--answers can't be used with --trace"
 
@@ -49,6 +52,7 @@ pub fn Options.plan(self) -> Plan {
     requests: @requests else usual.requests,
     interval: @interval else usual.interval,
     script: @clients.map(file => script.parse(io.read(file.path()).utf8_lossy(), @sites)),
+    hold: @hold else usual.hold,
     liars: @liars,
     outages: @outages,
     cuts: @cuts,
