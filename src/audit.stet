@@ -15,6 +15,7 @@ pub type Breach =
   | committed_twice(Request)
   | no_majority(Request, ServerId)
   | wrong_answer(Reply)
+  | future_time(Request)
 
 pub Breach is Shown {
   fn text(self) -> Text {
@@ -28,12 +29,15 @@ pub Breach is Shown {
         "server {server} committed request {request.number} on a forged majority"
       :wrong_answer(reply) =>
         "a client believed a wrong answer to request {reply.request.number} ({reply.answer})"
+      :future_time(request) => "request {request.number} was taken up at a time that hadn't come"
     }
   }
 }
 
 // How much of one server's work has been checked.
 pub data Progress { steps: Size = 0, acceptances: Size = 0, slots: Size = 0, requests: Size = 0 }
+
+data Belief { reply: Reply, at: Duration }
 
 pub type Audit {
   pub readonly order: List<Commit> = [],
@@ -44,8 +48,8 @@ pub type Audit {
   // Each site's steps, and who was first to take each.
   steps: List<List<(ServerId, Frozen<Step>)>>,
   progress: Map<ServerId, Progress> = Map(),
-  diary: Diary,                        // What comes of the order.
-  early: Map<Request, Reply> = Map(),  // Answers that were believed before they could be checked.
+  diary: Diary,                         // What comes of the order.
+  early: Map<Request, Belief> = Map(),  // Answers that were believed before they could be checked.
 }
 
 pub fn Audit.new(site_count: SiteCount, hold_length: HoldLength) -> Audit {
@@ -89,12 +93,15 @@ pub fn Audit.check_decision(edit self, server: ServerId, decision: Decision, now
         fail Breach.different_requests(progress.requests, first.server, server)
       }
     } else {
+      // A time from the future would cut one hold short, and let another stand too long.
+      early = @early.swap_remove(request)
+      if batch.time > (early?.at else now) { fail Breach.future_time(request) }
       if not @committed.add(request) { fail Breach.committed_twice(request) }
       named = decision.acceptances.map(each => each.site)
       accepted_by = if named.all(site => acceptors.has(site)) { named } else { acceptors.keys() }
       @order.push(Commit { request, server, at: now, accepted_by: accepted_by.sorted() })
       @diary.carry_out(Entry { request, time: batch.time })
-      if @early.swap_remove(request) is some(reply) { check_against(@diary, reply) }
+      if early is some(belief) { check_against(@diary, belief.reply) }
     }
 
     progress.requests += 1
@@ -106,9 +113,9 @@ pub fn Audit.check_decision(edit self, server: ServerId, decision: Decision, now
 
 // Checks an answer that a client has just believed. Three liars can pass on a true one before any
 // honest server has committed its request, so if a majority has accepted that, the check waits.
-pub fn Audit.check_answer(edit self, reply: Reply) {
+pub fn Audit.check_answer(edit self, reply: Reply, now: Duration) {
   if not @is_committed(reply.request) and @is_accepted(reply.request) {
-    @early[reply.request] = reply
+    @early[reply.request] = Belief { reply, at: now }
   } else {
     check_against(@diary, reply)
   }
@@ -116,7 +123,7 @@ pub fn Audit.check_answer(edit self, reply: Reply) {
 
 // Call this if the run gives up. The order then has no answer for any check that's still waiting.
 pub fn Audit.check_end(self) {
-  for _, reply in @early { check_against(@diary, reply) }
+  for _, belief in @early { check_against(@diary, belief.reply) }
 }
 
 fn Audit.is_accepted(self, request: Request) -> Bool {

@@ -11,11 +11,11 @@ fn booking(number: Size) -> Request {
   Request.issue(number, Frozen.of(Operation { client: "ann", action: :book, appointment: "mon" }))
 }
 
-fn decision(numbers: [Size]) -> Decision {
+fn decision(numbers: [Size], time: Duration = 0s) -> Decision {
   var member = Member(0, 1)
   ballot = Ballot { number: 1, leader: 0 }
   promise = member.promise(ballot) else panic("no promise")
-  batch = Batch { time: 0s, requests: numbers.map(booking) }
+  batch = Batch { time, requests: numbers.map(booking) }
   Decision {
     proposal: member.propose(ballot, [promise], batch) else panic("no proposal"),
     acceptances: [],
@@ -76,29 +76,41 @@ fn reply(number: Size, answer: Answer) -> Reply { Reply { request: booking(numbe
 test "it notices an answer that isn't the one that the order gives" {
   var audit = audit_after([[7, 8]])
   audit.check_decision(one, decision([7, 8]), 1s)
-  audit.check_answer(reply(7, :booked))
-  audit.check_answer(reply(8, :taken_by("ann")))
-  expect audit.check_answer(reply(8, each(:booked, :taken_by("bob")))) fails :wrong_answer(_)
+  audit.check_answer(reply(7, :booked), 1s)
+  audit.check_answer(reply(8, :taken_by("ann")), 1s)
+  expect audit.check_answer(reply(8, each(:booked, :taken_by("bob"))), 1s) fails :wrong_answer(_)
 }
 
 test "it notices at once an answer to a request that no majority has accepted" {
   var audit = audit_after([[8]])
   audit.note_acceptance(one, decision([7]).proposal)
-  expect audit.check_answer(reply(7, :booked)) fails :wrong_answer(_)
+  expect audit.check_answer(reply(7, :booked), 1s) fails :wrong_answer(_)
 }
 
 test "an answer that outruns the honest servers is judged when one of them commits its request" {
   var right = audit_after([[7]]), wrong = audit_after([[7]])
-  right.check_answer(reply(7, :booked))
+  right.check_answer(reply(7, :booked), 1s)
   right.check_decision(one, decision([7]), 1s)
   right.check_end()
 
-  wrong.check_answer(reply(7, :taken_by("ann")))
+  wrong.check_answer(reply(7, :taken_by("ann")), 1s)
   expect wrong.check_decision(one, decision([7]), 1s) fails :wrong_answer(_)
 }
 
 test "an answer is wrong if no honest server ever commits its request" {
   var audit = audit_after([[7]])
-  audit.check_answer(reply(7, :booked))
+  audit.check_answer(reply(7, :booked), 1s)
   expect audit.check_end() fails :wrong_answer(_)
+}
+
+test "it notices a request that's taken up after it was committed, or after it was answered" {
+  timed = decision([7], 2s)
+  var audit = Audit(1, 10s)
+  audit.note_acceptance(one, timed.proposal)
+  var on_time = copy audit, answered = copy audit
+
+  on_time.check_decision(one, timed, 2s)
+  expect audit.check_decision(one, timed, 2s - 1us) fails :future_time(_)
+  answered.check_answer(reply(7, :booked), 1s)
+  expect answered.check_decision(one, timed, 3s) fails :future_time(_)
 }

@@ -551,3 +551,11 @@ test "the report shows a hold like any other request, and a lapse takes no posit
     expect printed.contains("with 2 of 2 requests committed, and 2 answered.")
   })
 }
+
+test "it exits with 1 if three liars put their site's clock forward" with scenarios {
+  with_tool(() => {
+    file = "0s ann 2 hold mon\n1s bob 2 who mon\n2s bob 2 who mon"
+    ran = run_clients(file, "--liar 1.1 --liar 1.2 --liar 1.3 --seed 8")
+    expect ran.exit_code == 1 and ran.stdout.ends_with("was taken up at a time that hadn't come.\n")
+  })
+}

@@ -280,7 +280,7 @@ fn Simulation.deliver(edit self, endorsement: Endorsement<Reply>) {
   @exchanges[request.number - 1].receipt = Receipt { at: @now, certificate }
   @answered += 1
   @last_answer_at = @now
-  @audit.check_answer(certificate.statement)
+  @audit.check_answer(certificate.statement, @now)
   @schedule_next_line(request.client())
 }
 
