@@ -1,7 +1,9 @@
+import ./agreement { Offer }
 import ./faults { Corruption, Cut, Outage, Period }
 import ./request { Action }
 import ./roster { Seat, SiteCount }
 import ./script
+import ./site { Step }
 
 fn numbers(outcome: Outcome) -> List<Size> { outcome.order.map(each => each.request.number) }
 
@@ -480,50 +482,72 @@ fn with_visits(visits: [Visit], plan: Plan) -> Plan {
     "{each.at}ms {each.person.name} {home} {each.action.name} {each.day.name}"
   })
 
-  scripted(lines.join("\n"), Plan { ..plan, hold: 1h })
+  lengths = [1us, 100ms, 300ms, 1s, 3s, 10s, 1h]
+  scripted(lines.join("\n"), Plan { ..plan, hold: lengths[plan.seed.floor_mod(lengths.size)] })
 }
 
-// The ticket's service, worked out from the order alone. It gives each answer by request number.
-// No hold lapses in these runs.
-fn model_answers(visits: [Visit], order: [Size]) -> Map<Size, Text> {
-  var holders: [Text; 2] = ["", ""], is_hold = [false, false], answers = Map<Size, Text>()
-  for number in order {
-    visit = visits[number - 1]
-    edit holder = holders[Int(visit.day)]
-    answers[number] = match visit.action {
-      :book if holder == "" or (holder == visit.person.name and is_hold[Int(visit.day)]) => {
-        holder = visit.person.name
-        is_hold[Int(visit.day)] = false
-        "booked"
-      }
-      :hold if holder == "" => {
-        holder = visit.person.name
-        is_hold[Int(visit.day)] = true
-        "on hold"
-      }
-      :book | :hold => "taken by {holder}"
-      :cancel if holder == visit.person.name => {
-        holder = ""
-        "cancelled"
-      }
-      :cancel => "not yours"
-      :who => if holder == "" { "free" } else { "held by {holder}" }
-    }
-  }
+// Who has an appointment, or "" for nobody. If it's on hold, `hold` is that request's number.
+data Tenancy { holder: Text = "", hold: Size? = none }
 
-  answers
+// The ticket's service, apart from lapses. It returns the answer, and what's left.
+fn model_step(before: Tenancy, visit: Visit, number: Size) -> (Text, Tenancy) {
+  name = visit.person.name
+  match visit.action {
+    :book if before.holder == "" => ("booked", Tenancy { holder: name })
+    :book if before.holder == name and before.hold is not none =>
+      ("booked", Tenancy { holder: name })
+    :hold if before.holder == "" => ("on hold", Tenancy { holder: name, hold: number })
+    :book | :hold => ("taken by {before.holder}", before)
+    :cancel => if before.holder == name { ("cancelled", Tenancy {}) } else { ("not yours", before) }
+    :who => (if before.holder == "" { "free" } else { "held by {before.holder}" }, before)
+  }
+}
+
+// When a committed request was first sent, and when it was answered or else the run ended.
+fn span(outcome: Outcome, number: Size) -> (Duration, Duration) {
+  exchange = outcome.exchanges[number - 1]
+  (exchange.sent_at else panic("it wasn't sent"), exchange.receipt?.at else outcome.ended_at)
+}
+
+// What a request may find. The ticket's two rules settle that, unless it's close to a lapse.
+fn may_find(before: Tenancy, length: Duration, outcome: Outcome, number: Size) -> List<Tenancy> {
+  hold = before.hold else return [before]
+  (hold_sent, hold_answered) = span(outcome, hold)
+  (sent, answered) = span(outcome, number)
+  if answered < hold_sent + length { return [before] }
+  if sent > hold_answered + length { return [Tenancy {}] }
+  [before, Tenancy {}]
+}
+
+// Checks the answers against the order and the clients' own clocks, and not the service's.
+fn expect_modeled(visits: [Visit], length: Duration, outcome: Outcome) {
+  var possible = List.filled(2, Set.of([Tenancy {}]))
+  for number in numbers(outcome) {
+    visit = visits[number - 1]
+    receipt = outcome.exchanges[number - 1].receipt
+    var next = Set<Tenancy>()
+    for before in possible[Int(visit.day)] {
+      for found in may_find(before, length, outcome, number) {
+        (answer, after) = model_step(found, visit, number)
+        if receipt is some(told) and answer != "{told.certificate.statement.answer}" { continue }
+        next.add(after)
+      }
+    }
+
+    expect not next.is_empty()
+    possible[Int(visit.day)] = next
+  }
 }
 
 // Each answer that was believed is certified, and is the order's. A request that was sent after it
 // comes later in that order.
-fn expect_truthful(visits: [Visit], outcome: Outcome) {
+fn expect_truthful(visits: [Visit], plan: Plan, outcome: Outcome) {
+  expect_modeled(visits, plan.hold, outcome)
   order = numbers(outcome)
-  answers = model_answers(visits, order)
   for at, exchange in outcome.exchanges {
     some(receipt) = exchange.receipt else continue
     expect receipt.certificate.statement.request.number == at + 1
     expect receipt.certificate.is_from(timing(exchange).2)
-    expect answers.get(at + 1) == "{receipt.certificate.statement.answer}"
 
     position = order.find(at + 1) else panic("it wasn't committed")
     for number in order[..position] {
@@ -542,7 +566,7 @@ test "with any passing faults and one liar per site, every client is told the tr
   plan = with_visits(visits, plan_with(last_site + 1, faults, seed))
   outcome = run(plan)
   expect_complete(Plan { ..plan, requests: visits.size }, outcome)
-  expect_truthful(visits, outcome)
+  expect_truthful(visits, plan, outcome)
 
   var ready_at = [0s; 3]
   for at, visit in visits {
@@ -571,7 +595,7 @@ test "a client that can reach a working majority is answered, though other sites
 
   outcome = run(plan)
   expect outcome.ending is not :broken(_)
-  expect_truthful(visits, outcome)
+  expect_truthful(visits, plan, outcome)
   for exchange in outcome.exchanges {
     if exchange.line.home != lost.0 {
       expect exchange.receipt is not none
@@ -588,8 +612,13 @@ test "however many liars there are, a run that reports no broken rule has fooled
 ) {
   set_time_limit(120s)
   liars = List.filled_by(gang.size, seat => liar(gang.site % 3, seat, gang.strategy))
-  outcome = run(with_visits(visits, Plan { liars, patience: 3s, seed }))
-  if outcome.ending is :broken(_) { expect gang.size > 1 } else { expect_truthful(visits, outcome) }
+  plan = with_visits(visits, Plan { liars, patience: 3s, seed })
+  outcome = run(plan)
+  if outcome.ending is :broken(_) {
+    expect gang.size > 1
+  } else {
+    expect_truthful(visits, plan, outcome)
+  }
 }
 
 test "a client is answered even if a liar has made its home deaf" {
@@ -600,4 +629,64 @@ test "a client is answered even if a liar has made its home deaf" {
   while simulation.answered < 2 and simulation.now < 60s { simulation.handle_or_censor(deaf_from) }
   expect simulation.exchanges.map(each => each.receipt?.certificate.statement.answer)
     == [some(:booked), some(:held_by("ann"))]
+}
+
+// The server in this seat of each site offers its true inputs, but dates each step at 0s. None of
+// the command's own liars does that.
+fn run_backdated(plan: Plan, seat: Seat) -> Outcome {
+  var simulation = Simulation(plan)
+  while not simulation.is_finished() {
+    expect simulation.now < 5m
+    next = simulation.queue.pop(is_earlier) else panic("no event is due")
+    var event = copy next.event
+    if next.event is :arrival(from, packet)
+        and from.seat == seat
+        and packet.message is :agreement(:offer(offer)) {
+      step = Frozen.of(Step { ..offer.step.value, time: 0s })
+      event =
+        :arrival(from, Packet { ..packet, message: :agreement(:offer(Offer { ..offer, step })) })
+    }
+
+    simulation.queue.push(Scheduled { ..next, event }, is_earlier)
+    simulation.handle_next_event()
+  }
+
+  simulation.outcome(:finished)
+}
+
+fn answers(outcome: Outcome) -> List<Text> {
+  outcome.exchanges.filter_map(each => "{try each.receipt?.certificate.statement.answer}")
+}
+
+test "a liar that backdates its steps neither cuts a hold short nor keeps it standing" {
+  // The heartbeats at about 1s and 1.5s are all that would move the site's clock otherwise.
+  text = "1.2s ann 1 hold mon\n1.35s bob 1 who mon\n1.45s bob 1 who mon"
+  outcome = run_backdated(scripted(text, Plan { sites: 1, hold: 200ms }), each(0..4))
+  expect answers(outcome) == ["on hold", "held by ann", "free"]
+}
+
+test "with a liar that backdates its steps in every site, every client is told the truth" (
+  last_site: SiteIndex,
+  seat: Seat,
+  visits: Visits,
+  faults: List<Fault>,
+  seed: Int,
+) {
+  set_time_limit(120s)
+  plan = with_visits(visits, Plan { ..plan_with(last_site + 1, faults, seed), liars: [] })
+  expect_truthful(visits, plan, run_backdated(plan, seat))
+}
+
+test "a hold that a new leader carries on with has the same time at every site" {
+  // Site 1 commits the hold and answers, and is cut off before the others hear that it's decided.
+  text = "2s ann 1 hold mon\n6.5s bob 2 who mon\n7.5s cy 3 who mon"
+  cut = Cut { sites: [0], period: Period { from: 2130ms, until: 9s } }
+  outcome = run(scripted(text, Plan { hold: 5s, cuts: [cut] }))
+  expect outcome.ending is :finished and answers(outcome) == ["on hold", "held by ann", "free"]
+}
+
+test "a hold that waits for a cut to end has its whole time afterward" {
+  text = "2s ann 2 hold mon\n29s bob 1 who mon\n33s bob 1 who mon"
+  cut = Cut { sites: [1], period: Period { from: 1s, until: 20s } }
+  expect answers(run(scripted(text, Plan { cuts: [cut] }))) == ["on hold", "held by ann", "free"]
 }
