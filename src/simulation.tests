@@ -677,6 +677,21 @@ test "with a liar that backdates its steps in every site, every client is told t
   expect_truthful(visits, plan, run_backdated(plan, seat))
 }
 
+// Generated visits seldom come close to a lapse. These do so all the time.
+test "holds that keep lapsing are timed truly, though a liar backdates its steps" {
+  seed = each(1..=8)
+  var rng = random.new(seed)
+  visits = List.filled_by(30, at => Visit {
+    at: 200 * at + rng.below(100),
+    person: Person.all[at % 3],
+    action: if rng.chance(0.7) { :hold } else { :who },
+    day: :mon,
+  })
+
+  plan = Plan { ..with_visits(visits, Plan { sites: each(1, 3), seed }), hold: 400ms }
+  expect_truthful(visits, plan, run_backdated(plan, seed % 4))
+}
+
 test "a hold that a new leader carries on with has the same time at every site" {
   // Site 1 commits the hold and answers, and is cut off before the others hear that it's decided.
   text = "2s ann 1 hold mon\n6.5s bob 2 who mon\n7.5s cy 3 who mon"
