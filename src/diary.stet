@@ -1,4 +1,6 @@
 // The service: who holds each appointment, and the answer that each request got.
+part proofs/diary
+
 import ./request { Entry, Operation, Request }
 
 // How long a hold stands. Every server has to use the same length.
@@ -29,11 +31,15 @@ data Title { client: Text, held_since: Duration? }
 
 // These say what an order of requests means, without the code that carries it out.
 
+pub spec fn sent_at(request: Request) -> Duration { request.operation?.sent_at else 0s }
+
 // When the service took up the last request. That's when it was proposed, but a liar can hold back
 // the leader's clock, so it's never before the request was sent, or before the one ahead of it.
 pub spec fn moment_of(order: [Entry]) -> Duration {
+  claim every entry in order { sent_at(entry.request) <= result }
+
   last = order.last() else return 0s
-  max(moment_of(order[..order.size - 1]), max(last.time, last.request.operation?.sent_at else 0s))
+  max(moment_of(order[..order.size - 1]), max(last.time, sent_at(last.request)))
 }
 
 spec fn unless_lapsed(title: Title?, moment: Duration, length: Duration) -> Title? {
@@ -99,6 +105,91 @@ pub spec fn gives(order: [Entry], length: Duration, reply: Reply) -> Bool {
 pub proof fn answer_stands(shorter: [Entry], longer: [Entry], length: Duration, reply: Reply) {
   require shorter.is_prefix_of(longer), gives(shorter, length, reply)
   claim gives(longer, length, reply)
+}
+
+// These say what a client must never see, in terms of the answers alone.
+
+pub spec fn is_same_appointment(one: Request, other: Request) -> Bool {
+  one.operation is not none and one.operation?.appointment == other.operation?.appointment
+}
+
+pub spec fn is_cancelled_in(entries: [Entry], grant: Request) -> Bool {
+  any each in entries {
+    is_same_appointment(grant, each.request)
+      and each.request.operation?.client == grant.operation?.client
+      and each.request.operation?.action == :cancel
+  }
+}
+
+// True if the answer fits the appointment's being with the client that sent `grant`.
+pub spec fn finds_standing(reply: Reply, grant: Request) -> Bool {
+  holder = grant.operation?.client
+  match reply.answer {
+    :taken_by(name) | :held_by(name) => holder == name
+    :booked | :cancelled => reply.request.operation?.client == holder
+    :not_yours => reply.request.operation?.client != holder
+    :on_hold | :free => false
+  }
+}
+
+pub spec fn finds_free(reply: Reply) -> Bool {
+  reply.answer is :booked | :on_hold | :not_yours | :free
+}
+
+// True if a request between these positions books the appointment of the first, or holds it anew.
+pub spec fn is_granted_again(order: [Entry], length: Duration, first: Int, last: Int) -> Bool {
+  require 0 <= first < last <= order.size
+
+  any between in first + 1..last {
+    is_same_appointment(order[first].request, order[between].request)
+      and (gives_at(order, length, between, Reply {
+        request: order[between].request,
+        answer: :booked,
+      })
+        or gives_at(order, length, between, Reply {
+          request: order[between].request,
+          answer: :on_hold,
+        }))
+  }
+}
+
+// Unless its client cancels it, a booking stands for ever, and a hold for its whole length from
+// when it was first sent.
+pub proof fn grant_stands(
+  order: [Entry],
+  length: Duration,
+  first: Int,
+  grant: Reply,
+  last: Int,
+  reply: Reply,
+) {
+  require gives_at(order, length, first, grant), gives_at(order, length, last, reply), first < last
+  require is_same_appointment(grant.request, reply.request)
+  require not is_cancelled_in(order[first + 1..last], grant.request)
+  require grant.answer is :booked
+    or (grant.answer is :on_hold and moment_of(order[..last + 1]) - sent_at(grant.request) < length)
+  claim finds_standing(reply, grant.request)
+
+  moments_rise(order, last, last + 1)
+  title_is_kept(order, length, first, grant, last)
+}
+
+// A request that's sent more than a hold's length after that hold was granted never finds it.
+pub proof fn hold_lapses(
+  order: [Entry],
+  length: Duration,
+  first: Int,
+  grant: Reply,
+  last: Int,
+  reply: Reply,
+) {
+  require gives_at(order, length, first, grant), gives_at(order, length, last, reply), first < last
+  require is_same_appointment(grant.request, reply.request), grant.answer is :on_hold
+  require sent_at(reply.request) - moment_of(order[..first + 1]) > length
+  require not is_granted_again(order, length, first, last)
+  claim finds_free(reply)
+
+  hold_is_not_extended(order, length, first, grant, last)
 }
 
 pub type Diary {
