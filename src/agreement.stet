@@ -60,7 +60,13 @@ pub type Agreement {
   preparations: Tally<Vote>,
   confirmations: Tally<Vote>,
   outbox: List<Outgoing> = [],
+
+  // The latest time that its own clock has shown when it prepared a step.
+  pub readonly clock: ProofOnly<Duration> = proof_only(0s),
 }
+  // It prepares no step from the future.
+  claim @endorser.prepared_nothing_after(@clock)
+
   // A leader only takes up a reported lock if three servers really prepared it, for this step.
   claim if @attempt.best_lock is some(lock) {
     attests(lock, @endorser.key.owner.site, :prepare, @endorser.log.size)
@@ -119,6 +125,8 @@ fn Agreement.hear_complaint(edit self, from: Seat, complaint: Complaint) {
 // Does all that it can toward the current step. `fresh` gives a step for it to offer, and is only
 // called if `has_work`, or if an earlier round has failed.
 pub fn Agreement.advance(edit self, now: Duration, has_work: Bool, fresh: fn() -> Step) {
+  claim @clock <= max(old @clock, now)
+
   @follow_complaints(now)
   if has_work and @attempt.tick_at is none { @start_timer(now) }
 
@@ -203,10 +211,14 @@ fn Agreement.follow_complaints(edit self, now: Duration) {
   @start_timer(now)
 }
 
-// A step from the future is refused, or a liar could make its site's voter time out at will.
+// A step from the future is refused, or a liar could make its site's voter time out at will, and
+// holds lapse early.
 fn Agreement.prepare(edit self, now: Duration) {
+  claim @clock <= max(old @clock, now)
+
   some(offer) = @offers[leader(@number(), @attempt.round)] else return
   if offer.number != @number() or offer.round != @attempt.round or offer.step.time > now { return }
+  @clock = proof_only(max(@clock, now))
   if @endorser.prepare(offer.round, offer.step, offer.grounds) is some(vote) { @say(:vote(vote)) }
 }
 

@@ -37,6 +37,8 @@ pub spec fn sent_at(request: Request) -> Duration { request.operation?.sent_at e
 // the leader's clock, so it's never before the request was sent, or before the one ahead of it.
 pub spec fn moment_of(order: [Entry]) -> Duration {
   claim every entry in order { sent_at(entry.request) <= result }
+  claim result == 0s
+    or any entry in order { result == entry.time or result == sent_at(entry.request) }
 
   last = order.last() else return 0s
   max(moment_of(order[..order.size - 1]), max(last.time, sent_at(last.request)))

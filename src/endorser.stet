@@ -152,3 +152,28 @@ pub proof fn steps_agree(
 
   confirmations_agree(servers, site, liar, servers[one].log[number], servers[other].log[number])
 }
+
+pub spec fn Endorser.prepared_nothing_after(self, time: Duration) -> Bool {
+  every each in @preparations { each.vote.step.time <= time }
+}
+
+// With at most one liar in a site, a decided step's time is one that some honest server allowed.
+pub proof fn step_is_past(
+  servers: [Endorser],
+  site: SiteId,
+  liar: Seat,
+  one: Seat,
+  number: Int,
+  now: Duration,
+) {
+  require is_site(servers, site, liar), one != liar, 0 <= number < servers[one].log.size
+  require every seat, server in servers { seat == liar or server.prepared_nothing_after(now) }
+  claim servers[one].log[number].statement.step.time <= now
+
+  decided = servers[one].log[number]
+  witness = servers[common_backer(site, liar, decided, decided)]
+  if witness.locks.first_where(each => is_same_choice(each.statement, decided.statement))
+      is some(lock) {
+    prove has_cast(servers[common_backer(site, liar, lock, lock)], lock.statement)
+  }
+}

@@ -296,3 +296,29 @@ pub spec fn has_no_repeats(requests: [Request]) -> Bool {
     every earlier in 0..later { requests[earlier] != requests[later] }
   }
 }
+
+// True if each batch that it has proposed was an earlier ballot's, or else has no later time.
+pub spec fn Member.dated_nothing_after(self, time: Duration) -> Bool {
+  every bid in @bids {
+    is_carried_on(bid.proposal, bid.promises) or bid.proposal.batch.time <= time
+  }
+}
+
+// Every batch's time goes back to the leader that first proposed it.
+pub proof fn proposal_is_past(members: [Member], proposal: Proposal, now: Duration) {
+  require is_federation(members), was_proposed(members, proposal)
+  require every member in members { member.dated_nothing_after(now) }
+  decreases (proposal.ballot.turn, proposal.ballot.number, proposal.ballot.leader)
+  claim proposal.batch.time <= now
+
+  if members[proposal.ballot.leader].bids.first_where(each => each.proposal == proposal)
+      is some(bid) {
+    if bid.promises.first_where(each => carries_on(proposal, each, no_ballot)) is some(source) {
+      if source.vote is some(vote) {
+        prove was_promised(members, source)
+        prove members[source.site].accepted.has(vote)
+        proposal_is_past(members, vote, now)
+      }
+    }
+  }
+}

@@ -102,3 +102,13 @@ pub proof fn last_turn_is_faithful(id: SiteId, site_count: SiteCount, steps: [St
       is_truthful(dispatch, turn.site.voter.member, before.site.steps_taken)
     }
 }
+
+// A site's clock is no later than its steps.
+pub proof fn replay_is_past(id: SiteId, site_count: SiteCount, steps: [Step], now: Duration) {
+  require replay(id, site_count, steps) is not none, now >= 0s
+  require every step in steps { step.time <= now }
+  decreases steps.size
+  claim replay(id, site_count, steps) is some(turn) and turn.site.voter.now <= now
+
+  if steps.size > 0 { replay_is_past(id, site_count, steps[..steps.size - 1], now) }
+}

@@ -5,7 +5,7 @@
 // (voter.stet), and truthful voters agree (paxos.stet).
 part proofs/safety
 
-import ./diary { HoldLength, Reply, gives, gives_at }
+import ./diary { HoldLength, Reply, gives, gives_at, moment_of, sent_at }
 import ./endorsement { Certificate }
 import ./endorser { Endorser, is_site }
 import ./paxos { Decision, Member, Proposal, has_no_repeats, order_of }
@@ -94,7 +94,7 @@ pub proof fn new_run_is_unforged(run: Run) {
     }
   }
 
-  claim run.is_unforged()
+  claim run.is_unforged() and run.is_at(0s)
 }
 
 // The requests that a server has committed, in order, with their times.
@@ -270,4 +270,80 @@ pub proof fn later_requests_see_the_effect(
     run.hold_length,
     certificate.statement,
   )
+}
+
+// True if the run stands like this at the time `now`. It's taken as given that no honest server's
+// clock is ahead of that, and that no request is committed before the time of its first sending.
+pub spec fn Run.is_at(self, now: Duration) -> Bool {
+  now >= 0s and every id: ServerId {
+    if @is_honest(id) {
+      @server(id).agreement.clock <= now
+        and every entry in @order_at(id) { sent_at(entry.request) <= now }
+    }
+  }
+}
+
+// With at most one liar per site, a request is taken up after it's first sent, and before any
+// honest server has committed it. So that's before it's answered.
+pub proof fn requests_are_taken_up_in_time(run: Run, now: Duration, id: ServerId, position: Int) {
+  require run.is_unforged(), run.is_at(now), run.is_honest(id)
+  require 0 <= position < run.order_at(id).size
+  claim sent_at(run.order_at(id)[position].request)
+    <= moment_of(run.order_at(id)[..position + 1])
+    <= now
+
+  order_is_past(run, now, id)
+}
+
+// `believed_answers_are_true` shows this of each answer that a client believes.
+pub spec fn Run.has_answered(self, id: ServerId, position: Int, reply: Reply) -> Bool {
+  id.site < @sites.size and gives_at(@order_at(id), @hold_length, position, reply)
+}
+
+// With at most one liar per site, a booking never lapses, and a hold stands for its whole length
+// from when it was first sent: any later request that has been committed by then finds it.
+pub proof fn holds_and_bookings_stand(
+  run: Run,
+  now: Duration,
+  id: ServerId,
+  first: Int,
+  grant: Reply,
+  last: Int,
+  reply: Reply,
+) {
+  require run.is_unforged(), run.is_at(now), run.is_honest(id), first < last
+  require run.has_answered(id, first, grant), run.has_answered(id, last, reply)
+  require diary.is_same_appointment(grant.request, reply.request)
+  require not diary.is_cancelled_in(run.order_at(id)[first + 1..last], grant.request)
+  require grant.answer is :booked
+    or (grant.answer is :on_hold and now - sent_at(grant.request) < run.hold_length)
+  claim diary.finds_standing(reply, grant.request)
+
+  requests_are_taken_up_in_time(run, now, id, last)
+  diary.grant_stands(run.order_at(id), run.hold_length, first, grant, last, reply)
+}
+
+// With at most one liar per site, a request that's first sent more than a hold's length after that
+// hold was answered finds the appointment free, unless it has been granted again.
+pub proof fn late_requests_find_no_hold(
+  earlier: Run,
+  answered_at: Duration,
+  site: SiteId,
+  grant: Certificate<Reply>,
+  run: Run,
+  id: ServerId,
+  first: Int,
+  last: Int,
+  reply: Reply,
+) {
+  require earlier.is_unforged(), earlier.is_at(answered_at), earlier.has_certified(site, grant)
+  require run.continues(earlier), run.is_unforged(), run.is_honest(id), first < last
+  require run.has_answered(id, first, grant.statement), run.has_answered(id, last, reply)
+  require diary.is_same_appointment(grant.statement.request, reply.request)
+  require grant.statement.answer is :on_hold, sent_at(reply.request) - answered_at > run.hold_length
+  require not diary.is_granted_again(run.order_at(id), run.hold_length, first, last)
+  claim diary.finds_free(reply)
+
+  answer_comes_after_its_moment(earlier, answered_at, site, grant, run, id, first)
+  diary.hold_lapses(run.order_at(id), run.hold_length, first, grant.statement, last, reply)
 }

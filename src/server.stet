@@ -92,6 +92,8 @@ pub fn Server.hear(edit self, from: ServerId, message: Message) {
 
 // Does all that it can for now, and returns the packets to send.
 pub fn Server.act(edit self, now: Duration) -> List<Packet> {
+  claim @agreement.clock <= max(old @agreement.clock, now)
+
   @take_steps()
 
   // The leader may have nothing to offer because it never got these inputs.

@@ -97,6 +97,7 @@ pub fn Site.take_step(edit self, step: Step) -> List<Dispatch> {
   claim every dispatch in result { is_truthful(dispatch, @voter.member, old @steps_taken) }
   claim has_one_per_destination(result)
   claim @voter.member.continues(old @voter.member) and @steps_taken == old @steps_taken + 1
+  claim @voter.now == max(old @voter.now, step.time)
 
   @voter.start_step(step.time)
   for input in step.inputs {

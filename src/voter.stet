@@ -45,7 +45,7 @@ type Campaign {
 pub type Voter {
   pub readonly member: Member,
   timer: Duration,  // When it next campaigns, or if it leads, sends a heartbeat.
-  now: Duration = 0s,
+  pub readonly now: Duration = 0s,
   // The highest ballot that it has seen, whose leader it follows.
   highest: Ballot = paxos.no_ballot,
   campaign: Campaign? = none,
@@ -76,6 +76,9 @@ pub type Voter {
 
   // Its clock never goes back, whatever time a liar puts in a step.
   claim every method { @now >= old @now }
+
+  // It gives no batch a time that its clock hasn't reached.
+  claim @now >= 0s and @member.dated_nothing_after(@now)
 
 // True if the member really made the promise, proposal, acceptance or commit that the message
 // reports.

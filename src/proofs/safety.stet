@@ -249,3 +249,64 @@ proof fn answers_agree(run: Run, one: ServerId, other: ServerId, position: Int, 
   orders_match(run, one, other)
   nothing_is_committed_twice(run, one)
 }
+
+proof fn site_clock_is_past(run: Run, now: Duration, site: SiteId) {
+  require run.is_unforged(), run.is_at(now), site < run.sites.size
+  claim run.members()[site].dated_nothing_after(now)
+
+  own = run.sites[site]
+  prove every seat, each in own.endorsers() {
+    seat == own.liar or each.prepared_nothing_after(now)
+  } by {
+    prove seat == own.liar or run.server(ServerId { site, seat }).agreement.clock <= now
+  }
+
+  prove every number, step in own.front().replica.steps { step.time <= now } by {
+    endorser.step_is_past(own.endorsers(), site, own.liar, own.front_seat(), number, now)
+  }
+
+  follows_the_front(run, ServerId { site, seat: own.front_seat() })
+  replica.replay_is_past(site, run.site_count, own.front().replica.steps, now)
+}
+
+proof fn order_is_past(run: Run, now: Duration, id: ServerId) {
+  require run.is_unforged(), run.is_at(now), run.is_honest(id)
+  claim every entry in run.order_at(id) { entry.time <= now }
+
+  voters_are_honest(run)
+  log_is_genuine(run, id)
+  prove every site, member in run.members() { member.dated_nothing_after(now) } by {
+    site_clock_is_past(run, now, site)
+  }
+
+  prove every decision in run.server(id).decisions() { decision.proposal.batch.time <= now } by {
+    paxos.proposal_is_past(run.members(), decision.proposal, now)
+  }
+}
+
+// An honest backer had committed the request by then, at the one position that it ever has.
+proof fn answer_comes_after_its_moment(
+  earlier: Run,
+  answered_at: Duration,
+  site: SiteId,
+  certificate: Certificate<Reply>,
+  run: Run,
+  id: ServerId,
+  position: Int,
+) {
+  require earlier.is_unforged(),
+    earlier.is_at(answered_at),
+    earlier.has_certified(site, certificate)
+  require run.continues(earlier), run.is_unforged(), run.is_honest(id)
+  require run.has_answered(id, position, certificate.statement)
+  claim moment_of(run.order_at(id)[..position + 1]) <= answered_at
+
+  backer = honest_backer(earlier, site, certificate)
+  backer_has_committed(earlier, site, certificate)
+  paxos.order_continues(earlier.server(backer).decisions(), run.server(backer).decisions())
+  orders_match(run, backer, id)
+  nothing_is_committed_twice(run, id)
+  prove position < earlier.order_at(backer).size
+  requests_are_taken_up_in_time(earlier, answered_at, backer, position)
+  prove run.order_at(id)[..position + 1] == earlier.order_at(backer)[..position + 1]
+}
