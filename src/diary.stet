@@ -172,7 +172,6 @@ pub proof fn grant_stands(
     or (grant.answer is :on_hold and moment_of(order[..last + 1]) - sent_at(grant.request) < length)
   claim finds_standing(reply, grant.request)
 
-  moments_rise(order, last, last + 1)
   title_is_kept(order, length, first, grant, last)
 }
 

@@ -1,14 +1,6 @@
 // What becomes of a title, from the request that got it to some later position.
 part of diary
 
-proof fn moments_rise(order: [Entry], fewer: Int, more: Int) {
-  require 0 <= fewer <= more <= order.size
-  decreases more
-  claim moment_of(order[..fewer]) <= moment_of(order[..more])
-
-  if fewer < more { moments_rise(order, fewer, more - 1) }
-}
-
 proof fn title_is_kept(order: [Entry], length: Duration, first: Int, grant: Reply, last: Int) {
   require gives_at(order, length, first, grant), first < last <= order.size
   require not is_cancelled_in(order[first + 1..last], grant.request)
@@ -22,10 +14,7 @@ proof fn title_is_kept(order: [Entry], length: Duration, first: Int, grant: Repl
       grant.answer is :on_hold and since >= operation.sent_at
     }
 
-  if last > first + 1 {
-    moments_rise(order, last - 1, last)
-    title_is_kept(order, length, first, grant, last - 1)
-  }
+  if last > first + 1 { title_is_kept(order, length, first, grant, last - 1) }
 }
 
 proof fn hold_is_not_extended(

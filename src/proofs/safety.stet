@@ -306,7 +306,5 @@ proof fn answer_comes_after_its_moment(
   paxos.order_continues(earlier.server(backer).decisions(), run.server(backer).decisions())
   orders_match(run, backer, id)
   nothing_is_committed_twice(run, id)
-  prove position < earlier.order_at(backer).size
   requests_are_taken_up_in_time(earlier, answered_at, backer, position)
-  prove run.order_at(id)[..position + 1] == earlier.order_at(backer)[..position + 1]
 }
