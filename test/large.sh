@@ -44,3 +44,30 @@ expect_answers() {
 
 expect_answers 25000 0
 expect_answers 5000 20 --liar 1.1 --liar 2.2 --liar 3.3 --loss 5 --outage 1@20s..60s
+
+# Checks that each of this many clients, this many ms apart, holds two appointments and books one,
+# and that only that one is still theirs two minutes later.
+expect_holds() {
+  count=$1
+  awk -v count="$count" -v gap="$2" 'BEGIN {
+    for (n = 0; n < count; n++) {
+      client = "ms c" n " " n % 3 + 1
+      print n * gap client " hold a" n "\n" n * gap client " book a" n "\n" n * gap client " hold b" n
+      print n * gap + 120000 client " who a" n "\n" n * gap + 120000 client " who b" n
+    }
+  }' > clients
+  shift 2
+  "$PROGRAM" --clients clients --answers "$@" > out
+  awk -v count="$count" 'BEGIN {
+    for (n = 0; n < count; n++) {
+      print "#" 5 * n + 1 " c" n " hold a" n ": on hold"
+      print "#" 5 * n + 2 " c" n " book a" n ": booked"
+      print "#" 5 * n + 3 " c" n " hold b" n ": on hold"
+      print "#" 5 * n + 4 " c" n " who a" n ": held by c" n
+      print "#" 5 * n + 5 " c" n " who b" n ": free"
+    }
+  }' | cmp - out
+}
+
+expect_holds 20000 0
+expect_holds 2000 20 --liar 1.1 --liar 2.2 --liar 3.3 --loss 5 --outage 1@20s..60s
