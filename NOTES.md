@@ -3,9 +3,11 @@
 ## Open questions about the spec
 - **Does the service take a request up when it's proposed, or when it's committed?** We say when the
   leading site proposes it, since the sites learn of a commit at different times, and have to agree
-  on one. The two are usually 0.1 s apart. But if the leader has just lost its majority, its proposal
-  may be committed much later, and keeps its time. A client can then be told `on hold` of a hold that
-  has already lapsed, as it can whenever an answer is held up. Rules 10 to 12 still hold.
+  on one. The two are usually 0.1 s apart, and a proposal that no other site has accepted gets a new
+  time after an election. But one that another site has accepted may keep its time however late it's
+  committed, as when two of five sites are cut off, one of them the leader. A client can then be told
+  `on hold` of a hold that has already lapsed, as it can whenever an answer is held up. Rules 10 to 12
+  still hold. Timing it from the commit would take a second round among the sites.
 
 ## Rules that must always hold
 1. A site's message counts only with three distinct endorsements from its own servers.

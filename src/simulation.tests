@@ -701,7 +701,16 @@ test "a hold that a new leader carries on with has the same time at every site" 
 }
 
 test "a hold that waits for a cut to end has its whole time afterward" {
-  text = "2s ann 2 hold mon\n29s bob 1 who mon\n33s bob 1 who mon"
-  cut = Cut { sites: [1], period: Period { from: 1s, until: 20s } }
-  expect answers(run(scripted(text, Plan { cuts: [cut] }))) == ["on hold", "held by ann", "free"]
+  home = each(0..2)  // The first site is the leader, and proposes the hold while it's cut off.
+  text = "2s ann {home + 1} hold mon\n29s bob 1 who mon\n33s bob 1 who mon"
+  cut = Cut { sites: [home], period: Period { from: 1s, until: 20s } }
+  plan = scripted(text, Plan { sites: each(2, 3, 5), cuts: [cut] })
+  expect answers(run(plan)) == ["on hold", "held by ann", "free"]
+}
+
+test "a request that waits for a majority to come back finds a hold lapsed" {
+  period = Period { from: 1s, until: each(6s, 20s) }
+  plan = Plan { hold: 5s, outages: [Outage { site: 1, period }, Outage { site: 2, period }] }
+  outcome = run(scripted("0s ann 1 hold mon\n2s bob 1 book mon", plan))
+  expect answers(outcome) == ["on hold", "booked"]
 }

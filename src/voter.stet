@@ -151,7 +151,10 @@ pub fn Voter.hear(edit self, from: SiteId, message: Message) {
       @follow(proposal.ballot)
       if @member.accept(proposal) is some(acceptance) { @send(from, :accept(acceptance)) }
     }
-    :accept(acceptance) => @count(acceptance)
+    :accept(acceptance) => {
+      @count(acceptance)
+      @accept_own()
+    }
     :decided(decision) => _ = @commit(decision)
     :heartbeat(ballot, slot) => {
       @follow(ballot)
@@ -265,7 +268,18 @@ fn Voter.propose(edit self) {
   proposal = @member.propose(campaign.ballot, campaign.promises, fresh) else return
   campaign.open = Decision { proposal, acceptances: [] }
   @broadcast(:propose(proposal))
-  if @member.accept(proposal) is some(own) { @count(own) }
+  @accept_own()
+}
+
+// Where time matters, a leader's own acceptance waits until it would make a majority. If it were
+// cut off, its lone vote would otherwise bind a later ballot to a time when nothing could be
+// granted.
+fn Voter.accept_own(edit self) {
+  some(campaign) = @campaign else return
+  some(open) = campaign.open else return
+  if open.acceptances.any(each => each.site == @member.site) { return }
+  if @knows_of_hold and (open.acceptances.size + 1) * 2 <= @member.site_count { return }
+  if @member.accept(open.proposal) is some(own) { @count(own) }
 }
 
 fn Voter.count(edit self, acceptance: Acceptance) {

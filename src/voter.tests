@@ -6,6 +6,7 @@ type Assembly {
   now: Duration = 0s,
   in_flight: List<(SiteId, Outgoing)> = [],
   cut_off: List<SiteId> = [],  // These sites can only reach each other.
+  sends_holds: Bool = false,   // A leader accepts its own proposal later if so.
   slow: List<SiteId> = [],     // The clocks of these sites run at half speed.
 }
 
@@ -32,8 +33,12 @@ fn Assembly.run_for(edit self, time: Duration) {
   }
 }
 
+fn hold(number: Size) -> Request {
+  Request.issue(number, Frozen.of(Operation { client: "ann", action: :hold, appointment: "mon" }))
+}
+
 fn Assembly.submit(edit self, site: SiteId, number: Size) {
-  @voters[site].submit(Request.issue(number))
+  @voters[site].submit(if @sends_holds { hold(number) } else { Request.issue(number) })
 }
 
 fn Assembly.orders(self) -> List<List<Size>> {
@@ -103,12 +108,11 @@ test "a decision lists each site that accepted it once, and no other" {
 }
 
 test "from the first hold on, a batch has its leader's time, even if that leader only committed the hold" {
-  hold = Request.issue(2, Frozen.of(Operation { client: "ann", action: :hold, appointment: "mon" }))
   var assembly = Assembly(3)
   assembly.run_for(1s)
   assembly.submit(0, 1)
   assembly.run_for(1s)
-  assembly.voters[0].submit(hold)
+  assembly.voters[0].submit(hold(2))
   assembly.run_for(1s)
 
   assembly.cut_off = [0]
@@ -135,6 +139,7 @@ test "after any cuts, every site ends with each request once, in one order" (
   events: List<Event>,
 ) {
   var assembly = Assembly(last_site + 1), submitted = Set<Size>()
+  assembly.sends_holds = each(false, true)
   for event in events {
     match event {
       :submit(site, number) => {
@@ -249,6 +254,7 @@ test "whatever a minority of sites is let hear and say, a healthy site's request
   site = healthy[asked % healthy.size]
 
   var assembly = Assembly(count)
+  assembly.sends_holds = each(false, true)
   assembly.run_for(100ms * start)
   assembly.submit(site, 7)
   assembly.run_censored(60s, captives, censorship)
