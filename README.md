@@ -84,9 +84,15 @@ hyphens, and HOME is a site, the same on all of a client's lines. Blank lines an
 
 | Action | Answer | Or else |
 |-|-|-|
-| `book` | `booked`, if it was free | `taken by NAME`, even to its holder |
-| `cancel` | `cancelled`, if the client held it | `not yours` |
+| `book` | `booked`, if it was free or the client had it on hold | `taken by NAME`, even to the client that booked it |
+| `hold` | `on hold`, if it was free | `taken by NAME`, even to its holder, and nothing is extended |
+| `cancel` | `cancelled`, if the client had booked it or had it on hold | `not yours` |
 | `who` | `free` | `held by NAME` |
+
+A hold that isn't booked or cancelled lapses after `--hold TIME`, which is 10s by default, has to be
+more than 0s, and needs `--clients`. Nobody is told, and a lapse takes no position in the order. A hold
+is granted, or found standing or lapsed, as of when the service takes the request up. That's when the
+leading site proposes it, and the sites agree on that time along with the order.
 
 A client sends its lines in order, each at its TIME, or when the one before is answered if that's
 later. It believes an answer only with three distinct endorsements from one site. It asks the site that
@@ -125,12 +131,20 @@ liar in each, whatever the liars send and whatever is lost, repeated or reordere
   answer that the committed order gives it.
 - If no honest server had committed a request when another was answered, it comes after that one in
   the order. So a request that's sent after another was answered sees that one's effect.
+- Honest servers agree on when each request was taken up, and that lies between its first sending and
+  its answer.
+- Unless its client cancels it, a booking stands for ever. A hold stands for any later request that's
+  answered less than `--hold` after the hold was first sent.
+- A request that's first sent more than `--hold` after a hold was answered finds the appointment free,
+  unless it has been booked or held anew.
 
-They rest on two conditions (`Run.is_unforged`, and for answers `Run.has_certified`). One is that each honest server has a key of its own
-site and knows how many sites there are, which is proved of the simulator. The other is taken as given:
-endorsements can't be forged, so one from an honest server exists only after that server has made it.
-The compiler backs that up, by checking that only the simulator hands out keys, and that honest code
-endorses only in the four methods that keep a record of it.
+They rest on two conditions (`Run.is_unforged`, and for answers `Run.has_certified`). One is that each
+honest server has a key of its own site, and knows how many sites there are and how long a hold stands,
+which is proved of the simulator. The other is taken as given: endorsements can't be forged, so one
+from an honest server exists only after that server has made it. The compiler backs that up, by
+checking that only the simulator hands out keys, and that honest code endorses only in the four methods
+that keep a record of it. The rules about time also take it as given that no honest server's clock is
+fast, and that a request says truly when it was first sent (`Run.is_at`).
 
 These hold however many liars there are:
 - A site's voter hears another site's message only from a certificate with three distinct
@@ -144,7 +158,7 @@ These hold however many liars there are:
 - A client believes only three distinct endorsements from one site's servers, all of one answer to the
   request that it's waiting on.
 - An honest server endorses only the answer that its own order gives a request, by the table above.
-  Nobody loses an appointment there except by cancelling it.
+  Nobody loses an appointment there except by cancelling it, or by a hold's lapsing.
 - The network delivers nothing to a server that's down, or across a cut that stands when the message
   leaves or arrives, even to or from a client.
 
@@ -158,15 +172,18 @@ the code that collects and prints those.
   when another of that site's servers is down. None of the command's own liars does that.
 - That a client which can reach a working majority is answered in the end, and that a request which is
   sent again is answered again. A client that believed nothing would keep every rule above.
+- That a hold's time runs from when the service gets to it, and not from when it was sent. A service
+  that timed each request from its first sending would keep every rule above.
 - That a minority which is cut off commits no request that was sent afterward.
 - That a server which is down does nothing, and misses its clients' requests.
-- The rest of the simulator: reading the file, when and where its clients send, its liars, its timing,
-  its counts and the report.
+- The rest of the simulator: reading the file and the options, when and where its clients send, its
+  liars, its timing, its counts and the report.
 
 That no request is made up, changed or committed before it's sent rests on the compiler's check that
 only the simulator can issue one.
 
 Every run also checks, as it goes, that a site's honest servers take the same steps, that all honest
 servers commit the same request at each position, that no request is committed twice, that a majority
-of sites really accepted each commit, and that each answer a client believes is the one that the order
-gives. That's what notices the harm that two or more liars in one site can do.
+of sites really accepted each commit, that no commit has a time that's still to come, and that each
+answer a client believes is the one that the order gives. That's what notices the harm that two or more
+liars in one site can do.
