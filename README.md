@@ -119,52 +119,59 @@ src/simulation.stet runs the servers, the clients, the network and the liars. sr
 the rules of a whole run, and is only there to be proved.
 
 ## What's proved
-These hold of the honest servers at every moment of a run, for any number of sites with at most one
-liar in each, whatever the liars send and whatever is lost, repeated or reordered:
+A *step* is one thing that a site's servers agree to do, and a *dispatch* is all that the site says to
+one other site in that step. A *certificate* is three distinct endorsements from one site's servers.
+
+These hold at every moment of a run, for any number of sites with at most one liar in each, whatever
+the liars send and whatever is lost, repeated or reordered:
 - Honest servers never commit different requests at one position.
 - No honest server commits a request twice.
-- Whatever an honest server commits, honest servers in a majority of the sites have accepted.
+- An honest server commits only what a majority of the sites have accepted.
 - A site's honest servers never decide on different steps.
-- A site votes as one. If a dispatch has its site's certificate, each honest server there endorses
-  that same dispatch when it takes that step, and no other for that step and destination.
+- A site votes as one. If a dispatch has a certificate, each of that site's honest servers endorses
+  it on taking that step, and endorses no other for that step and destination.
 - A client believes an answer only once an honest server has committed its request, and only the
   answer that the committed order gives it.
-- If no honest server had committed a request when another was answered, it comes after that one in
-  the order. So a request that's sent after another was answered sees that one's effect.
+- A request that's sent after another was answered comes later in the order, and sees that one's
+  effect.
 - Honest servers agree on when each request was taken up, and that lies between its first sending and
   its answer.
-- Unless its client cancels it, a booking stands for ever. A hold stands for any later request that's
-  answered less than `--hold` after the hold was first sent.
+- A booking stands for ever, unless its client cancels it.
+- A hold that isn't cancelled stands for any later request that's answered less than `--hold` after
+  the hold was first sent. That counts from the sending, so a hold that's slow to get through may
+  have lapsed by the time that its client is told `on hold`.
 - A request that's first sent more than `--hold` after a hold was answered finds the appointment free,
   unless it has been booked or held anew.
 
-They rest on two conditions (`Run.is_unforged`, and for answers `Run.has_certified`). One is that each
-honest server has a key of its own site, and knows how many sites there are and how long a hold stands,
-which is proved of the simulator. The other is taken as given: endorsements can't be forged, so one
-from an honest server exists only after that server has made it. The compiler backs that up, by
-checking that only the simulator hands out keys, and that honest code endorses only in the four methods
-that keep a record of it. The rules about time also take it as given that no honest server's clock is
-fast, and that a request says truly when it was first sent (`Run.is_at`).
+Their proofs assume the following (`Run.is_unforged`, `Run.has_certified` and `Run.is_at`):
+- Each honest server has a key of its own site, and knows how many sites there are and how long a hold
+  stands. That's proved of the simulator.
+- Endorsements can't be forged. That's taken as given, but the compiler checks that only the simulator
+  hands out keys, and that honest code endorses only in four methods, which the proofs cover.
+- No request is made up, changed, or committed before it's sent. That's taken as given, but the
+  compiler checks that only the simulator can issue one.
+- For the rules about time, no honest server's clock is fast, and a request says truly when it was
+  first sent. That's taken as given.
 
-These hold however many liars there are:
-- A site's voter hears another site's message only from a certificate with three distinct
-  endorsements of that message from the sender's own servers. No other dispatch enters a server's
-  inbox, even if a peer relays it.
-- An honest server takes only the steps that three of its site's servers confirmed, in order, and
-  never takes back a vote or a commit.
-- A leader takes up a reported lock only if three of its site's servers prepared it, and a server
-  takes no lock in a round that it has given up on.
-- A voter's clock never goes back.
-- A client believes only three distinct endorsements from one site's servers, all of one answer to the
-  request that it's waiting on.
-- An honest server endorses only the answer that its own order gives a request, by the table above.
-  Nobody loses an appointment there except by cancelling it, or by a hold's lapsing.
-- The network delivers nothing to a server that's down, or across a cut that stands when the message
-  leaves or arrives, even to or from a client.
+These hold of honest servers and of clients, however many liars there are:
+- A dispatch counts only with a certificate from the site that sent it. A server refuses any other,
+  even if a peer passes it on.
+- A server takes only the steps that three of its site's servers confirmed, in order, and never takes
+  back a vote or a commit.
+- When a site needs several rounds to agree on a step, the server that leads a round believes a report
+  of an earlier round's choice only if three servers voted for it. No server confirms a step in a
+  round that it has given up on.
+- The time that a site goes by never runs backward.
+- A client believes only a certificate, of one answer to the request that it's waiting on.
+- A server endorses only the answer that its own order gives a request, by the table above. Nobody
+  loses an appointment there except by cancelling it, or by a hold's lapsing.
 
-The proofs are about calls that return, so they don't rule out a panic or running out of memory. They
-end at each server's own order of requests and at the certificate that a client takes, and don't cover
-the code that collects and prints those.
+It's also proved that the network drops a message if its server is down when it arrives, or if a cut
+stands in its way when it leaves or arrives. That includes a client's messages with `--clients`.
+Generated requests are handed straight to a site, so no cut stops them.
+
+The proofs don't rule out a panic or running out of memory. They cover each server's own order of
+requests and the certificate that a client believes, but not the code that collects and prints those.
 
 ## What's only tested
 - That anything is committed at all, and each request in the end. Servers that did nothing would keep
@@ -176,11 +183,10 @@ the code that collects and prints those.
   that timed each request from its first sending would keep every rule above.
 - That a minority which is cut off commits no request that was sent afterward.
 - That a server which is down does nothing, and misses its clients' requests.
-- The rest of the simulator: reading the file and the options, when and where its clients send, its
-  liars, its timing, its counts and the report.
-
-That no request is made up, changed or committed before it's sent rests on the compiler's check that
-only the simulator can issue one.
+- That a client which tries again sends the very same request, with its first time of sending. The
+  proofs would count any other as a new request, which could be carried out as well.
+- The rest of the simulator: reading the file and the options, when and where its clients send, that
+  messages go through the network, its liars, its timing, its counts and the report.
 
 Every run also checks, as it goes, that a site's honest servers take the same steps, that all honest
 servers commit the same request at each position, that no request is committed twice, that a majority
