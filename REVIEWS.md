@@ -61,3 +61,61 @@ NOTES.md names both of these gaps, and neither breaks a stated rule.
 2. **With many sites, a run can give up though a majority works.** With `0s ann 1 book a`, `--sites 33`
    and sites 1 to 16 down, ann gets no answer, and the run gives up at 30s and exits with 0. Nothing in
    the verdict points to `--patience`. With `--patience 60s`, she's answered at 32.208s.
+
+## 2027-01-09, at ad792aa
+A second review, of what the first left out. One more bug, also about speed. I saw no wrong answer, lost
+request or panic. The first review's bug is still there.
+
+### What I tried
+- 2,000 random runs with no `hold` line, with `--trace`, against a build from before holds (94929f0).
+  Each printed the same bytes and exited alike.
+- 1,500 random runs of generated requests with `--trace` and at most one liar per site: 1 to 20 sites,
+  up to 30 outages and 10 cuts, and up to 45% loss. A separate script checked each certificate's
+  endorsers, that no request was committed twice, that each had a majority on one side of every
+  standing cut and none of it down, and the long-distance count where there were no liars. All of that
+  held. 14 runs, all with 35% loss or more, left a request uncommitted though a majority worked (see 1).
+- 1,000 more with up to four liars in a site. Each reported a broken rule, or had sound certificates and
+  an order with no repeats, accepted by a majority.
+- Long runs with no majority, a site or a server that misses hours and catches up, outages of up to a
+  week, a liar in each of 300 sites, and 40,000 requests from one client.
+- Files with the same lines twice, a last line cut short, names such as `hold` and `free`, names of
+  2 MB, UTF-16, and the program's own output.
+
+### Bug: a long run takes minutes if no majority can be reached
+    $ sitevote --requests 100000 --outage 1 --outage 2
+
+This should report that nothing was committed in under a minute, which is what README.md gives for
+100,000 requests. That a minority commits nothing is one of SPEC.md's three rules, so it's a run that
+people will try. I **stopped it after 500 s**. Smaller runs give the right verdict, but the time grows
+with the square of the requests:
+
+| `--requests` | `--outage 1` | `--outage 1 --outage 2` | `--sites 4` | `--sites 4 --cut 1,2` |
+|-|-|-|-|-|
+| 10,000 | 3 s | 9 s | 8 s | 33 s |
+| 30,000 | 10 s | 95 s | 25 s | 275 s |
+| 100,000 | 36 s | stopped after 500 s | | |
+
+These were timed with `stet build`, four runs at once on four cores. It isn't the first review's case,
+since every site here has four working servers or none. Clients that are cut off show the same growth.
+With `--cut 3`, 10,000 clients that book 200 ms apart from each site in turn take 8 s, and 30,000 take 57 s.
+
+### For the owner to decide
+None of these breaks a stated rule, since rules 6 and 9 say only "in the end". In the first two, the run
+gives up and exits with 0 though a majority works.
+
+1. **Under heavy loss, a bare majority of many sites takes minutes or hours to commit anything.** Take
+   `--sites 11` with sites 7 to 11 down, server 1 of each other site a silent liar, and `--patience 1h`.
+   The six requests take 7 simulated seconds with `--loss 20`, 139 with 25, 277 with 30 and 879 with 35.
+   With `--loss 40`, none is committed in the hour. Of the 14 random runs above, 12 committed everything
+   with more patience, one committed nothing in 3 hours, and I stopped one.
+2. **The longer a site has had just two working servers, the longer it takes to recover with a third.**
+
+       0s ann 1 book a
+       2s bob 1 book b
+
+   With `--sites 1 --outage 1.1@1s.. --outage 1.2@1s..12h`, three honest servers are running from 12h on,
+   but bob gets `no answer` on 20 of 20 seeds. With more patience, he's answered 37 s after the outage
+   ends. That's 11 s after an outage of an hour, and 139 s after a week. If the whole site is down for
+   the 12 hours, it's 3 ms.
+3. **A second `--clients` replaces the first without a word.** `--clients a.txt --clients b.txt` runs
+   only b.txt. `--help` doesn't say that it can be repeated, but `--liar`, `--outage` and `--cut` add up.
