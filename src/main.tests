@@ -559,3 +559,55 @@ test "it exits with 1 if three liars put their site's clock forward" with scenar
     expect ran.exit_code == 1 and ran.stdout.ends_with("was taken up at a time that hadn't come.\n")
   })
 }
+
+test "a hold's time doesn't run while the sites are evenly split" with scenarios {
+  file = """
+    2s ann 1 hold mon-9
+    80s bob 3 book mon-9
+    84s ann 1 book mon-9
+    """
+
+  answers = """
+    #1 ann hold mon-9: on hold
+    #2 bob book mon-9: taken by ann
+    #3 ann book mon-9: booked
+    """
+
+  with_tool(() => expect_answers(file, "--hold 30s --sites 4 --cut 1,2@1s..60s", answers))
+}
+
+test "a hold's time doesn't run while three of five sites are down" with scenarios {
+  file = """
+    2s ann 1 hold mon-9
+    85s bob 2 who mon-9
+    120s bob 2 book mon-9
+    """
+
+  answers = """
+    #1 ann hold mon-9: on hold
+    #2 bob who mon-9: held by ann
+    #3 bob book mon-9: booked
+    """
+
+  outages = "--outage 3@1990ms..60s --outage 4@1990ms.. --outage 5@1990ms.."
+  with_tool(() => expect_answers(file, "--hold 30s --sites 5 {outages}", answers))
+}
+
+test "a hold that was granted before a split runs out during it, and one that wasn't doesn't"
+    with scenarios {
+  file = """
+    1s cy 1 hold tue-9
+    4s ann 1 hold mon-9
+    80s bob 4 who mon-9
+    82s bob 4 who tue-9
+    """
+
+  answers = """
+    #1 cy hold tue-9: on hold
+    #2 ann hold mon-9: on hold
+    #3 bob who mon-9: held by ann
+    #4 bob who tue-9: free
+    """
+
+  with_tool(() => expect_answers(file, "--hold 30s --sites 4 --cut 1,2@3s..60s", answers))
+}
