@@ -714,3 +714,43 @@ test "a request that waits for a majority to come back finds a hold lapsed" {
   outcome = run(scripted("0s ann 1 hold mon\n2s bob 1 book mon", plan))
   expect answers(outcome) == ["on hold", "booked"]
 }
+
+// True if the site has three servers running, and can reach the other one.
+fn can_take_part(plan: Plan, site: SiteId, other: SiteId, now: Duration) -> Bool {
+  seats.count(seat => not plan.is_down(ServerId { site, seat }, now)) >= 3
+    and plan.can_reach(site, other, now)
+}
+
+// True if some site could have been in touch with a majority between these times. It goes by the
+// plan's faults alone.
+fn had_majority(plan: Plan, from: Duration, until: Duration) -> Bool {
+  periods = plan.outages.map(each => each.period) + plan.cuts.map(each => each.period)
+  changes = periods.map(each => each.from) + periods.filter_map(each => each.until)
+  moments = (changes + [from]).filter(each => from <= each <= until)
+  sites = List.filled_by(plan.sites, site => Size(site))
+  sites.any(
+    hub => sites.count(site => moments.any(now => can_take_part(plan, site, hub, now))) * 2
+      > plan.sites
+  )
+}
+
+test "with no liars, a hold's time starts only when a majority has just been within reach" (
+  last_site: SiteIndex,
+  faults: List<Fault>,
+  seed: Int,
+) {
+  set_time_limit(120s)
+  base = Plan { ..plan_with(last_site + 1, faults, seed), liars: [] }
+  lines = List.filled_by(16, at => "{at * 450}ms c{at} {at % base.sites + 1} hold a{at}")
+  plan = scripted(lines.join("\n"), base)
+  var simulation = Simulation(plan)
+  expect simulation.run_to_end() is :finished
+
+  for decision in simulation.nodes[0].server.decisions() {
+    batch = decision.proposal.batch
+    for request in batch.requests {
+      sent_at = simulation.exchanges[request.number - 1].sent_at else panic("it wasn't sent")
+      expect had_majority(plan, max(sent_at, batch.time - 500ms), batch.time)
+    }
+  }
+}
