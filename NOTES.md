@@ -1,13 +1,7 @@
 # Notes
 
 ## Open questions about the spec
-- **Does the service take a request up when it's proposed, or when it's committed?** We say when the
-  leading site proposes it, since the sites learn of a commit at different times, and have to agree
-  on one. The two are usually 0.1 s apart, and a proposal that no other site has accepted gets a new
-  time after an election. But one that another site has accepted may keep its time however late it's
-  committed, as when two of five sites are cut off, one of them the leader. A client can then be told
-  `on hold` of a hold that has already lapsed, as it can whenever an answer is held up. Rules 10 to 12
-  still hold. Timing it from the commit would take a second round among the sites.
+None.
 
 ## Rules that must always hold
 1. A site's message counts only with three distinct endorsements from its own servers.
@@ -28,12 +22,16 @@
     never lapses.
 12. And a request that's first sent more than `--hold` after a hold was answered never finds that hold
     standing.
+13. With no liars, a minority of sites never starts a hold's time. That doesn't start before the hold
+    could have reached a majority.
 
 ## Other rules
 - An answer that's believed before its request is committed is wrong, even if it's a lucky guess. But
   three liars may just be quicker than any honest server, so if a majority has accepted the request,
   the answer is judged when an honest server commits it. It's wrong if the run gives up first.
 - A hold has lapsed for a request that's taken up exactly `--hold` after it was granted.
+- A leader proposes a hold only once a majority of sites, itself included, has answered a roll call that
+  it made after it got the hold, and at most 0.5 s ago. Requests that it got after the hold wait too.
 - A request is never taken up before the one ahead of it in the order, so a hold that one request has
   found lapsed never stands again.
 - A liar can hold back its site's clock, and so have a request taken up early, but never before it was

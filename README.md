@@ -94,6 +94,11 @@ more than 0s, and needs `--clients`. Nobody is told, and a lapse takes no positi
 is granted, or found standing or lapsed, as of when the service takes the request up. That's when the
 leading site proposes it, and the sites agree on that time along with the order.
 
+Before it proposes a hold, the leader calls the roll, and waits for a majority of the sites to answer.
+So a hold takes one more round trip between sites, and with no liars, a minority never starts its time.
+But a liar, lost messages, or an outage or a cut that begins once the roll has been called, can still
+hold up the answer while that time runs. A client may then be told `on hold` of a hold that has lapsed.
+
 A client sends its lines in order, each at its TIME, or when the one before is answered if that's
 later. It believes an answer only with three distinct endorsements from one site. It asks the site that
 it last believed, at first its home, and the next site after each 2 s without an answer. Its messages
@@ -179,8 +184,9 @@ requests and the certificate that a client believes, but not the code that colle
   when another of that site's servers is down. None of the command's own liars does that.
 - That a client which can reach a working majority is answered in the end, and that a request which is
   sent again is answered again. A client that believed nothing would keep every rule above.
-- That a hold's time runs from when the service gets to it, and not from when it was sent. A service
-  that timed each request from its first sending would keep every rule above.
+- That a hold's time runs from when the service gets to it, and not from when it was sent, and that
+  with no liars, a minority never starts it. A service that timed each request from its first sending
+  would keep every rule above.
 - That a minority which is cut off commits no request that was sent afterward.
 - That a server which is down does nothing, and misses its clients' requests.
 - That a client which tries again sends the very same request, with its first time of sending. The

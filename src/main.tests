@@ -136,6 +136,16 @@ test "a trace names the turn of a ballot that has one" with scenarios {
   })
 }
 
+test "a trace shows the roll call that comes before a hold" with scenarios {
+  with_tool(() => {
+    expect run_clients("1.2s ann 1 hold mon", "--trace --sites 2").stdout.contains("""
+      1.202s  1 > 2  1.2 1.3 1.4  roll call
+      1.258s  2 > 1  2.1 2.2 2.4  present
+      1.304s  1 > 2  1.1 1.3 1.4  propose #1 for slot 1
+      """)
+  })
+}
+
 test "a run that can't finish says how far it got, and isn't an error" with scenarios {
   with_tool(() => {
     stuck = run_command("--outage 2 --outage 3 --patience 2s")

@@ -56,6 +56,8 @@ fn describe(message: Message) -> Text {
     :decided(decision) => "slot {decision.proposal.slot + 1} is decided"
     :heartbeat(_, _) => "heartbeat"
     :fetch(slot) => "fetch from slot {slot + 1}"
+    :roll_call(_) => "roll call"
+    :present(_) => "present"
   }
 }
 

@@ -695,8 +695,9 @@ test "holds that keep lapsing are timed truly, though a liar backdates its steps
 test "a hold that a new leader carries on with has the same time at every site" {
   // Site 1 commits the hold and answers, and is cut off before the others hear that it's decided.
   text = "2s ann 1 hold mon\n6.5s bob 2 who mon\n7.5s cy 3 who mon"
-  cut = Cut { sites: [0], period: Period { from: 2130ms, until: 9s } }
+  cut = Cut { sites: [0], period: Period { from: 2230ms, until: 9s } }
   outcome = run(scripted(text, Plan { hold: 5s, cuts: [cut] }))
+  expect outcome.order[0].at < cut.period.from
   expect outcome.ending is :finished and answers(outcome) == ["on hold", "held by ann", "free"]
 }
 

@@ -21,6 +21,11 @@ const election_stagger = 300ms
 const overdue_after = 10s
 const turn_length = 5s
 
+// A hold's time starts when it's proposed, and later ballots may have to keep that time. So a
+// leader first calls the roll, to see that it can reach a majority. The answers are good for this
+// long after the call, or sites that were never within reach together could add up to one.
+const roll_call_life = 500ms
+
 pub type Message =
   | forward(List<Request>)  // requests for the leader to propose
   // asks for a promise, and for the decisions from `slot` on
@@ -31,15 +36,20 @@ pub type Message =
   | decided(Decision)
   | heartbeat(ballot: Ballot, slot: Size)  // the leader is alive, and `slot` is its next
   | fetch(slot: Size)                      // asks for the decisions from `slot` on
+  | roll_call(at: Duration)                // asks for a sign of life
+  | present(at: Duration)                  // answers the roll call that was made at that time
 
 pub data Outgoing { to: SiteId, message: Message }
+
+type RollCall { at: Duration, present: Set<SiteId> }
 
 // A site's own attempt to lead.
 type Campaign {
   ballot: Ballot,
   promises: List<Promise> = [],
   is_won: Bool = false,
-  open: Decision? = none,  // Its proposal for the next slot, and who has accepted it so far.
+  open: Decision? = none,       // Its proposal for the next slot, and who has accepted it so far.
+  roll_call: RollCall? = none,  // Its latest.
 }
 
 pub type Voter {
@@ -91,6 +101,7 @@ pub spec fn is_true_of(member: Member, message: Message) -> Bool {
     }
     :decided(decision) => member.log.has(decision)
     :forward(_) | :campaign(_, _) | :heartbeat(_, _) | :fetch(_) => true
+    :roll_call(_) | :present(_) => true
   }
 }
 
@@ -163,6 +174,8 @@ pub fn Voter.hear(edit self, from: SiteId, message: Message) {
       @forward(@pending.keys())
     }
     :fetch(slot) => @send_decisions(from, slot)
+    :roll_call(at) => @send(from, :present(at))
+    :present(at) => @mark_present(from, at)
   }
 }
 
@@ -258,17 +271,62 @@ fn Voter.take_office(edit self) -> Bool {
   campaign.is_won
 }
 
+fn Voter.can_propose(self) -> Bool {
+  @campaign is some(campaign)
+    and campaign.open is none
+    and @member.is_elected(campaign.ballot, campaign.promises)
+}
+
 fn Voter.propose(edit self) {
-  edit campaign = @campaign else return
-  if campaign.open is not none { return }
+  if not @can_propose() { return }
+  requests = @ready_requests()
+  if requests.size < @pending.size { @call_roll() }
 
   // Until there's a hold, no answer depends on the time. Leaving it out keeps such runs as they
   // are, even where several liars forge a batch or shift a step's time.
-  fresh = Batch { time: if @knows_of_hold { @now } else { 0s }, requests: @pending.keys() }
+  fresh = Batch { time: if @knows_of_hold { @now } else { 0s }, requests }
+  edit campaign = @campaign else return
   proposal = @member.propose(campaign.ballot, campaign.promises, fresh) else return
   campaign.open = Decision { proposal, acceptances: [] }
   @broadcast(:propose(proposal))
   @accept_own()
+}
+
+// The pending requests, up to the first hold that has to wait for a roll call.
+fn Voter.ready_requests(self) -> List<Request> {
+  var requests = @pending.keys()
+  if requests.find_where(each => each.is_hold() and not @has_had_majority_since(@pending[each]))
+      is some(first) {
+    requests.truncate(first)
+  }
+
+  requests
+}
+
+fn Voter.has_had_majority_since(self, time: Duration) -> Bool {
+  @live_roll_call() is some(call) and call.at >= time and @is_answered(call)
+}
+
+fn Voter.live_roll_call(self) -> read RollCall? {
+  call = try @campaign?.roll_call
+  if @now - call.at <= roll_call_life { call } else { none }
+}
+
+fn Voter.is_answered(self, call: RollCall) -> Bool { call.present.size * 2 > @member.site_count }
+
+fn Voter.call_roll(edit self) {
+  if @live_roll_call() is some(call) and not @is_answered(call) { return }
+  edit campaign = @campaign else return
+  campaign.roll_call = RollCall { at: @now, present: Set.of([@member.site]) }
+  @broadcast(:roll_call(@now))
+
+  // A lone site still waits for its next step, since this one may have been stuck for hours.
+  if @member.site_count == 1 { @timer = @now }
+}
+
+fn Voter.mark_present(edit self, site: SiteId, at: Duration) {
+  edit campaign = @campaign else return
+  if edit campaign.roll_call is some(call) and call.at == at { call.present.add(site) }
 }
 
 // Where time matters, a leader's own acceptance waits until it would make a majority. If it were

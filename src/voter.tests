@@ -119,7 +119,55 @@ test "from the first hold on, a batch has its leader's time, even if that leader
   assembly.run_for(5s)
   assembly.submit(1, 3)
   assembly.run_for(1s)
-  expect assembly.voters[2].member.log.map(each => each.proposal.batch.time) == [0s, 2s, 8s]
+  expect assembly.voters[2].member.log.map(each => each.proposal.batch.time) == [0s, 2200ms, 8s]
+}
+
+test "requests keep their order behind a hold, and only a hold waits for a roll call" {
+  var assembly = Assembly(3)
+  assembly.run_for(1s)
+  for request in [Request.issue(1), hold(2), Request.issue(3)] {
+    assembly.voters[0].submit(request)
+  }
+
+  assembly.run_for(100ms)
+  assembly.voters[0].start_step(assembly.now)
+  assembly.voters[0].submit(hold(4))
+  assembly.run_for(2s)
+
+  batches = assembly.voters[2].member.log.map(each => each.proposal.batch)
+  expect batches.map(each => (each.time, each.requests.size)) == [(1s, 1), (1200ms, 2), (1400ms, 1)]
+  expect assembly.orders()[2] == [1, 2, 3, 4]
+}
+
+test "a hold needs prompt answers to one roll call, from a majority of distinct sites" {
+  (site, call, time, is_proposed) = each(
+    (2, 1s, 1500ms, true),
+    (2, 1s, 1501ms, false),
+    (2, 400ms, 1100ms, false),
+    (1, 1s, 1100ms, false),
+  )
+
+  var assembly = Assembly(5)
+  assembly.run_for(1s)
+  edit leader = assembly.voters[0]
+  leader.submit(hold(7))
+  expect leader.step(1s).has(:roll_call(1s))
+  leader.hear(1, :present(1s))
+  leader.hear(site, :present(call))
+  expect leader.step(time).any(each => each is :propose(_)) == is_proposed
+}
+
+test "a lone site doesn't date a hold by a step that it was stuck on" {
+  var voter = Voter(0, 1)
+  _ = voter.step(0s)
+  voter.submit(hold(7))
+  _ = voter.step(2s)
+  for _ in 0..2 {
+    expect voter.member.log.is_empty() and voter.deadline() <= 1h
+    _ = voter.step(1h)
+  }
+
+  expect voter.member.log is [only] and only.proposal.batch.time == 1h
 }
 
 test "an even split commits nothing" {
@@ -191,7 +239,17 @@ test "once a site has used its turn, no other can outbid it until the turn ends"
 
 // A liar whose site has a server down can't make that site lie, but it decides which of the site's
 // messages get in or out, and when. It can hold back the site's clock, too.
-type Kind = forward | campaign | promise | propose | accept | decided | heartbeat | fetch
+type Kind =
+  | forward
+  | campaign
+  | promise
+  | propose
+  | accept
+  | decided
+  | heartbeat
+  | fetch
+  | roll_call
+  | present
 
 table kind_of(message: Message) -> Kind {
   :forward(_)      => :forward
@@ -202,6 +260,8 @@ table kind_of(message: Message) -> Kind {
   :decided(_)      => :decided
   :heartbeat(_, _) => :heartbeat
   :fetch(_)        => :fetch
+  :roll_call(_)    => :roll_call
+  :present(_)      => :present
 }
 
 // Messages in `saved` go out only when a healthy site campaigns or proposes, to spoil its attempt.

@@ -33,6 +33,7 @@ spec fn is_sound(members: [Member], message: Message) -> Bool {
     :accept(acceptance) => paxos.was_accepted(members, acceptance)
     :decided(decision) => paxos.is_genuine(members, decision)
     :forward(_) | :campaign(_, _) | :heartbeat(_, _) | :fetch(_) => true
+    :roll_call(_) | :present(_) => true
   }
 }
 
