@@ -621,3 +621,10 @@ test "a hold that was granted before a split runs out during it, and one that wa
 
   with_tool(() => expect_answers(file, "--hold 30s --sites 4 --cut 1,2@3s..60s", answers))
 }
+
+test "a site that has had two servers for 12 hours is soon working with a third" with scenarios {
+  set_time_limit(120s)
+  file = "0s ann 1 book a\n2s bob 1 book b"
+  options = "--sites 1 --outage 1.1@1s.. --outage 1.2@1s..12h --patience 6s"
+  with_tool(() => expect_answers(file, options, "#1 ann book a: booked\n#2 bob book b: booked"))
+}

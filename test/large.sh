@@ -71,3 +71,9 @@ expect_holds() {
 
 expect_holds 20000 0
 expect_holds 2000 20 --liar 1.1 --liar 2.2 --liar 3.3 --loss 5 --outage 1@20s..60s
+
+# The third server has two days of steps to catch up on before its site can work.
+printf '0s ann 1 book a\n48h bob 1 book b\n' > clients
+"$PROGRAM" --clients clients --answers --sites 1 --outage 1.2@1s..48h --outage 1.1@47h.. \
+  --patience 5s > out
+printf '#1 ann book a: booked\n#2 bob book b: booked\n' | cmp - out
