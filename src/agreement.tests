@@ -71,6 +71,29 @@ test "a server that's far behind catches up a page at a time" {
   expect bench.authors(1) == bench.authors(0)
 }
 
+// The confirmations of a site's first steps.
+fn history(steps: Size) -> List<Certificate<Vote>> {
+  List.filled_by(steps, number => certified(Vote { ..vote_for(:confirm, 0, 0s), number }, [
+    0, 2, 3,
+  ]))
+}
+
+fn time_to_catch_up(steps: Size) -> Duration {
+  var bench = Bench()
+  bench.servers[0].hear(2, :decided(history(steps)))
+  while bench.servers[1].number() < steps {
+    bench.run(steps, 1, (from, each) => from > 1 or each.to > 1)
+  }
+
+  bench.now
+}
+
+// So no absence that a run can hold takes seconds to make up.
+test "missing twice as many steps costs a server at most one more tick and round trip" {
+  steps = each(300, 1000, 4000, 10_000)
+  expect time_to_catch_up(2 * steps) <= time_to_catch_up(steps) + base_tick + 2ms
+}
+
 test "a lost vote is sent again, and doesn't cost a round" {
   var bench = Bench()
   bench.run(1, 4, (from, each) => from == 3 or each.message is :vote(_))

@@ -755,3 +755,32 @@ test "with no liars, a hold's time starts only when a majority has just been wit
     }
   }
 }
+
+// A stretch of time for which some of a site's servers are down.
+data Shift { down: List<Seat>, length: Length }
+type Shifts = List<Shift> where it.size <= 3
+
+table Length | time: Duration {
+  blink      | 3ms
+  brief      | 40ms
+  short      | 5s
+  long       | 20m
+}
+
+test "whichever servers were away, and for however long, a site works within 5 s of having three" (
+  shifts: Shifts,
+  lost: Seat,
+  seed: Int,
+) {
+  set_time_limit(120s)
+  var outages = List<Outage>(), now = 1s
+  for shift in shifts {
+    period = Period { from: now, until: now + shift.length.time }
+    outages.append(shift.down.map(seat => Outage { site: 0, seat, period }))
+    now += shift.length.time
+  }
+
+  outages.push(Outage { site: 0, seat: lost, period: Period { from: now } })
+  plan = scripted("{now} ann 1 book mon", Plan { sites: 1, outages, patience: 5s, seed })
+  expect run(plan).exchanges[0].receipt is some(receipt) and receipt.at <= now + 5s
+}
