@@ -24,6 +24,8 @@ None.
     standing.
 13. With no liars, a minority of sites never starts a hold's time. That doesn't start before the hold
     could have reached a majority.
+14. With no liars or loss, a site works within 5 s of its third server's return, however long that was
+    away.
 
 ## Other rules
 - An answer that's believed before its request is committed is wrong, even if it's a lucky guess. But

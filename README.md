@@ -187,6 +187,8 @@ requests and the certificate that a client believes, but not the code that colle
 - That a hold's time runs from when the service gets to it, and not from when it was sent, and that
   with no liars, a minority never starts it. A service that timed each request from its first sending
   would keep every rule above.
+- That with no liars or loss, a site works within 5 s of its third server's return, however long that
+  was away.
 - That a minority which is cut off commits no request that was sent afterward.
 - That a server which is down does nothing, and misses its clients' requests.
 - That a client which tries again sends the very same request, with its first time of sending. The

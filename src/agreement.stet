@@ -14,11 +14,15 @@ import ./site { Step }
 const base_tick = 4ms
 const ticks_per_round = 4
 
+// Ticks grow no longer than this, so that a site is soon working again when a server comes back.
+const longest_tick = 500ms
+
 // After a failed round, the leader waits this long for the last complaints. One of them may report
 // a lock, and its server would refuse any other step.
 const complaint_grace = 2ms
 
-// The most steps that one complaint gets in reply, so that a liar can't ask for the whole log over
+// A complaint gets this many steps in reply, or twice as many as its server has gained since its
+// last. So a server that's far behind soon catches up, but a liar can't ask for the whole log over
 // and over. A server that's still behind will complain again.
 const catch_up_steps = 256
 
@@ -59,6 +63,7 @@ pub type Agreement {
   offers: [Offer?; 4] = [none, none, none, none],
   preparations: Tally<Vote>,
   confirmations: Tally<Vote>,
+  reached: [Size; 4] = [0; 4],  // The latest step that each server has complained about.
   outbox: List<Outgoing> = [],
 
   // The latest time that its own clock has shown when it prepared a step.
@@ -109,8 +114,10 @@ pub fn Agreement.hear(edit self, from: Seat, message: Message) {
 }
 
 fn Agreement.hear_complaint(edit self, from: Seat, complaint: Complaint) {
+  gained = max(complaint.number - @reached[from], 0)
+  @reached[from] += gained
   if complaint.number < @number() {
-    missed = @endorser.log[complaint.number..].first_items(catch_up_steps)
+    missed = @endorser.log[complaint.number..].first_items(max(catch_up_steps, 2 * gained))
     @outbox.push(Outgoing { to: from, message: :decided(copy missed) })
   }
 
@@ -185,7 +192,7 @@ fn Agreement.say(edit self, take message: Message) {
 }
 
 fn Agreement.start_timer(edit self, now: Duration) {
-  @attempt.tick_at = now + base_tick * (@attempt.timeouts + 1)
+  @attempt.tick_at = now + min(base_tick * (@attempt.timeouts + 1), longest_tick)
 }
 
 fn Agreement.complain(edit self, round: Size) {
@@ -207,6 +214,9 @@ fn Agreement.follow_complaints(edit self, now: Duration) {
   @attempt.round = round
   @attempt.said.clear()
   @attempt.ticks = 0
+
+  // The time that it spent waiting for a third server says nothing about how long a round needs.
+  @attempt.timeouts = min(@attempt.timeouts, round)
   @attempt.offer_at = now + complaint_grace
   @start_timer(now)
 }

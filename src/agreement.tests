@@ -94,6 +94,20 @@ test "missing twice as many steps costs a server at most one more tick and round
   expect time_to_catch_up(2 * steps) <= time_to_catch_up(steps) + base_tick + 2ms
 }
 
+test "whatever a liar complains of, it gets a page each time, and the log at most twice besides" (
+  numbers: List<u16>,
+) {
+  var server = Agreement(key(0))
+  server.hear(2, :decided(history(2000)))
+  for number in numbers + numbers {
+    server.hear(1, :complain(Complaint { number: number % 2100, round: 0, lock: none }))
+  }
+
+  pages =
+    server.take_outbox().map(each => if each.message is :decided(page) { page.size } else { 0 })
+  expect pages.sum(size => max(size - 256, 0)) <= 2 * 2000
+}
+
 test "a lost vote is sent again, and doesn't cost a round" {
   var bench = Bench()
   bench.run(1, 4, (from, each) => from == 3 or each.message is :vote(_))

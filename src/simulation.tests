@@ -329,7 +329,7 @@ test "however many liars there are, a run that reports no broken rule has no min
 
 test "a forged commit is reported even if the majority has committed the same request" {
   liars = List.filled_by(4, seat => liar(0, seat, :erratic))
-  outcome = run(Plan { sites: 5, requests: 1, liars, cuts: [Cut { sites: [0, 4] }], seed: 3 })
+  outcome = run(Plan { sites: 5, requests: 1, liars, cuts: [Cut { sites: [0, 4] }], seed: 4 })
   expect numbers(outcome) == [1]
   expect outcome.ending is :broken(:no_majority(_, ServerId { site: 4, .. }))
 }
