@@ -784,3 +784,51 @@ test "whichever servers were away, and for however long, a site works within 5 s
   plan = scripted("{now} ann 1 book mon", Plan { sites: 1, outages, patience: 5s, seed })
   expect run(plan).exchanges[0].receipt is some(receipt) and receipt.at <= now + 5s
 }
+
+// How many inputs, messages and requests an event has its server go through.
+fn work_in(event: Event) -> Int {
+  :arrival(_, packet) = event else return 1
+  1 + match packet.message {
+    :relay(inputs) => inputs.size
+    :agreement(:offer(offer)) => offer.step.inputs.size
+    :carry(certificate) => certificate.statement.messages.sum(
+      each => if each is :forward(requests) { requests.size } else { 1 }
+    )
+    else => 0
+  }
+}
+
+// The work in a run's first stretch, which is a measure of its cost that no machine affects.
+fn work_until(plan: Plan, end: Duration) -> Int {
+  var simulation = Simulation(plan), work = 0
+  while simulation.queue.peek() is some(next) and next.at < end {
+    work += work_in(next.event)
+    simulation.handle_next_event()
+  }
+
+  work
+}
+
+type SeatStep = Int where 1 <= it <= 3
+
+test "a site with two working servers costs about what losing it does" (
+  site: SiteIndex,
+  down: Seat,
+  gap: SeatStep,
+  strategy: Strategy?,  // The other server that doesn't work is a liar, or else it's down too.
+  from: Millis,
+  comes_back: Bool,
+) {
+  set_time_limit(120s)
+  period = Period { from: 1ms * from, until: if comes_back { 100s } else { none } }
+  whole = Plan { requests: 50, interval: 2s, outages: [Outage { site: site % 3, period }] }
+  stop = Outage { site: site % 3, seat: down, period }
+  other = (down + gap) % 4
+  plan = if strategy is some(lie) {
+    Plan { ..whole, outages: [stop], liars: [liar(site % 3, other, lie)] }
+  } else {
+    Plan { ..whole, outages: [stop, Outage { ..stop, seat: other }] }
+  }
+
+  expect work_until(plan, 105s) <= 3 * work_until(whole, 105s)
+}
