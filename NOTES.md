@@ -44,6 +44,8 @@ None.
 - A request that a majority accepted before a cut may still reach a cut-off site's order, since it
   isn't new.
 - A server forgets nothing in an outage. It hears nothing and does nothing, and comes back as it was.
+- A server that has been stuck on one step for about 2 s ignores other sites until it gets moving, as if
+  it were down. Those messages don't count as lost. It still keeps its clients' requests.
 - Two or more liars in one site are allowed, and the run reports any safety rule that breaks.
 - A site with a liar and a stopped server counts as lost, so the others have to carry on (rule 6). The
   liar can still delay each request by 10 s and the wait for a healthy site's turn.

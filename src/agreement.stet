@@ -17,6 +17,9 @@ const ticks_per_round = 4
 // Ticks grow no longer than this, so that a site is soon working again when a server comes back.
 const longest_tick = 500ms
 
+// This many take about 2 s, which is longer than other sites wait for a reply.
+const timeouts_until_stuck = 16
+
 // After a failed round, the leader waits this long for the last complaints. One of them may report
 // a lock, and its server would refuse any other step.
 const complaint_grace = 2ms
@@ -93,6 +96,9 @@ fn Agreement.seat(self) -> Seat { @endorser.key.owner.seat }
 
 // The number of the step that's being decided.
 pub fn Agreement.number(self) -> Size { @endorser.log.size }
+
+// True if the step has taken so long that the site probably lacks a third working server.
+pub fn Agreement.is_stuck(self) -> Bool { @attempt.timeouts >= timeouts_until_stuck }
 
 fn Agreement.is_leader(self) -> Bool { leader(@number(), @attempt.round) == @seat() }
 

@@ -14,6 +14,9 @@ import ./site { Dispatch, Input, InputId, Step, is_valid_for }
 // at each end can stop two of the three copies, but not the third.
 pub const couriers: [Seat; 3] = [0, 1, 2]
 
+// A server that's stuck on a step may stay so for hours, so it passes on only this many inputs.
+const inputs_while_stuck = 8
+
 pub type Message =
   | agreement(agreement.Message)
   | relay(List<Input>)                            // inputs that the peers may not have
@@ -97,11 +100,14 @@ pub fn Server.act(edit self, now: Duration) -> List<Packet> {
   @take_steps()
 
   // The leader may have nothing to offer because it never got these inputs.
-  if @agreement.check_timer(now) and not @inbox.is_empty() { @tell_peers(:relay(@inbox.values())) }
+  if @agreement.check_timer(now) and not @inbox.is_empty() {
+    @tell_peers(:relay(oldest(@inbox, @share())))
+  }
 
   loop {
     has_work = not @inbox.is_empty() or now >= @replica.site.voter.deadline()
-    @agreement.advance(now, has_work, () => Step { time: now, inputs: @inbox.values() })
+    share = @share()
+    @agreement.advance(now, has_work, () => Step { time: now, inputs: oldest(@inbox, share) })
     if @agreement.number() == @replica.site.steps_taken { break }
     @take_steps()
   }
@@ -130,12 +136,25 @@ fn Server.tell_peers(edit self, message: Message) {
   }
 }
 
-// Adds an input to the inbox, and returns true, if it's genuine and new.
+// How many of its inputs it relays or offers at once.
+fn Server.share(self) -> Size {
+  if @agreement.is_stuck() { min(@inbox.size, inputs_while_stuck) } else { @inbox.size }
+}
+
+fn oldest(inbox: Map<InputId, Input>, count: Size) -> List<Input> {
+  List.filled_by(count, at => inbox.value_at(at))
+}
+
+// Adds an input to the inbox, and returns true, if it's genuine and new, and not bound to go stale.
 fn Server.admit(edit self, input: Input) -> Bool {
   if not @replica.site.is_genuine(input) {
     @forgeries_refused += 1
     return false
   }
+
+  // Like one that's down, a server that's stuck misses what other sites say. They'll say it again
+  // if it still matters.
+  if input is :dispatch(_) and @agreement.is_stuck() { return false }
 
   id = input.id()
   if @replica.site.has_seen(id) or @inbox.has(id) { return false }

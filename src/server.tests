@@ -77,6 +77,27 @@ test "a site with two silent servers says nothing to the other" {
   expect pair.long_distance.is_empty()
 }
 
+test "a server that's stuck keeps every request but no dispatch, and relays only a few" {
+  var pair = Pair()
+  for number in 1..=20 { pair.servers[4].submit(Request.issue(number)) }
+  down = [ServerId { site: 1, seat: 2 }, ServerId { site: 1, seat: 3 }]
+  pair.run_for(3s, down)
+  kept = pair.servers[4].inbox.size
+
+  // The first site campaigns again and again.
+  pair.servers[4].submit(Request.issue(21))
+  for _ in 0..5000 {
+    pair.run_for(1ms, down)
+    for (_, packet) in pair.in_flight {
+      if packet.message is :relay(inputs) { expect inputs.size <= 8 }
+    }
+  }
+
+  expect pair.servers[4].inbox.size == kept + 1
+  pair.run_for(3s)
+  expect pair.servers[0].decisions().sum(each => each.proposal.batch.requests.size) == 21
+}
+
 test "a forged certificate is refused, and isn't passed on" {
   liar = Key.issue(ServerId { site: 0, seat: 0 })
   statement = Frozen.of(Dispatch { from: 0, to: 1, step: 0, messages: [:fetch(0)] })

@@ -809,13 +809,14 @@ fn work_until(plan: Plan, end: Duration) -> Int {
   work
 }
 
+type Withholder = Strategy where it is :silent | :staller
 type SeatStep = Int where 1 <= it <= 3
 
 test "a site with two working servers costs about what losing it does" (
   site: SiteIndex,
   down: Seat,
   gap: SeatStep,
-  strategy: Strategy?,  // The other server that doesn't work is a liar, or else it's down too.
+  withholder: Withholder?,  // The other server that doesn't work is such a liar, or else is down.
   from: Millis,
   comes_back: Bool,
 ) {
@@ -824,7 +825,7 @@ test "a site with two working servers costs about what losing it does" (
   whole = Plan { requests: 50, interval: 2s, outages: [Outage { site: site % 3, period }] }
   stop = Outage { site: site % 3, seat: down, period }
   other = (down + gap) % 4
-  plan = if strategy is some(lie) {
+  plan = if withholder is some(lie) {
     Plan { ..whole, outages: [stop], liars: [liar(site % 3, other, lie)] }
   } else {
     Plan { ..whole, outages: [stop, Outage { ..stop, seat: other }] }

@@ -60,6 +60,7 @@ pub type Voter {
   highest: Ballot = paxos.no_ballot,
   campaign: Campaign? = none,
   pending: Map<Request, Duration> = Map(),  // When it learned of each, oldest first.
+  has_leftovers: Bool = false,  // True if `pending` may have some that this step has committed.
   committed: Set<Request> = Set(),
   knows_of_hold: Bool = false,  // True once a hold has been pending or committed.
   outbox: List<Outgoing> = [],
@@ -82,7 +83,7 @@ pub type Voter {
   claim every decision in @member.log {
     every request in decision.proposal.batch.requests { @committed.has(request) }
   }
-  claim every request, _ in @pending { not @committed.has(request) }
+  claim @has_leftovers or every request, _ in @pending { not @committed.has(request) }
 
   // Its clock never goes back, whatever time a liar puts in a step.
   claim every method { @now >= old @now }
@@ -171,6 +172,7 @@ pub fn Voter.hear(edit self, from: SiteId, message: Message) {
       @follow(ballot)
       if slot > @member.log.size { @send(from, :fetch(@member.log.size)) }
       if slot < @member.log.size { @send_decisions(from, slot) }
+      @drop_leftovers()
       @forward(@pending.keys())
     }
     :fetch(slot) => @send_decisions(from, slot)
@@ -197,6 +199,7 @@ pub fn Voter.finish_step(edit self) -> List<Outgoing> {
   claim every each in result { is_true_of(@member, each.message) }
   claim @heard == old @heard
 
+  @drop_leftovers()
   if @take_office() { @timer = @now }
   if @takeover_at() == @now {
     @start_campaign(turn_at(@now))
@@ -209,6 +212,7 @@ pub fn Voter.finish_step(edit self) -> List<Outgoing> {
   }
 
   @propose()
+  @drop_leftovers()
   replace(edit @outbox, [])
 }
 
@@ -278,6 +282,8 @@ fn Voter.can_propose(self) -> Bool {
 }
 
 fn Voter.propose(edit self) {
+  proved require not @has_leftovers
+
   if not @can_propose() { return }
   requests = @ready_requests()
   if requests.size < @pending.size { @call_roll() }
@@ -359,7 +365,13 @@ fn Voter.commit(edit self, decision: Decision) -> Bool {
   requests = decision.proposal.batch.requests
   @committed.extend(requests)
   if requests.any(request => request.is_hold()) { @knows_of_hold = true }
-  @pending.retain((request, _) => not @committed.has(request))
+  @has_leftovers = true
   if edit @campaign is some(campaign) { campaign.open = none }
   true
+}
+
+// This visits every pending request, so a site that's catching up mustn't do it for each commit.
+fn Voter.drop_leftovers(edit self) {
+  if @has_leftovers { @pending.retain((request, _) => not @committed.has(request)) }
+  @has_leftovers = false
 }
