@@ -798,12 +798,12 @@ fn work_in(event: Event) -> Int {
   }
 }
 
-// The work in a run's first stretch, which is a measure of its cost that no machine affects.
-fn work_until(plan: Plan, end: Duration) -> Int {
-  var simulation = Simulation(plan), work = 0
-  while simulation.queue.peek() is some(next) and next.at < end {
+// Runs on until this time, and returns a measure of the cost that no machine affects.
+fn Simulation.work_until(edit self, end: Duration) -> Int {
+  var work = 0
+  while @queue.peek() is some(next) and next.at < end {
     work += work_in(next.event)
-    simulation.handle_next_event()
+    @handle_next_event()
   }
 
   work
@@ -831,5 +831,28 @@ test "a site with two working servers costs about what losing it does" (
     Plan { ..whole, outages: [stop, Outage { ..stop, seat: other }] }
   }
 
-  expect work_until(plan, 105s) <= 3 * work_until(whole, 105s)
+  var crippled = Simulation(plan), lost = Simulation(whole)
+  expect crippled.work_until(105s) <= 3 * lost.work_until(105s)
+}
+
+test "with no majority, a run costs no more as its waiting requests pile up" (
+  last_site: SiteIndex,
+  is_cut: Bool,
+  from: Millis,
+  faults: List<Fault>,
+  seed: Int,
+) {
+  set_time_limit(120s)
+  base = plan_with(max(last_site + 1, 2), faults, seed)
+  period = Period { from: 1ms * from }
+  half = List.filled_by((base.sites + 1) / 2, site => Size(site))
+  plan = if is_cut {
+    Plan { ..base, cuts: base.cuts + half.map(site => Cut { sites: [site], period }) }
+  } else {
+    Plan { ..base, outages: base.outages + half.map(site => Outage { site, period }) }
+  }
+
+  var simulation = Simulation(Plan { ..plan, requests: 1000, interval: 200ms })
+  work = [40s, 70s, 100s, 130s].map(end => simulation.work_until(end))
+  expect 2 * work[3] <= 3 * work[1]
 }
