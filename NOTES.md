@@ -59,7 +59,8 @@ None.
   messages aren't counted, and are never lost or cut off.
 - Each certificate is sent over the slow link up to three times, by servers 1, 2 and 3.
 - Without `--clients`, requests go to each site in turn, starting at time 0. A client tries the next
-  site every 2 s until some honest server has committed its request.
+  site every 2 s until some honest server has committed its request. It skips tries that could only
+  reach servers which already have it.
 - In a file of clients, any spaces or tabs may surround a word, or come before a comment's `#`. TIME
   is written as in the options, and can't be negative. A file with no requests is a run with none.
 - A server answers only if the client asked that server, as soon as it has carried the request out.

@@ -54,8 +54,8 @@ may be left out. `--help` lists every option. The same options always give the s
 It exits with 0 if no rule broke, even if faults kept requests from being committed. It exits with 1
 if a rule broke, 2 for a bad option or file, and 3 if the output couldn't be written. There's no limit
 on a run's size but memory, and running out of that exits with 102. 100,000 requests take under a
-minute and about 2 GB. 1,000 sites take about 3 seconds and 1 GB, and both grow with the square of the
-sites.
+minute and about 2 GB, and no more if servers, sites or the majority are lost. 1,000 sites take about 3
+seconds and 1 GB, and both grow with the square of the sites.
 
 ## Clients
 `--clients FILE` replaces the generated requests, so it can't go with `--requests` or `--interval`.
@@ -109,7 +109,8 @@ two medians the report gives the lower. `--answers` prints only a line for each 
 `#1 cy book mon-9: booked`, and any broken rule goes to standard error. It can't go with `--trace`.
 
 Idle time is simulated too, since the leader keeps sending heartbeats. With three sites, each hour up to
-the latest TIME costs about half a second and 35 MB.
+the latest TIME costs about half a second and 35 MB. A client that's waiting asks again every 2 s, so
+many that wait for hours are costly: 1,000 of them add 2 to 5 seconds for each hour.
 
 ## How it's put together
 | | The rules that keep it safe | When to use them |

@@ -47,7 +47,7 @@ pub data Outcome {
 
 type Event =
   | new_request(number: Size)
-  | retry(Request, site: SiteId)
+  | retry(Request, attempt: Size)
   | line_due(number: Size)
   | timeout(Request)
   | question(to: ServerId, Request)
@@ -202,9 +202,9 @@ fn Simulation.handle_next_event(edit self) {
         @schedule(@plan.sent_at(number + 1), :new_request(number + 1))
       }
 
-      @submit(Request.issue(number), (number - 1) % @plan.sites)
+      @submit(Request.issue(number), 0)
     }
-    :retry(request, site) => if not @audit.is_committed(request) { @submit(request, site) }
+    :retry(request, attempt) => if not @audit.is_committed(request) { @submit(request, attempt) }
     :line_due(number) => @begin(number)
     :timeout(request) => @ask_next_site(request)
     :question(id, request) => @hand_over(id, request)
@@ -224,12 +224,29 @@ fn Simulation.handle_next_event(edit self) {
 }
 
 // A client hands its request to all four servers, since it can't tell which might be a liar.
-fn Simulation.submit(edit self, request: Request, site: SiteId) {
-  @schedule(@now + client_timeout, :retry(request, (site + 1) % @plan.sites))
+fn Simulation.submit(edit self, request: Request, attempt: Size) {
+  sent_at = @plan.sent_at(request.number)
+  if next_attempt(@plan, sent_at, attempt) is some(next) {
+    @schedule(sent_at + client_timeout * next, :retry(request, next))
+  }
+
+  site = (request.number - 1 + attempt) % @plan.sites
   for seat in seats {
     id = ServerId { site, seat }
     if not @plan.is_down(id, @now) { @hand_over(id, request) }
   }
+}
+
+// A generated request's attempts count from 0, and go round the sites. But a server keeps what it's
+// handed, so a second visit to a site is skipped unless an outage has ended since the one before.
+fn next_attempt(plan: Plan, sent_at: Duration, attempt: Size) -> Size? {
+  next = attempt + 1
+  if next < plan.sites { return next }
+
+  last_visit = sent_at + client_timeout * (next - plan.sites)
+  ends = plan.outages.filter_map(outage => outage.period.until)
+  comeback = try ends.filter(end => end > last_visit).min()
+  max(next, (comeback - sent_at).micros().ceil_div(client_timeout.micros()))
 }
 
 fn Simulation.hand_over(edit self, id: ServerId, request: Request) {

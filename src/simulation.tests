@@ -107,6 +107,52 @@ test "a client stops trying once its request is committed" {
   expect asked.map(node => node.server.id().site) == [0, 0, 0, 0]
 }
 
+// The first of these attempts that finds each server running, where the first goes to site 1.
+fn first_contacts(plan: Plan, sent_at: Duration, attempts: [Size]) -> Map<ServerId, Size> {
+  var contacts = Map<ServerId, Size>()
+  for attempt in attempts {
+    for seat in seats {
+      id = ServerId { site: attempt % plan.sites, seat }
+      if not plan.is_down(id, sent_at + 2s * attempt) { _ = contacts.get_or_insert(id, attempt) }
+    }
+  }
+
+  contacts
+}
+
+test "a generated request reaches each server as soon as it would by trying every 2 s" (
+  last_site: SiteIndex,
+  stops: List<(SiteIndex, Seat?, u8, u8)>,
+  start: u8,
+) {
+  sites = last_site + 1
+  outages = stops.map(((site, seat, from, length)) => Outage {
+    site: site % sites,
+    seat,
+    period: Period { from: 500ms * (from % 16), until: 500ms * (Int(from % 16) + length + 1) },
+  })
+
+  plan = Plan { sites, outages }
+  sent_at = 500ms * start
+  var made: List<Size> = [0]
+  while next_attempt(plan, sent_at, made[made.size - 1]) is some(next) { made.push(next) }
+
+  expect made.size <= sites * (outages.size + 1)
+  expect first_contacts(plan, sent_at, made)
+    == first_contacts(plan, sent_at, List.filled_by(100, at => Size(at)))
+}
+
+test "a generated request is committed in the end, though every site was down for a year" {
+  period = Period { until: 24h * 365 }
+  plan = Plan {
+    outages: [Outage { site: 0, period }, Outage { site: 1, period }, Outage { site: 2 }],
+  }
+
+  outcome = run(plan)
+  expect_complete(plan, outcome)
+  expect outcome.ended_at < 24h * 365 + 7s
+}
+
 test "patience counts from the last change in a fault" {
   period = each(Period { from: 10s }, Period { from: 1s, until: 10s })
   stuck = Plan { outages: [Outage { site: 1 }, Outage { site: 2 }], patience: 2s }
