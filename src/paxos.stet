@@ -26,10 +26,12 @@ pub spec fn Batch.entries(self) -> [Entry] {
   @requests.map(request => Entry { request, time: @time })
 }
 
+// The batch is shared, since a site that has accepted it cites it in every promise until it
+// commits.
 pub type Proposal {
   pub readonly ballot: Ballot,
   pub readonly slot: Size,
-  pub readonly batch: Batch,
+  pub readonly batch: Frozen<Batch>,
 }
 
 // The site will accept nothing below this ballot. `slot` is the first that it hasn't committed, and
@@ -167,14 +169,16 @@ pub fn Member.is_elected(self, ballot: Ballot, promises: [Promise]) -> Bool {
 // decided that slot, it proposes that ballot's batch in place of `fresh`.
 pub fn Member.propose(edit self, ballot: Ballot, promises: [Promise], fresh: Batch) -> Proposal? {
   claim if result is some(proposal) { @bids == old @bids + [Bid { proposal, promises }] }
-  claim if result is some(proposal) { proposal.batch == fresh or is_carried_on(proposal, promises) }
+  claim if result is some(proposal) {
+    proposal.batch.value == fresh or is_carried_on(proposal, promises)
+  }
 
   if ballot.leader != @site or ballot <= @proposed or not @is_elected(ballot, promises) {
     return none
   }
 
   earlier = highest_vote(promises, ballot, @log.size)
-  batch = if earlier is some(vote) { vote.batch } else { copy fresh }
+  batch = if earlier is some(vote) { vote.batch } else { Frozen.of(fresh) }
   if batch.requests.is_empty() { return none }
 
   proposal = Proposal { ballot, slot: @log.size, batch }

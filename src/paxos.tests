@@ -60,7 +60,7 @@ test "a new leader carries on with the highest ballot's batch" {
   _ = offer(edit all, decided, [1, 2])
 
   asked: List<SiteId> = each([0, 1], [1, 0])
-  expect propose(edit all, third, asked, 9)?.batch == batch(8)
+  expect propose(edit all, third, asked, 9)?.batch.value == batch(8)
 }
 
 test "a leader can't count a site that has committed more than it has" {
