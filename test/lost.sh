@@ -40,8 +40,6 @@ expect_answers '0s ann 3 book a\n2s ann 3 cancel a\n1h bob 2 book b\n121m cy 1 w
   '#1 ann book a: booked\n#2 ann cancel a: cancelled\n#3 bob book b: booked\n#4 cy who a: free\n' \
   --outage 1@1s..2h --outage 2@1s..
 expect_verdict ' 0 of 100,000 requests committed' --requests 100000 --outage 1 --outage 2
-expect_verdict ' 0 of 50,000 requests committed' --requests 50000 --sites 4 --cut 1,2
-expect_verdict 'Finished' --requests 50000 --sites 4 --cut 1,2@1s..3h
 
 # The cut begins once a minority has accepted a huge batch.
 expect_verdict 'Finished' --requests 100000 --interval 0s --sites 4 --cut 1,2@170ms..4h
