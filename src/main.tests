@@ -628,3 +628,18 @@ test "a site that has had two servers for 12 hours is soon working with a third"
   options = "--sites 1 --outage 1.1@1s.. --outage 1.2@1s..12h --patience 6s"
   with_tool(() => expect_answers(file, options, "#1 ann book a: booked\n#2 bob book b: booked"))
 }
+
+const advice = "A majority of sites was still working, so a longer --patience may help.\n"
+
+test "a run that gives up before a client has got round to a working site says so" with scenarios {
+  outages = List.filled_by(16, at => "--outage {at + 1}").join(" ")
+  with_tool(() => {
+    expect run_clients("0s ann 1 book a", "--answers --sites 33 {outages}")
+      == CommandResult { stdout: "#1 ann book a: no answer\n", stderr: advice }
+
+    ran = run_clients("0s ann 1 book a", "--sites 33 {outages}")
+    verdict = "Gave up at 30.000s, with 0 of 1 request committed, and 0 answered."
+    expect ran.stdout.ends_with("\n\n{advice}{verdict} No honest servers disagree.\n")
+    expect ran.exit_code == 0 and ran.stderr == ""
+  })
+}
