@@ -1,7 +1,9 @@
 # Notes
 
 ## Open questions about the spec
-None.
+- **Should a run with no hold and no fault point to `--patience` when it gives up?** It can give up, as
+  with `--patience 50ms`, and the line would be true of it. But the ticket that added the line also says
+  that such runs print what they did before, so we leave it out. To print it, remove `Plan.is_plain`.
 
 ## Rules that must always hold
 1. A site's message counts only with three distinct endorsements from its own servers.

@@ -51,6 +51,16 @@ may be left out. `--help` lists every option. The same options always give the s
 | `staller` | offers empty steps, calls for far-off rounds and replays old messages and answers |
 | `erratic` | keeps switching among those and honesty. It's the default, as in `--liar 2.4` |
 
+A run gives up after `--patience`, 30s by default, with no commit or answer and nothing left to happen.
+With many sites or heavy loss that can be too soon, so this may come just above the verdict:
+
+    A majority of sites was still working, so a longer --patience may help.
+
+It means that a request was still waiting, that its client could reach a working majority, and that
+`--loss` is under 100. A working majority's sites can reach each other, and each has three honest
+servers running. A generated request waits until it's committed, and can reach every site. A client's
+waits until it's answered. A run with no hold, liar, outage, cut or loss never prints the line.
+
 It exits with 0 if no rule broke, even if faults kept requests from being committed. It exits with 1
 if a rule broke, 2 for a bad option or file, and 3 if the output couldn't be written. There's no limit
 on a run's size but memory, and running out of that exits with 102. 100,000 requests take under a
@@ -106,7 +116,8 @@ travel as if it were at its home, so they can be lost or cut off, but an outage 
 
 A request with `no answer` may still have been committed. A wait counts from the first sending, and of
 two medians the report gives the lower. `--answers` prints only a line for each request, such as
-`#1 cy book mon-9: booked`, and any broken rule goes to standard error. It can't go with `--trace`.
+`#1 cy book mon-9: booked`, and any broken rule or line about `--patience` goes to standard error. It
+can't go with `--trace`.
 
 Idle time is simulated too, since the leader keeps sending heartbeats. With three sites, each hour up to
 the latest TIME costs about half a second and 35 MB. A client that's waiting asks again every 2 s, so

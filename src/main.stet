@@ -44,6 +44,10 @@ fn main() -> u8 {
     return io.report(lost_output_code, "sitevote: the output is incomplete: {e}")
   }
 
+  if options.answers and report.is_short_of_patience(plan, outcome) {
+    Log.line(report.patience_hint)
+  }
+
   if outcome.ending is not :broken(_) { return 0 }
   if options.answers {
     Log.line("sitevote: {system.unquoted_line(report.verdict(plan, outcome))}")

@@ -643,3 +643,35 @@ test "a run that gives up before a client has got round to a working site says s
     expect ran.exit_code == 0 and ran.stderr == ""
   })
 }
+
+test "it points to --patience only if a waiting request could reach a working majority"
+    with scenarios {
+  (options, is_advised) = each(
+    ("--loss 99", true),
+    ("--loss 100", false),
+    ("--cut 1 --patience 0s", true),
+    ("--cut 1", false),  // Every request is committed, though not everywhere.
+    ("--outage 1 --outage 2.1 --liar 3.1=two-faced --patience 0s", true),
+    ("--outage 1 --outage 2.1 --liar 2.2=two-faced --patience 0s", false),
+    ("--outage 1 --outage 2.1 --liar 2.1=two-faced --patience 0s", true),
+    ("--outage 1 --outage 2@..5s --patience 0s", true),
+    ("--outage 1 --cut 2 --patience 0s", false),
+    ("--sites 4 --cut 1,2", false),
+    ("--liar 1.1=two-faced --liar 1.2=two-faced --requests 30", false),  // A rule breaks.
+    ("--patience 0s", false),  // A run with no hold or fault prints what it always has.
+  )
+
+  with_tool(() => {
+    ran = run_command(options)
+    expect ran.stdout.contains(advice) == is_advised and ran.stderr == ""
+  })
+}
+
+test "a client's request waits until it's answered, even once it's committed" with scenarios {
+  // The commit comes at about 2.14s, and the cut has ended by the time that the run gives up.
+  with_tool(() => {
+    ran = run_clients("2s ann 2 book mon-9", "--cut 2@2110ms..3s --patience 0s")
+    expect ran.stdout.contains("{advice}Gave up at 3.000s, with 1 of 1 request committed")
+    expect run_clients("2s ann 2 hold mon-9", "--answers --patience 0s").stderr == advice
+  })
+}

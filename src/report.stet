@@ -9,12 +9,15 @@ import ./roster { SiteId, servers_per_site }
 import ./simulation { Departure, Exchange, Outcome, Standing }
 import ./voter { Message }
 
+pub const patience_hint = "A majority of sites was still working, so a longer --patience may help."
+
 pub fn of(plan: Plan, outcome: Outcome) -> Text {
   var parts = List<Text>()
   if not outcome.departures.is_empty() { parts.push(departures(outcome.departures)) }
   parts.push(order(plan, outcome))
   if plan.script is not none { parts.push(exchanges(outcome.exchanges)) }
-  parts.append([standings(outcome), traffic(plan, outcome), "{verdict(plan, outcome)}\n"])
+  hint = if is_short_of_patience(plan, outcome) { "{patience_hint}\n" } else { "" }
+  parts.append([standings(outcome), traffic(plan, outcome), "{hint}{verdict(plan, outcome)}\n"])
   parts.join("\n")
 }
 
@@ -168,6 +171,15 @@ fn traffic(plan: Plan, outcome: Outcome) -> Text {
   counts = unicode.format_table(rows, [:left, :right, :right])
   if outcome.forgeries_refused == 0 { return counts }
   "{counts}Honest servers refused {outcome.forgeries_refused.with_noun("bad certificate", "bad certificates")}.\n"
+}
+
+// True if the run gave up on a request whose client could reach a working majority. A plain run is
+// left out, since its output has to stay as it was (see NOTES.md).
+pub fn is_short_of_patience(plan: Plan, outcome: Outcome) -> Bool {
+  if outcome.ending is not :stalled or plan.loss == 100 or plan.is_plain() { return false }
+  homes = Set.of(plan.sites_near_majority(outcome.ended_at))
+  if plan.script is none { return outcome.order.size < plan.requests and homes.size > 0 }
+  outcome.exchanges.any(each => each.receipt is none and homes.has(each.line.home))
 }
 
 pub fn verdict(plan: Plan, outcome: Outcome) -> Text {
