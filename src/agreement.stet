@@ -14,8 +14,10 @@ import ./site { Step }
 const base_tick = 4ms
 const ticks_per_round = 4
 
-// Ticks grow no longer than this, so that a site is soon working again when a server comes back.
-const longest_tick = 500ms
+// When a third server comes back, the others may take a tick to notice, and then a round or two to
+// find a leader that's running. These two limits keep that under 5 s.
+const longest_tick = 2s
+const most_timeouts_carried = 60  // into a new round
 
 // This many take about 2 s, which is longer than other sites wait for a reply.
 const timeouts_until_stuck = 16
@@ -222,7 +224,7 @@ fn Agreement.follow_complaints(edit self, now: Duration) {
   @attempt.ticks = 0
 
   // The time that it spent waiting for a third server says nothing about how long a round needs.
-  @attempt.timeouts = min(@attempt.timeouts, round)
+  @attempt.timeouts = min(@attempt.timeouts, min(round, most_timeouts_carried))
   @attempt.offer_at = now + complaint_grace
   @start_timer(now)
 }

@@ -108,6 +108,20 @@ test "whatever a liar complains of, it gets a page each time, and the log at mos
   expect pages.sum(size => max(size - 256, 0)) <= 2 * 2000
 }
 
+test "however many rounds have failed, three servers decide a step within 5 s" {
+  var bench = Bench()
+  (down, failed_rounds) = (each(0..4), each(1, 2, 1000))
+  for seat in seats {
+    edit server = bench.servers[seat]
+    server.attempt = Attempt { round: failed_rounds, timeouts: 1_000_000 }
+    server.attempt.wanted[seat] = failed_rounds + 1
+    server.start_timer(0s)
+  }
+
+  bench.run(1, 5000, (from, each) => from == down or each.to == down)
+  expect seats.all(seat => seat == down or bench.servers[seat].number() == 1)
+}
+
 test "a lost vote is sent again, and doesn't cost a round" {
   var bench = Bench()
   bench.run(1, 4, (from, each) => from == 3 or each.message is :vote(_))
