@@ -106,8 +106,8 @@ leading site proposes it, and the sites agree on that time along with the order.
 
 Before it proposes a hold, the leader calls the roll, and waits for a majority of the sites to answer.
 So a hold takes one more round trip between sites, and with no liars, a minority never starts its time.
-But a liar, lost messages, or an outage or a cut that begins once the roll has been called, can still
-hold up the answer while that time runs. A client may then be told `on hold` of a hold that has lapsed.
+But a liar, lost messages, or an outage or a cut that begins once the hold is on its way, can still hold
+up the answer while that time runs. A client may then be told `on hold` of a hold that has lapsed.
 
 A client sends its lines in order, each at its TIME, or when the one before is answered if that's
 later. It believes an answer only with three distinct endorsements from one site. It asks the site that
@@ -155,7 +155,7 @@ the liars send and whatever is lost, repeated or reordered:
   its answer.
 - A booking stands for ever, unless its client cancels it.
 - A hold that isn't cancelled stands for any later request that's answered less than `--hold` after
-  the hold was first sent. That counts from the sending, so a hold that's slow to get through may
+  the hold was first sent. That counts from the sending, so a hold whose answer is held up may
   have lapsed by the time that its client is told `on hold`.
 - A request that's first sent more than `--hold` after a hold was answered finds the appointment free,
   unless it has been booked or held anew.
@@ -201,6 +201,8 @@ requests and the certificate that a client believes, but not the code that colle
   would keep every rule above.
 - That with no liars or loss, a site works within 5 s of its third server's return, however long that
   was away.
+- That a run's cost stays in proportion to its length when a site has two working servers, or there's
+  no majority. slow/even_split.sh has the largest of those runs, and the gate leaves it out.
 - That a minority which is cut off commits no request that was sent afterward.
 - That a server which is down does nothing, and misses its clients' requests.
 - That a client which tries again sends the very same request, with its first time of sending. The

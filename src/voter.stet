@@ -198,6 +198,7 @@ fn Voter.add_pending(edit self, request: Request) -> Bool {
 pub fn Voter.finish_step(edit self) -> List<Outgoing> {
   claim every each in result { is_true_of(@member, each.message) }
   claim @heard == old @heard
+  claim every request, _ in @pending { not @committed.has(request) }
 
   @drop_leftovers()
   if @take_office() { @timer = @now }
