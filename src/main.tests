@@ -675,3 +675,168 @@ test "a client's request waits until it's answered, even once it's committed" wi
     expect run_clients("2s ann 2 hold mon-9", "--answers --patience 0s").stderr == advice
   })
 }
+
+fn expect_report(ran: CommandResult, report: Str) {
+  expect ran == CommandResult { stdout: "{report}\n" }
+}
+
+test "a lone site commits a request with no long-distance messages" with scenarios {
+  report = """
+    position  request    sent  committed  accepted by sites
+           1       #1  0.000s     0.003s  1
+
+    requests committed by  server 1  server 2  server 3  server 4
+    site 1                        1         1         1         1
+
+    messages       sent  lost
+    local            54     0
+    long-distance     0     0
+
+    Finished at 0.003s, with 1 of 1 request committed. The honest servers agree.
+    """
+
+  with_tool(() => expect_report(run_command("--sites 1 --requests 1"), report))
+}
+
+test "a run that nothing holds up doesn't point to --patience when it gives up" with scenarios {
+  report = """
+    No request was committed.
+
+    requests committed by  server 1  server 2  server 3  server 4
+    site 1                        0         0         0         0
+    site 2                        0         0         0         0
+    site 3                        0         0         0         0
+
+    messages       sent  lost
+    local           138     0
+    long-distance    12     0
+
+    Gave up at 0.050s, with 0 of 1 request committed. No honest servers disagree.
+    """
+
+  with_tool(() => expect_report(run_command("--requests 1 --patience 50ms"), report))
+}
+
+test "a run with a fault points to --patience just above its verdict" with scenarios {
+  report = """
+    No request was committed.
+
+    requests committed by  server 1  server 2  server 3  server 4
+    site 1                        0         0         0         0
+    site 2                        0         0         0         0
+    site 3                  0, down   0, down   0, down   0, down
+
+    messages       sent  lost
+    local            99     0
+    long-distance     9     3
+
+    A majority of sites was still working, so a longer --patience may help.
+    Gave up at 0.050s, with 0 of 1 request committed. No honest servers disagree.
+    """
+
+  with_tool(() => expect_report(run_command("--requests 1 --patience 50ms --outage 3"), report))
+}
+
+test "generated requests wait an hour for a majority, and are then committed" with scenarios {
+  report = """
+    position  request    sent  committed  accepted by sites
+           1       #1  0.000s  3600.282s  1 2
+           2       #2  1.000s  3601.106s  1 2
+
+    requests committed by  server 1  server 2  server 3  server 4
+    site 1                        2         2         2         2
+    site 2                        2         2         2         2
+    site 3                  0, down   0, down   0, down   0, down
+
+    messages       sent  lost
+    local           675     0
+    long-distance    69    27
+
+    Finished at 3601.153s, with 2 of 2 requests committed. The honest servers agree.
+    """
+
+  options = "--requests 2 --interval 1s --outage 1@..1h --outage 2@..1h --outage 3"
+  with_tool(() => expect_report(run_command(options), report))
+}
+
+test "a hold waits for a roll call, and the booking after it doesn't" with scenarios {
+  report = """
+      time  sites  endorsed by  says
+    0.002s  1 > 2  1.1 1.2 1.3  campaign for ballot 1/1
+    0.046s  2 > 1  2.2 2.3 2.4  promise ballot 1/1
+    0.098s  1 > 2  1.2 1.3 1.4  heartbeat, roll call
+    0.151s  2 > 1  2.1 2.3 2.4  present
+    0.205s  1 > 2  1.1 1.3 1.4  propose #1 for slot 1
+    0.251s  2 > 1  2.1 2.2 2.3  accept slot 1
+    0.298s  1 > 2  1.1 1.2 1.3  slot 1 is decided
+    0.300s  1 > 2  1.1 1.2 1.3  propose #2 for slot 2
+    0.357s  2 > 1  2.1 2.2 2.4  accept slot 2
+    0.401s  1 > 2  1.1 1.2 1.4  slot 2 is decided
+
+    position  request    sent  committed  accepted by sites
+           1       #1  0.000s     0.297s  1 2
+           2       #2  0.298s     0.400s  1 2
+
+    request  client  action  appointment  answer     sent  answered  endorsed by
+         #1  ann     hold    mon-9        on hold  0.000s    0.298s  1.1 1.2 1.4
+         #2  ann     book    mon-9        booked   0.298s    0.401s  1.1 1.2 1.4
+    The median wait was 0.103s, and the longest was 0.298s.
+
+    requests committed by  server 1  server 2  server 3  server 4
+    site 1                        2         2         2         2
+    site 2                        2         2         2         2
+
+    messages       sent  lost
+    local           471     0
+    long-distance    30     0
+    client           16     0
+
+    Finished at 0.452s, with 2 of 2 requests committed, and 2 answered. The honest servers agree.
+    """
+
+  file = "0s ann 1 hold mon-9\n0s ann 1 book mon-9\n"
+  with_tool(() => expect_report(run_clients(file, "--trace --sites 2"), report))
+}
+
+test "a hold that a lone site was stuck on has its whole time once the site works again"
+    with scenarios {
+  file = """
+    0s ann 1 hold mon-9
+    3s bob 1 hold mon-9
+    604s cy 1 who mon-9
+    610s cy 1 who mon-9
+    """
+
+  answers = """
+    #1 ann hold mon-9: on hold
+    #2 bob hold mon-9: on hold
+    #3 cy who mon-9: held by bob
+    #4 cy who mon-9: free
+    """
+
+  options = "--sites 1 --hold 5s --outage 1.1@1s.. --outage 1.2@1s..10m"
+  with_tool(() => expect_answers(file, options, answers))
+}
+
+test "it exits with 1 if three forgers give a false answer to a hold" with scenarios {
+  with_tool(() => {
+    forgers = "--liar 3.1=forger --liar 3.2=forger --liar 3.4=forger"
+    ran = run_clients("1s cy 3 hold tue-9\n1s cy 3 book tue-9\n", "--answers {forgers}")
+    expect ran.stdout == "#1 cy hold tue-9: taken by cy\n#2 cy book tue-9: not sent\n"
+    expect ran.exit_code == 1 and ran.stderr.contains("wrong answer")
+  })
+}
+
+test "a file of clients may have odd spacing, and names that are also the program's words"
+    with scenarios {
+  file = "\u{feff}# Monday\r\n \t\r\n  # Early\r\n 0s\tfree  1 hold hold \r\n1.5s bob 2 who hold"
+  answers = "#1 free hold hold: on hold\n#2 bob who hold: held by free"
+  with_tool(() => expect_answers(file, "", answers))
+}
+
+test "a second --clients replaces the first" with scenarios {
+  with_tool(() => {
+    write_file("later.txt", "0s bob 2 who tue-9")
+    expect_answers("0s ann 1 book mon-9", "--clients later.txt", "#1 bob who tue-9: free")
+  })
+}

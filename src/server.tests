@@ -1,3 +1,4 @@
+import ./endorser { Vote }
 import ./request { Action, Operation }
 
 // Two sites, whose packets all take one millisecond.
@@ -173,4 +174,21 @@ test "a request that's sent again is carried out once, and any site gives its or
   pair.servers[5].submit(by_ann(3, :who))
   pair.run_for(1s)
   expect pair.answers() == ["2.2 #3 free"]
+}
+
+test "the count of refused forgeries leaves out those inside its own site's offers and decisions" {
+  statement = Frozen.of(Dispatch { from: 0, to: 1, step: 0, messages: [:fetch(0)] })
+  forged = Certificate { statement, endorsements: [] }
+  step = Frozen.of(Step { time: 0s, inputs: [:dispatch(forged)] })
+  peers = List.filled_by(3, seat => ServerId { site: 1, seat })
+  vote = Vote { phase: :confirm, number: 0, round: 0, step }
+  endorsements = peers.map(peer => Key.issue(peer).endorse(vote))
+
+  var server = Server(Key.issue(ServerId { site: 1, seat: 3 }), 2, 10s)
+  offer = agreement.Offer { number: 0, round: 0, step, grounds: none }
+  server.hear(peers[0], :agreement(:offer(offer)))
+  _ = server.act(0s)
+  server.hear(peers[0], :agreement(:decided([Certificate { statement: vote, endorsements }])))
+  _ = server.act(0s)
+  expect server.replica.site.steps_taken == 1 and server.forgeries_refused == 0
 }
