@@ -4,6 +4,7 @@
 // has no clock and no randomness: the same calls always give the same messages.
 part proofs/voter
 
+import ./backlog { Backlog, Pending }
 import ./paxos { Acceptance, Ballot, Batch, Decision, Member, Promise, Proposal }
 import ./request { Request }
 import ./roster { SiteCount, SiteId }
@@ -59,10 +60,7 @@ pub type Voter {
   // The highest ballot that it has seen, whose leader it follows.
   highest: Ballot = paxos.no_ballot,
   campaign: Campaign? = none,
-  pending: Map<Request, Duration> = Map(),  // When it learned of each, oldest first.
-  has_leftovers: Bool = false,  // True if `pending` may have some that this step has committed.
-  committed: Set<Request> = Set(),
-  knows_of_hold: Bool = false,  // True once a hold has been pending or committed.
+  backlog: Backlog = Backlog(),
   outbox: List<Outgoing> = [],
 
   pub readonly heard: ProofOnly<List<Message>> = proof_only([]),  // All that it has ever heard.
@@ -81,9 +79,8 @@ pub type Voter {
   // It never proposes a request that it has committed, unless an earlier ballot forces it to.
   claim @member.proposes_no_repeats()
   claim every decision in @member.log {
-    every request in decision.proposal.batch.requests { @committed.has(request) }
+    every request in decision.proposal.batch.requests { @backlog.has_committed(request) }
   }
-  claim @has_leftovers or every request, _ in @pending { not @committed.has(request) }
 
   // Its clock never goes back, whatever time a liar puts in a step.
   claim every method { @now >= old @now }
@@ -123,8 +120,8 @@ pub fn Voter.deadline(self) -> Duration { min(@timer, @takeover_at() else @timer
 
 // The next time that it has both an overdue request and a turn that it hasn't used.
 fn Voter.takeover_at(self) -> Duration? {
-  if @pending.is_empty() { return none }
-  earliest = max(@now, @pending.value_at(0) + overdue_after)
+  oldest = try @backlog.oldest()
+  earliest = max(@now, oldest.since + overdue_after)
   unused = max(turn_at(earliest), @highest.turn + 1)
   own = unused + (@member.site - @holder_of(unused)).floor_mod(@member.site_count)
   max(earliest, turn_length * (own - 1))
@@ -150,7 +147,7 @@ pub fn Voter.hear(edit self, from: SiteId, message: Message) {
   @heard = proof_only(@heard + [message])
   if @is_out_of_turn(message) { return }
   match message {
-    :forward(requests) => for request in requests { _ = @add_pending(request) }
+    :forward(requests) => for request in requests { _ = @backlog.add(request, @now) }
     :campaign(ballot, slot) => {
       @follow(ballot)
       if @member.promise(ballot) is some(promise) {
@@ -172,8 +169,7 @@ pub fn Voter.hear(edit self, from: SiteId, message: Message) {
       @follow(ballot)
       if slot > @member.log.size { @send(from, :fetch(@member.log.size)) }
       if slot < @member.log.size { @send_decisions(from, slot) }
-      @drop_leftovers()
-      @forward(@pending.keys())
+      @forward(@backlog.pending().map(each => each.request))
     }
     :fetch(slot) => @send_decisions(from, slot)
     :roll_call(at) => @send(from, :present(at))
@@ -183,24 +179,14 @@ pub fn Voter.hear(edit self, from: SiteId, message: Message) {
 
 // Takes a request from a client.
 pub fn Voter.submit(edit self, request: Request) {
-  if @add_pending(request) { @forward([request]) }
-}
-
-// Returns true if the request is new.
-fn Voter.add_pending(edit self, request: Request) -> Bool {
-  if @pending.has(request) or @committed.has(request) { return false }
-  @pending[request] = @now
-  if request.is_hold() { @knows_of_hold = true }
-  true
+  if @backlog.add(request, @now) { @forward([request]) }
 }
 
 // Acts on what it has heard and on the time, and returns all that it has to say in this step.
 pub fn Voter.finish_step(edit self) -> List<Outgoing> {
   claim every each in result { is_true_of(@member, each.message) }
   claim @heard == old @heard
-  claim every request, _ in @pending { not @committed.has(request) }
 
-  @drop_leftovers()
   if @take_office() { @timer = @now }
   if @takeover_at() == @now {
     @start_campaign(turn_at(@now))
@@ -213,7 +199,6 @@ pub fn Voter.finish_step(edit self) -> List<Outgoing> {
   }
 
   @propose()
-  @drop_leftovers()
   replace(edit @outbox, [])
 }
 
@@ -235,9 +220,9 @@ fn Voter.send_decisions(edit self, to: SiteId, first_slot: Size) {
   for slot in first_slot..@member.log.size { @send(to, :decided(@member.log[slot])) }
 }
 
-fn Voter.forward(edit self, requests: [Request]) {
+fn Voter.forward(edit self, take requests: List<Request>) {
   if @highest != paxos.no_ballot and @highest.leader != @member.site and requests.size > 0 {
-    @send(@highest.leader, :forward(copy requests))
+    @send(@highest.leader, :forward(requests))
   }
 }
 
@@ -283,15 +268,14 @@ fn Voter.can_propose(self) -> Bool {
 }
 
 fn Voter.propose(edit self) {
-  proved require not @has_leftovers
-
   if not @can_propose() { return }
-  requests = @ready_requests()
-  if requests.size < @pending.size { @call_roll() }
+  pending = @backlog.pending()
+  requests = @ready_requests(pending)
+  if requests.size < pending.size { @call_roll() }
 
   // Until there's a hold, no answer depends on the time. Leaving it out keeps such runs as they
   // are, even where several liars forge a batch or shift a step's time.
-  fresh = Batch { time: if @knows_of_hold { @now } else { 0s }, requests }
+  fresh = Batch { time: if @backlog.has_hold() { @now } else { 0s }, requests }
   edit campaign = @campaign else return
   proposal = @member.propose(campaign.ballot, campaign.promises, fresh) else return
   campaign.open = Decision { proposal, acceptances: [] }
@@ -300,14 +284,10 @@ fn Voter.propose(edit self) {
 }
 
 // The pending requests, up to the first hold that has to wait for a roll call.
-fn Voter.ready_requests(self) -> List<Request> {
-  var requests = @pending.keys()
-  if requests.find_where(each => each.is_hold() and not @has_had_majority_since(@pending[each]))
-      is some(first) {
-    requests.truncate(first)
-  }
-
-  requests
+fn Voter.ready_requests(self, pending: [Pending]) -> List<Request> {
+  first =
+    pending.find_where(each => each.request.is_hold() and not @has_had_majority_since(each.since))
+  pending[..first else pending.size].map(each => each.request)
 }
 
 fn Voter.has_had_majority_since(self, time: Duration) -> Bool {
@@ -343,7 +323,7 @@ fn Voter.accept_own(edit self) {
   some(campaign) = @campaign else return
   some(open) = campaign.open else return
   if open.acceptances.any(each => each.site == @member.site) { return }
-  if @knows_of_hold and (open.acceptances.size + 1) * 2 <= @member.site_count { return }
+  if @backlog.has_hold() and (open.acceptances.size + 1) * 2 <= @member.site_count { return }
   if @member.accept(open.proposal) is some(own) { @count(own) }
 }
 
@@ -363,16 +343,7 @@ fn Voter.commit(edit self, decision: Decision) -> Bool {
   proved require is_founded(@member, @heard, decision)
 
   if not @member.commit(decision) { return false }
-  requests = decision.proposal.batch.requests
-  @committed.extend(requests)
-  if requests.any(request => request.is_hold()) { @knows_of_hold = true }
-  @has_leftovers = true
+  @backlog.commit(decision.proposal.batch.requests)
   if edit @campaign is some(campaign) { campaign.open = none }
   true
-}
-
-// This visits every pending request, so a site that's catching up mustn't do it for each commit.
-fn Voter.drop_leftovers(edit self) {
-  if @has_leftovers { @pending.retain((request, _) => not @committed.has(request)) }
-  @has_leftovers = false
 }
