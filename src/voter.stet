@@ -4,10 +4,11 @@
 // has no clock and no randomness: the same calls always give the same messages.
 part proofs/voter
 
-import ./backlog { Backlog, Pending }
-import ./paxos { Acceptance, Ballot, Batch, Decision, Member, Promise, Proposal }
+import ./backlog { Backlog }
+import ./paxos { Acceptance, Ballot, Decision, Member, Promise, Proposal }
 import ./request { Request }
 import ./roster { SiteCount, SiteId }
+import ./timekeeper { Timekeeper }
 
 const heartbeat_interval = 500ms
 
@@ -22,11 +23,6 @@ const election_stagger = 300ms
 const overdue_after = 10s
 const turn_length = 5s
 
-// A hold's time starts when it's proposed, and later ballots may have to keep that time. So a
-// leader first calls the roll, to see that it can reach a majority. The answers are good for this
-// long after the call, or sites that were never within reach together could add up to one.
-const roll_call_life = 500ms
-
 pub type Message =
   | forward(List<Request>)  // requests for the leader to propose
   // asks for a promise, and for the decisions from `slot` on
@@ -37,20 +33,21 @@ pub type Message =
   | decided(Decision)
   | heartbeat(ballot: Ballot, slot: Size)  // the leader is alive, and `slot` is its next
   | fetch(slot: Size)                      // asks for the decisions from `slot` on
-  | roll_call(at: Duration)                // asks for a sign of life
+  | roll_call(at: Duration)                // asks for a sign of life (see timekeeper.stet)
   | present(at: Duration)                  // answers the roll call that was made at that time
 
 pub data Outgoing { to: SiteId, message: Message }
-
-type RollCall { at: Duration, present: Set<SiteId> }
 
 // A site's own attempt to lead.
 type Campaign {
   ballot: Ballot,
   promises: List<Promise> = [],
   is_won: Bool = false,
-  open: Decision? = none,       // Its proposal for the next slot, and who has accepted it so far.
-  roll_call: RollCall? = none,  // Its latest.
+  timekeeper: Timekeeper,
+
+  // Its proposal for the next slot, and who has accepted it so far.
+  open: Decision? = none,
+  acceptances_before_own: Size = 0,
 }
 
 pub type Voter {
@@ -173,7 +170,9 @@ pub fn Voter.hear(edit self, from: SiteId, message: Message) {
     }
     :fetch(slot) => @send_decisions(from, slot)
     :roll_call(at) => @send(from, :present(at))
-    :present(at) => @mark_present(from, at)
+    :present(at) => if edit @campaign is some(campaign) {
+      campaign.timekeeper.mark_present(from, at)
+    }
   }
 }
 
@@ -239,7 +238,12 @@ fn Voter.start_campaign(edit self, turn: Size) {
   own = @member.promise(ballot)
     else panic("a voter promises nothing above the highest ballot it has seen")
   @highest = ballot
-  @campaign = Campaign { ballot, promises: [own] }
+  @campaign = Campaign {
+    ballot,
+    promises: [own],
+    timekeeper: Timekeeper(@member.site, @member.site_count),
+  }
+
   @timer = @now + patience(@member.site)
   @broadcast(:campaign(ballot, @member.log.size))
 }
@@ -270,60 +274,26 @@ fn Voter.can_propose(self) -> Bool {
 fn Voter.propose(edit self) {
   if not @can_propose() { return }
   pending = @backlog.pending()
-  requests = @ready_requests(pending)
-  if requests.size < pending.size { @call_roll() }
+  draft = @campaign?.timekeeper.draft(pending, @backlog.has_hold(), @now) else return
+  match draft.follow_up {
+    some(:call_roll) => @broadcast(:roll_call(@now))
+    some(:take_step) => @timer = @now
+    none => {}
+  }
 
-  // Until there's a hold, no answer depends on the time. Leaving it out keeps such runs as they
-  // are, even where several liars forge a batch or shift a step's time.
-  fresh = Batch { time: if @backlog.has_hold() { @now } else { 0s }, requests }
   edit campaign = @campaign else return
-  proposal = @member.propose(campaign.ballot, campaign.promises, fresh) else return
+  proposal = @member.propose(campaign.ballot, campaign.promises, draft.batch) else return
   campaign.open = Decision { proposal, acceptances: [] }
+  campaign.acceptances_before_own = draft.acceptances_before_own
   @broadcast(:propose(proposal))
   @accept_own()
 }
 
-// The pending requests, up to the first hold that has to wait for a roll call.
-fn Voter.ready_requests(self, pending: [Pending]) -> List<Request> {
-  first =
-    pending.find_where(each => each.request.is_hold() and not @has_had_majority_since(each.since))
-  pending[..first else pending.size].map(each => each.request)
-}
-
-fn Voter.has_had_majority_since(self, time: Duration) -> Bool {
-  @live_roll_call() is some(call) and call.at >= time and @is_answered(call)
-}
-
-fn Voter.live_roll_call(self) -> read RollCall? {
-  call = try @campaign?.roll_call
-  if @now - call.at <= roll_call_life { call } else { none }
-}
-
-fn Voter.is_answered(self, call: RollCall) -> Bool { call.present.size * 2 > @member.site_count }
-
-fn Voter.call_roll(edit self) {
-  if @live_roll_call() is some(call) and not @is_answered(call) { return }
-  edit campaign = @campaign else return
-  campaign.roll_call = RollCall { at: @now, present: Set.of([@member.site]) }
-  @broadcast(:roll_call(@now))
-
-  // A lone site still waits for its next step, since this one may have been stuck for hours.
-  if @member.site_count == 1 { @timer = @now }
-}
-
-fn Voter.mark_present(edit self, site: SiteId, at: Duration) {
-  edit campaign = @campaign else return
-  if edit campaign.roll_call is some(call) and call.at == at { call.present.add(site) }
-}
-
-// Where time matters, a leader's own acceptance waits until it would make a majority. If it were
-// cut off, its lone vote would otherwise bind a later ballot to a time when nothing could be
-// granted.
 fn Voter.accept_own(edit self) {
   some(campaign) = @campaign else return
   some(open) = campaign.open else return
   if open.acceptances.any(each => each.site == @member.site) { return }
-  if @backlog.has_hold() and (open.acceptances.size + 1) * 2 <= @member.site_count { return }
+  if open.acceptances.size < campaign.acceptances_before_own { return }
   if @member.accept(open.proposal) is some(own) { @count(own) }
 }
 

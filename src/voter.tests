@@ -1,3 +1,4 @@
+import ./paxos { Batch }
 import ./request { Operation }
 
 // Voters that talk directly, with no servers. A message takes one step, which is 100ms.
@@ -155,6 +156,20 @@ test "a hold needs prompt answers to one roll call, from a majority of distinct 
   leader.hear(1, :present(1s))
   leader.hear(site, :present(call))
   expect leader.step(time).any(each => each is :propose(_)) == is_proposed
+}
+
+test "from the first hold on, a leader accepts its own proposal only when that makes a majority" {
+  var assembly = Assembly(5)
+  assembly.sends_holds = each(false, true)
+  assembly.run_for(1s)
+  assembly.submit(0, 7)
+  assembly.run_for(1s)
+
+  assembly.cut_off = [0, 1]
+  assembly.voters[0].submit(Request.issue(8))
+  assembly.run_for(1s)
+  votes = assembly.voters[..2].map(voter => voter.member.accepted.count(each => each.slot == 1))
+  expect votes[1] > 0 and (votes[0] == 0) == assembly.sends_holds
 }
 
 test "a lone site doesn't date a hold by a step that it was stuck on" {
