@@ -1,22 +1,12 @@
 import ./endorser { Phase }
-import ./roster { ServerId }
-
-fn key(seat: Seat) -> Key { Key.issue(ServerId { site: 0, seat }) }
-
-fn vote_for(phase: Phase, round: Size, time: Duration) -> Vote {
-  Vote { phase, number: 0, round, step: Frozen.of(Step { time, inputs: [] }) }
-}
-
-fn certified(vote: Vote, signers: [Seat]) -> Certificate<Vote> {
-  Certificate { statement: vote, endorsements: signers.map(seat => key(seat).endorse(vote)) }
-}
+import ./fixtures { certified, key, vote_for }
 
 // One site's servers. A message takes one tick, and a server offers a step whose time, in
 // microseconds, is its seat.
 type Bench { servers: List<Agreement>, now: Duration = 1ms, in_flight: List<(Seat, Outgoing)> = [] }
 
 fn Bench.new() -> Bench {
-  Bench { servers: seats[..].map(seat => Agreement(Key.issue(ServerId { site: 0, seat }))) }
+  Bench { servers: seats[..].map(seat => Agreement(key(0, seat))) }
 }
 
 // Each server has work until it has decided this many steps.
@@ -97,7 +87,7 @@ test "missing twice as many steps costs a server at most one more tick and round
 test "whatever a liar complains of, it gets a page each time, and the log at most twice besides" (
   numbers: List<u16>,
 ) {
-  var server = Agreement(key(0))
+  var server = Agreement(key(0, 0))
   server.hear(2, :decided(history(2000)))
   for number in numbers + numbers {
     server.hear(1, :complain(Complaint { number: number % 2100, round: 0, lock: none }))
@@ -156,7 +146,7 @@ test "the next leader offers the latest true lock that's reported, and no forged
     certified(Vote { ..vote_for(:prepare, 4, 3us), number: 1 }, [0, 2, 3]),
   )
 
-  var server = Agreement(key(1))
+  var server = Agreement(key(0, 1))
   for at, lock in each([latest, other], [other, latest]) {
     server.hear(2 + at, :complain(Complaint { number: 0, round: 5, lock }))
   }
@@ -183,12 +173,12 @@ test "a liar that reports forged locks doesn't hold up a step" {
 
 test "a server takes no lock in a round that it has given up on" {
   ticks = each(ticks_per_round - 1, ticks_per_round)
-  var server = Agreement(key(3))
+  var server = Agreement(key(0, 3))
   server.advance(0s, true, () => panic("it isn't the leader"))
   for tick in 1..=ticks { expect server.check_timer(base_tick * tick) }
 
   for seat in 0..3 {
-    server.hear(seat, :vote(key(seat).endorse(vote_for(:prepare, 0, 0s))))
+    server.hear(seat, :vote(key(0, seat).endorse(vote_for(:prepare, 0, 0s))))
   }
 
   server.advance(base_tick * ticks, true, () => panic("it isn't the leader"))
@@ -206,14 +196,11 @@ test "one server's complaint moves nobody" {
 }
 
 test "a liar can't displace another server's vote by replaying an old one" {
-  step = Frozen.of(Step { time: 0s, inputs: [] })
-  keys = seats[..].map(seat => Key.issue(ServerId { site: 0, seat }))
-  vote = Vote { phase: :confirm, number: 0, round: 1, step }
-
-  var server = Agreement(keys[3])
-  server.hear(0, :vote(keys[0].endorse(vote)))
-  server.hear(1, :vote(keys[0].endorse(Vote { ..vote, round: 0 })))
-  for seat in 1..3 { server.hear(seat, :vote(keys[seat].endorse(vote))) }
+  vote = vote_for(:confirm, 1, 0s)
+  var server = Agreement(key(0, 3))
+  server.hear(0, :vote(key(0, 0).endorse(vote)))
+  server.hear(1, :vote(key(0, 0).endorse(Vote { ..vote, round: 0 })))
+  for seat in 1..3 { server.hear(seat, :vote(key(0, seat).endorse(vote))) }
   server.advance(1s, false, () => panic("it isn't the leader"))
   expect server.number() == 1
 }
@@ -234,20 +221,20 @@ fn offer_of(vote: Vote, grounds: Certificate<Vote>? = none) -> Message {
 fn asking_for(round: Size) -> Message { :complain(Complaint { number: 0, round, lock: none }) }
 
 test "a message about an earlier step doesn't displace one that overtook it" {
-  var server = Agreement(key(3))
+  var server = Agreement(key(0, 3))
   server.hear(0, :decided([certified(vote_for(:confirm, 1, 1us), [0, 1, 2])]))
 
   current = Vote { ..vote_for(:prepare, 0, 2us), number: 1 }
   for vote in [current, vote_for(:prepare, 1, 1us)] {
     server.hear(1, offer_of(vote))
-    for seat in 0..2 { server.hear(seat, :vote(key(seat).endorse(vote))) }
+    for seat in 0..2 { server.hear(seat, :vote(key(0, seat).endorse(vote))) }
   }
 
   expect server.take_votes(:confirm) == [2us]
 }
 
 test "a complaint doesn't displace a later one that overtook it" {
-  var server = Agreement(key(3))
+  var server = Agreement(key(0, 3))
   for seat in 0..2 {
     for round in [1, 0] { server.hear(seat, asking_for(round)) }
   }
@@ -258,7 +245,7 @@ test "a complaint doesn't displace a later one that overtook it" {
 
 // A vote in a far-off round would keep the server from voting in any round before it.
 test "a leader's offer for another round gets no vote" {
-  var server = Agreement(key(3))
+  var server = Agreement(key(0, 3))
   server.hear(0, offer_of(vote_for(:prepare, 1000, 1us)))
   expect server.take_votes(:prepare).is_empty()
   server.hear(0, offer_of(vote_for(:prepare, 0, 2us)))
@@ -266,7 +253,7 @@ test "a leader's offer for another round gets no vote" {
 }
 
 test "a liar and one impatient server don't end a round" {
-  var server = Agreement(key(3))
+  var server = Agreement(key(0, 3))
   server.advance(0s, true, () => panic("it isn't the leader"))
   for tick in 1..=ticks_per_round { expect server.check_timer(base_tick * tick) }
   server.hear(1, asking_for(1))
@@ -277,9 +264,9 @@ test "a liar and one impatient server don't end a round" {
 }
 
 test "a locked server follows an offer that shows later preparations" {
-  var server = Agreement(key(3))
+  var server = Agreement(key(0, 3))
   for seat in 0..3 {
-    server.hear(seat, :vote(key(seat).endorse(vote_for(:prepare, 0, 1us))))
+    server.hear(seat, :vote(key(0, seat).endorse(vote_for(:prepare, 0, 1us))))
   }
 
   expect server.take_votes(:confirm) == [1us]
@@ -295,9 +282,8 @@ test "a locked server follows an offer that shows later preparations" {
 }
 
 test "a step from the future gets no vote" {
-  var server = Agreement(Key.issue(ServerId { site: 0, seat: 1 }))
-  step = Frozen.of(Step { time: 1h, inputs: [] })
-  server.hear(0, :offer(Offer { number: 0, round: 0, step, grounds: none }))
+  var server = Agreement(key(0, 1))
+  server.hear(0, offer_of(vote_for(:prepare, 0, 1h)))
   server.advance(1s, false, () => panic("it isn't the leader"))
   expect server.take_outbox().is_empty()
 }

@@ -1,21 +1,17 @@
 import ./diary { Answer }
+import ./fixtures { by_ann, step_at }
 import ./paxos { Ballot, Batch, Member }
-import ./request { Operation }
 
 const one = ServerId { site: 0, seat: 0 }
 const peer = ServerId { site: 0, seat: 1 }
 const distant = ServerId { site: 1, seat: 0 }
 
-// Each request books the same appointment.
-fn booking(number: Size) -> Request {
-  Request.issue(number, Frozen.of(Operation { client: "ann", action: :book, appointment: "mon" }))
-}
-
+// Each of its requests books the same appointment.
 fn decision(numbers: [Size], time: Duration = 0s) -> Decision {
   var member = Member(0, 1)
   ballot = Ballot { number: 1, leader: 0 }
   promise = member.promise(ballot) else panic("no promise")
-  batch = Batch { time, requests: numbers.map(booking) }
+  batch = Batch { time, requests: numbers.map(number => by_ann(number, :book)) }
   Decision {
     proposal: member.propose(ballot, [promise], batch) else panic("no proposal"),
     acceptances: [],
@@ -31,8 +27,6 @@ fn audit_after(batches: [List<Size>]) -> Audit {
 
   audit
 }
-
-fn step_at(time: Duration) -> Frozen<Step> { Frozen.of(Step { time, inputs: [] }) }
 
 test "it notices different requests at one position" {
   var audit = audit_after([[7, 8], [7], [9]])
@@ -71,7 +65,7 @@ test "it notices different steps within a site" {
   expect audit.check_step(peer, step_at(2s)) fails :different_steps(0, _, _)
 }
 
-fn reply(number: Size, answer: Answer) -> Reply { Reply { request: booking(number), answer } }
+fn reply(number: Size, answer: Answer) -> Reply { Reply { request: by_ann(number, :book), answer } }
 
 test "it notices an answer that isn't the one that the order gives" {
   var audit = audit_after([[7, 8]])

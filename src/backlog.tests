@@ -1,12 +1,11 @@
-import ./request { Operation }
+import ./fixtures { by_ann }
 
 type Number = Int where 0 <= it < 6
 type Change = add(Number) | commit(List<Number>) | list
 
 // Request 0 is a hold.
 fn numbered(number: Size) -> Request {
-  operation = Operation { client: "ann", action: :hold, appointment: "mon" }
-  if number == 0 { Request.issue(0, Frozen.of(operation)) } else { Request.issue(number) }
+  if number == 0 { by_ann(0, :hold) } else { Request.issue(number) }
 }
 
 test "a backlog agrees with a plain list, whenever it's swept" (changes: List<Change>) {

@@ -1,21 +1,15 @@
 import ./diary { Answer }
-import ./endorsement { Key }
-import ./request { Operation }
-import ./roster { Seat, ServerId }
-
-// The requests differ only in their numbers.
-fn request(number: Size) -> Request {
-  Request.issue(number, Frozen.of(Operation { client: "ann", action: :book, appointment: "mon" }))
-}
+import ./fixtures { by_ann, key }
+import ./roster { Seat }
 
 fn said(site: SiteId, seat: Seat, number: Size, answer: Answer) -> Endorsement<Reply> {
-  Key.issue(ServerId { site, seat }).endorse(Reply { request: request(number), answer })
+  key(site, seat).endorse(Reply { request: by_ann(number, :book), answer })
 }
 
 // A client at the second of three sites, which has sent request 2.
 fn waiting_client() -> Client {
   var client = Client(1, 3)
-  client.begin(request(2))
+  client.begin(by_ann(2, :book))
   client
 }
 
@@ -68,6 +62,6 @@ test "a late answer from an earlier site counts, and that site gets the next req
   expect client.hear(said(0, 0, 2, :booked)) is none
   expect client.hear(said(2, 3, 2, :booked)) is not none
 
-  client.begin(request(3))
+  client.begin(by_ann(3, :book))
   expect client.site == 2
 }

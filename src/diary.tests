@@ -1,3 +1,4 @@
+import ./fixtures { by_ann }
 import ./request { Action }
 
 // Carries out all of the operations, and only then looks up their answers.
@@ -110,8 +111,7 @@ test "a request that was overtaken doesn't bring back a hold, and its own isn't 
 fn who_after_hold(hold: (Duration, Duration), who: (Duration, Duration)) -> Answer? {
   var diary = Diary(10s), answer: Answer? = none
   for at, (action, (sent_at, time)) in [(Action.hold, hold), (Action.who, who)] {
-    operation = Operation { client: "ann", action, appointment: "mon", sent_at }
-    request = Request.issue(at + 1, Frozen.of(operation))
+    request = by_ann(at + 1, action, sent_at)
     diary.carry_out(Entry { request, time })
     answer = diary.answer_to(request)
   }

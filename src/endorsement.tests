@@ -1,5 +1,7 @@
+import ./fixtures { key }
+
 fn endorsed(site: SiteId, seat: Seat, statement: Int) -> Endorsement<Int> {
-  Key.issue(ServerId { site, seat }).endorse(statement)
+  key(site, seat).endorse(statement)
 }
 
 // Whether site 0 stands behind the statement 7, given these endorsements.

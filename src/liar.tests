@@ -1,8 +1,6 @@
 // A run that survives its liars shows nothing unless they really lie.
-import ./endorsement { Certificate }
-import ./request { Operation }
+import ./fixtures { by_ann, key, vote_for }
 
-const own = ServerId { site: 0, seat: 0 }
 const peer = ServerId { site: 0, seat: 1 }
 const step = Step { time: 1s, inputs: [] }
 
@@ -12,9 +10,9 @@ fn honest_offer() -> Offer {
 
 // What a liar sends over 1,000 turns, in each of which its Server would send this message.
 fn distorted(strategy: Strategy, message: Message) -> List<Message> {
-  key = Key.issue(own)
-  inner = Server(key, 2, 10s)
-  var liar = Liar(strategy, key, [key], 2, random.new(1)), sent = List<Message>()
+  own = key(0, 0)
+  inner = Server(own, 2, 10s)
+  var liar = Liar(strategy, own, [own], 2, random.new(1)), sent = List<Message>()
   liar.overhear_request(Request.issue(1))
   for _ in 0..1000 {
     for each in liar.distort(inner, [Packet { to: peer, message }]) { sent.push(each.message) }
@@ -49,8 +47,8 @@ test "a forger offers forged dispatches, and some steps from the future" {
 test "a staller offers steps from the past, and calls for far-off rounds in place of voting" {
   expect steps_offered(:staller) == List.filled(1000, Step { time: 0s, inputs: [] })
 
-  vote = Vote { phase: :prepare, number: 0, round: 0, step: Frozen.of(step) }
-  sent = distorted(:staller, :agreement(:vote(Key.issue(own).endorse(vote))))
+  vote = vote_for(:prepare, 0, step.time)
+  sent = distorted(:staller, :agreement(:vote(key(0, 0).endorse(vote))))
   expect sent.size == 1000
     and sent.all(each => each is :agreement(:complain(Complaint { round: 1000, .. })))
 }
@@ -62,22 +60,19 @@ test "an erratic liar is by turns honest, silent, two-faced, a forger and a stal
   expect offered.any(has_forgery) and offered.any(each => each.time == 0s)
 }
 
-fn who(number: Size) -> Request {
-  Request.issue(number, Frozen.of(Operation { client: "ann", action: :who, appointment: "mon" }))
-}
-
 // What a liar tells a client that asks 1,000 times, if the true answer is always `free`. The
 // other liar is at another site.
 fn answers_sent(strategy: Strategy) -> List<List<Text>> {
-  key = Key.issue(own)
-  inner = Server(key, 2, 10s)
-  var liar = Liar(strategy, key, [key, Key.issue(ServerId { site: 1, seat: 2 })], 2, random.new(1))
+  own = key(0, 0)
+  inner = Server(own, 2, 10s)
+  var liar = Liar(strategy, own, [own, key(1, 2)], 2, random.new(1))
 
   List.filled_by(1000, at => {
-    liar.overhear_request(who(at + 1))
+    request = by_ann(at + 1, :who)
+    liar.overhear_request(request)
     _ = liar.distort(inner, [])
-    liar.mislead(inner, [key.endorse(Reply { request: who(at + 1), answer: :free })]).map(each => {
-      age = if each.statement.request == who(at + 1) { "" } else { "old " }
+    liar.mislead(inner, [own.endorse(Reply { request, answer: :free })]).map(each => {
+      age = if each.statement.request == request { "" } else { "old " }
       "{each.signer} {age}{each.statement.answer}"
     })
   })

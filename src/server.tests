@@ -1,5 +1,5 @@
 import ./endorser { Vote }
-import ./request { Action, Operation }
+import ./fixtures { by_ann, certified, key }
 
 // Two sites, whose packets all take one millisecond.
 type Pair {
@@ -10,12 +10,7 @@ type Pair {
 }
 
 fn Pair.new() -> Pair {
-  Pair {
-    servers: List.filled_by(
-      8,
-      at => Server(Key.issue(ServerId { site: at / 4, seat: at % 4 }), 2, 10s),
-    ),
-  }
+  Pair { servers: List.filled_by(8, at => Server(key(at / 4, at % 4), 2, 10s)) }
 }
 
 fn Pair.run_for(edit self, time: Duration, silent: [ServerId] = []) {
@@ -62,13 +57,13 @@ test "each dispatch crosses the slow link three times, with three endorsements" 
 
 test "a courier carries a dispatch once, even if a liar replays its endorsements" {
   dispatch = Frozen.of(Dispatch { from: 1, to: 0, step: 0, messages: [:fetch(0)] })
-  peers = List.filled_by(3, at => ServerId { site: 1, seat: at + 1 })
-  message = Message.endorse(peers.map(peer => Key.issue(peer).endorse(dispatch)))
+  peer = ServerId { site: 1, seat: 1 }
+  message = Message.endorse(certified(dispatch, [1, 2, 3], site: 1).endorsements)
 
-  var server = Server(Key.issue(ServerId { site: 1, seat: 0 }), 2, 10s)
-  server.hear(peers[0], message)
+  var server = Server(key(1, 0), 2, 10s)
+  server.hear(peer, message)
   expect server.act(0s) is [Packet { message: :carry(_), .. }]
-  server.hear(peers[0], message)
+  server.hear(peer, message)
   expect server.act(0s).is_empty() and server.gathering.is_empty()
 }
 
@@ -100,23 +95,21 @@ test "a server that's stuck keeps every request but no dispatch, and relays only
 }
 
 test "a forged certificate is refused, and isn't passed on" {
-  liar = Key.issue(ServerId { site: 0, seat: 0 })
   statement = Frozen.of(Dispatch { from: 0, to: 1, step: 0, messages: [:fetch(0)] })
-  forged = Certificate { statement, endorsements: List.filled(3, liar.endorse(statement)) }
+  forged = certified(statement, [0, 0, 0])
 
-  var server = Server(Key.issue(ServerId { site: 1, seat: 0 }), 2, 10s)
-  server.hear(liar.owner, :carry(forged))
+  var server = Server(key(1, 0), 2, 10s)
+  server.hear(ServerId { site: 0, seat: 0 }, :carry(forged))
   expect server.act(0s).is_empty()
   expect server.forgeries_refused == 1
 }
 
 test "a forged dispatch that a peer relays doesn't take the real one's place" {
   real = Frozen.of(Dispatch { from: 0, to: 1, step: 0, messages: [:fetch(0)] })
-  endorsements = couriers[..].map(seat => Key.issue(ServerId { site: 0, seat }).endorse(real))
-  genuine = Certificate { statement: real, endorsements }
+  genuine = certified(real, couriers)
   forged = Certificate { ..genuine, statement: Frozen.of(Dispatch { ..real.value, messages: [] }) }
 
-  var server = Server(Key.issue(ServerId { site: 1, seat: 0 }), 2, 10s)
+  var server = Server(key(1, 0), 2, 10s)
   server.hear(ServerId { site: 1, seat: 3 }, :relay([:dispatch(forged)]))
   server.hear(ServerId { site: 0, seat: 0 }, :carry(genuine))
   expect server.forgeries_refused == 1
@@ -126,17 +119,13 @@ test "a forged dispatch that a peer relays doesn't take the real one's place" {
 }
 
 test "another site's server has no say in a local round" {
-  var server = Server(Key.issue(ServerId { site: 1, seat: 0 }), 2, 10s)
+  var server = Server(key(1, 0), 2, 10s)
   for seat in 1..4 {
     complaint = agreement.Complaint { number: 0, round: 1, lock: none }
     server.hear(ServerId { site: 0, seat }, :agreement(:complain(complaint)))
   }
 
   expect server.act(0s).is_empty()
-}
-
-fn by_ann(number: Size, action: Action) -> Request {
-  Request.issue(number, Frozen.of(Operation { client: "ann", action, appointment: "mon" }))
 }
 
 fn Pair.answers(edit self) -> List<Text> {
@@ -178,17 +167,15 @@ test "a request that's sent again is carried out once, and any site gives its or
 
 test "the count of refused forgeries leaves out those inside its own site's offers and decisions" {
   statement = Frozen.of(Dispatch { from: 0, to: 1, step: 0, messages: [:fetch(0)] })
-  forged = Certificate { statement, endorsements: [] }
-  step = Frozen.of(Step { time: 0s, inputs: [:dispatch(forged)] })
-  peers = List.filled_by(3, seat => ServerId { site: 1, seat })
+  step = Frozen.of(Step { time: 0s, inputs: [:dispatch(certified(statement, [0]))] })
   vote = Vote { phase: :confirm, number: 0, round: 0, step }
-  endorsements = peers.map(peer => Key.issue(peer).endorse(vote))
+  peer = ServerId { site: 1, seat: 0 }
 
-  var server = Server(Key.issue(ServerId { site: 1, seat: 3 }), 2, 10s)
+  var server = Server(key(1, 3), 2, 10s)
   offer = agreement.Offer { number: 0, round: 0, step, grounds: none }
-  server.hear(peers[0], :agreement(:offer(offer)))
+  server.hear(peer, :agreement(:offer(offer)))
   _ = server.act(0s)
-  server.hear(peers[0], :agreement(:decided([Certificate { statement: vote, endorsements }])))
+  server.hear(peer, :agreement(:decided([certified(vote, [0, 1, 2], site: 1)])))
   _ = server.act(0s)
   expect server.replica.site.steps_taken == 1 and server.forgeries_refused == 0
 }

@@ -1,5 +1,5 @@
+import ./fixtures { by_ann }
 import ./paxos { Batch }
-import ./request { Operation }
 
 // Voters that talk directly, with no servers. A message takes one step, which is 100ms.
 type Assembly {
@@ -34,12 +34,8 @@ fn Assembly.run_for(edit self, time: Duration) {
   }
 }
 
-fn hold(number: Size) -> Request {
-  Request.issue(number, Frozen.of(Operation { client: "ann", action: :hold, appointment: "mon" }))
-}
-
 fn Assembly.submit(edit self, site: SiteId, number: Size) {
-  @voters[site].submit(if @sends_holds { hold(number) } else { Request.issue(number) })
+  @voters[site].submit(if @sends_holds { by_ann(number, :hold) } else { Request.issue(number) })
 }
 
 fn Assembly.orders(self) -> List<List<Size>> {
@@ -113,7 +109,7 @@ test "from the first hold on, a batch has its leader's time, even if that leader
   assembly.run_for(1s)
   assembly.submit(0, 1)
   assembly.run_for(1s)
-  assembly.voters[0].submit(hold(2))
+  assembly.voters[0].submit(by_ann(2, :hold))
   assembly.run_for(1s)
 
   assembly.cut_off = [0]
@@ -126,13 +122,13 @@ test "from the first hold on, a batch has its leader's time, even if that leader
 test "requests keep their order behind a hold, and only a hold waits for a roll call" {
   var assembly = Assembly(3)
   assembly.run_for(1s)
-  for request in [Request.issue(1), hold(2), Request.issue(3)] {
+  for request in [Request.issue(1), by_ann(2, :hold), Request.issue(3)] {
     assembly.voters[0].submit(request)
   }
 
   assembly.run_for(100ms)
   assembly.voters[0].start_step(assembly.now)
-  assembly.voters[0].submit(hold(4))
+  assembly.voters[0].submit(by_ann(4, :hold))
   assembly.run_for(2s)
 
   batches = assembly.voters[2].member.log.map(each => each.proposal.batch)
@@ -151,7 +147,7 @@ test "a hold needs prompt answers to one roll call, from a majority of distinct 
   var assembly = Assembly(5)
   assembly.run_for(1s)
   edit leader = assembly.voters[0]
-  leader.submit(hold(7))
+  leader.submit(by_ann(7, :hold))
   expect leader.step(1s).has(:roll_call(1s))
   leader.hear(1, :present(1s))
   leader.hear(site, :present(call))
@@ -175,7 +171,7 @@ test "from the first hold on, a leader accepts its own proposal only when that m
 test "a lone site doesn't date a hold by a step that it was stuck on" {
   var voter = Voter(0, 1)
   _ = voter.step(0s)
-  voter.submit(hold(7))
+  voter.submit(by_ann(7, :hold))
   _ = voter.step(2s)
   for _ in 0..2 {
     expect voter.member.log.is_empty() and voter.deadline() <= 1h
