@@ -1,18 +1,10 @@
 import ./agreement { Offer }
 import ./faults { Corruption, Cut, Outage, Period }
-import ./request { Action }
-import ./roster { Seat, SiteCount }
-import ./script
+import ./roster { Seat }
+import ./runs/model { Person, Visit, Visits, expect_truthful, with_visits }
+import ./runs/outcomes { answers, committed_by_site, expect_complete, numbers, timing }
+import ./runs/plans { Gang, Millis, PassingFault, SiteIndex, liar, scripted, with_passing_faults }
 import ./site { Step }
-
-fn numbers(outcome: Outcome) -> List<Size> { outcome.order.map(each => each.request.number) }
-
-// Every request was committed once, by a majority of sites, and no rule was broken.
-fn expect_complete(plan: Plan, outcome: Outcome) {
-  expect outcome.ending is :finished
-  expect numbers(outcome).sorted() == List.filled_by(plan.requests, at => Size(at + 1))
-  expect outcome.order.all(each => Set.of(each.accepted_by).size * 2 > plan.sites)
-}
 
 test "with no faults, every server commits every request" {
   plan = Plan { sites: each(1..=5), interval: each(0s, 30ms, 3s) }
@@ -48,11 +40,6 @@ test "a run with no requests is over at once" {
 test "a run gives up when its patience runs out" {
   outcome = run(Plan { requests: 1, patience: 50ms })
   expect outcome.ending is :stalled and outcome.ended_at == 50ms and outcome.order.is_empty()
-}
-
-// How many requests each site's last server committed.
-fn committed_by_site(outcome: Outcome) -> List<Size> {
-  outcome.servers.filter(each => each.id.seat == 3).map(each => each.committed)
 }
 
 test "the others carry on without any one site" {
@@ -194,10 +181,6 @@ test "lost messages only slow things down" {
   expect outcome.local.lost > 0 and outcome.long_distance.lost > 0
 }
 
-fn liar(site: SiteId, seat: Seat, strategy: Strategy) -> Corruption {
-  Corruption { server: ServerId { site, seat }, strategy }
-}
-
 test "a liar in every site and the loss of the leading site stop nothing" {
   strategy = each(Strategy.all)
   seat = each(0..4)
@@ -274,72 +257,25 @@ test "a site that a liar has made deaf doesn't hold up the others" {
   expect simulation.audit.order.size == 6
 }
 
-// The generated runs have up to five sites, and their faults begin in the first six seconds.
-type SiteIndex = Int where 0 <= it < 5
-type Millis = Int where 0 <= it <= 6000
-
-type Fault =
-  | corrupt(SiteIndex, Seat, Strategy)
-  | stop(SiteIndex, Seat?, from: Millis, length: Millis)
-  | separate(SiteIndex, SiteIndex, from: Millis, length: Millis)
-
-fn period(from: Millis, length: Millis) -> Period {
-  Period { from: 1ms * from, until: 1ms * (from + length + 1) }
-}
-
-// A plan with at most one liar in each site, whose outages and cuts all end.
-fn plan_with(sites: SiteCount, faults: [Fault], seed: Int) -> Plan {
-  var rng = random.new(seed)
-  var plan = Plan {
-    sites,
-    requests: 12,
-    interval: 1ms * rng.below(500),
-    loss: 10 * rng.below(3),
-    patience: 5m,
-    seed,
-  }
-
-  for fault in faults {
-    match fault {
-      :corrupt(site, seat, strategy) => if not plan.liars.any(
-        each => each.server.site == site % sites
-      ) {
-        plan = Plan { ..plan, liars: plan.liars + [liar(site % sites, seat, strategy)] }
-      }
-      :stop(site, seat, from, length) => plan = Plan {
-        ..plan,
-        outages: plan.outages + [Outage { site: site % sites, seat, period: period(from, length) }],
-      }
-      :separate(one, other, from, length) => plan = Plan {
-        ..plan,
-        cuts: plan.cuts
-          + [Cut { sites: [one % sites, other % sites], period: period(from, length) }],
-      }
-    }
-  }
-
-  plan
-}
-
 test "with any passing faults and one liar per site, every request is committed in one order" (
   last_site: SiteIndex,
-  faults: List<Fault>,
+  faults: List<PassingFault>,
   seed: Int,
 ) {
   set_time_limit(120s)
-  plan = plan_with(last_site + 1, faults, seed)
+  plan = with_passing_faults(last_site + 1, faults, seed)
   expect_complete(plan, run(plan))
 }
 
 test "whatever else goes wrong, a minority commits nothing that was sent after it was cut off" (
   minority: (SiteIndex, SiteIndex),
   from: Millis,
-  faults: List<Fault>,
+  faults: List<PassingFault>,
   seed: Int,
 ) {
   set_time_limit(120s)
   cut = Cut { sites: [minority.0, minority.1], period: Period { from: 1ms * from } }
-  base = plan_with(5, faults, seed)
+  base = with_passing_faults(5, faults, seed)
   plan = Plan { ..base, cuts: base.cuts + [cut], patience: 5s }
   outcome = run(plan)
   expect outcome.ending is not :broken(_)
@@ -350,10 +286,6 @@ test "whatever else goes wrong, a minority commits nothing that was sent after i
   }
 }
 
-// The first `size` servers of a site are liars.
-data Gang { site: SiteIndex, size: GangSize, strategy: Strategy }
-type GangSize = Int where 0 <= it <= 4
-
 test "however many liars there are, a run that reports no broken rule has no minority's commit" (
   minority: (SiteIndex, SiteIndex),
   gang: Gang,
@@ -361,7 +293,7 @@ test "however many liars there are, a run that reports no broken rule has no min
 ) {
   set_time_limit(120s)
   cut = Cut { sites: [minority.0, minority.1] }
-  liars = List.filled_by(gang.size, seat => liar(gang.site, seat, gang.strategy))
+  liars = gang.liars(5)
   plan = Plan { sites: 5, requests: each(1, 2), liars, cuts: [cut], patience: 5s, seed }
   outcome = run(plan)
   if outcome.ending is :broken(_) {
@@ -382,13 +314,12 @@ test "a forged commit is reported even if the majority has committed the same re
 
 test "a trace has every dispatch that a site acts on, and none without a true certificate" (
   gang: Gang,
-  faults: List<Fault>,
+  faults: List<PassingFault>,
   seed: Int,
 ) {
   set_time_limit(120s)
-  base = plan_with(3, faults, seed)
-  liars = List.filled_by(gang.size, seat => liar(gang.site % 3, seat, gang.strategy))
-    + base.liars.filter(each => each.server.site != gang.site % 3)
+  base = with_passing_faults(3, faults, seed)
+  liars = gang.liars(3) + base.liars.filter(each => each.server.site != gang.site % 3)
   var simulation = Simulation(Plan { ..base, requests: 3, liars, patience: 2s, trace: true })
   ending = simulation.run_to_end() catch breach { Ending.broken(breach) }
 
@@ -407,17 +338,6 @@ test "a trace has a true certificate that liars only slip into an offer" {
   liars = List.filled_by(3, seat => liar(0, seat, :forger))
   outcome = run(Plan { sites: 1, requests: 1, liars, trace: true })
   expect outcome.departures is [first, ..] and first.certificate.statement.messages is [:decided(_)]
-}
-
-fn scripted(text: Str, plan: Plan = Plan {}) -> Plan {
-  Plan { ..plan, script: script.parse(text, plan.sites) }
-}
-
-// When the request was first sent, when it was answered, and by which site.
-fn timing(exchange: Exchange) -> (Duration, Duration, SiteId) {
-  receipt = exchange.receipt else panic("it wasn't answered")
-  sent_at = exchange.sent_at else panic("it wasn't sent")
-  (sent_at, receipt.at, receipt.certificate.endorsements[0].signer.site)
 }
 
 test "a client sends each line at its time, or when the one before is answered" {
@@ -516,100 +436,14 @@ test "a true answer from liars that no honest server has caught up with breaks n
   expect outcome.exchanges.map(timing) is [(_, at, 0)] and at < outcome.order[0].at
 }
 
-// With so few clients and appointments, generated requests often contend.
-type Person = ann | bob | cy
-type Day = mon | tue
-data Visit { at: Millis, person: Person, action: Action, day: Day }
-type Visits = List<Visit> where it.size <= 12
-
-fn with_visits(visits: [Visit], plan: Plan) -> Plan {
-  lines = visits.map(each => {
-    home = (Int(each.person) + plan.seed.floor_mod(5)) % plan.sites + 1
-    "{each.at}ms {each.person.name} {home} {each.action.name} {each.day.name}"
-  })
-
-  lengths = [1us, 100ms, 300ms, 1s, 3s, 10s, 1h]
-  scripted(lines.join("\n"), Plan { ..plan, hold: lengths[plan.seed.floor_mod(lengths.size)] })
-}
-
-// Who has an appointment, or "" for nobody. If it's on hold, `hold` is that request's number.
-data Tenancy { holder: Text = "", hold: Size? = none }
-
-// The ticket's service, apart from lapses. It returns the answer, and what's left.
-fn model_step(before: Tenancy, visit: Visit, number: Size) -> (Text, Tenancy) {
-  name = visit.person.name
-  match visit.action {
-    :book if before.holder == "" => ("booked", Tenancy { holder: name })
-    :book if before.holder == name and before.hold is not none =>
-      ("booked", Tenancy { holder: name })
-    :hold if before.holder == "" => ("on hold", Tenancy { holder: name, hold: number })
-    :book | :hold => ("taken by {before.holder}", before)
-    :cancel => if before.holder == name { ("cancelled", Tenancy {}) } else { ("not yours", before) }
-    :who => (if before.holder == "" { "free" } else { "held by {before.holder}" }, before)
-  }
-}
-
-// When a committed request was first sent, and when it was answered or else the run ended.
-fn span(outcome: Outcome, number: Size) -> (Duration, Duration) {
-  exchange = outcome.exchanges[number - 1]
-  (exchange.sent_at else panic("it wasn't sent"), exchange.receipt?.at else outcome.ended_at)
-}
-
-// What a request may find. The ticket's two rules settle that, unless it's close to a lapse.
-fn may_find(before: Tenancy, length: Duration, outcome: Outcome, number: Size) -> List<Tenancy> {
-  hold = before.hold else return [before]
-  (hold_sent, hold_answered) = span(outcome, hold)
-  (sent, answered) = span(outcome, number)
-  if answered < hold_sent + length { return [before] }
-  if sent > hold_answered + length { return [Tenancy {}] }
-  [before, Tenancy {}]
-}
-
-// Checks the answers against the order and the clients' own clocks, and not the service's.
-fn expect_modeled(visits: [Visit], length: Duration, outcome: Outcome) {
-  var possible = List.filled(2, Set.of([Tenancy {}]))
-  for number in numbers(outcome) {
-    visit = visits[number - 1]
-    receipt = outcome.exchanges[number - 1].receipt
-    var next = Set<Tenancy>()
-    for before in possible[Int(visit.day)] {
-      for found in may_find(before, length, outcome, number) {
-        (answer, after) = model_step(found, visit, number)
-        if receipt is some(told) and answer != "{told.certificate.statement.answer}" { continue }
-        next.add(after)
-      }
-    }
-
-    expect not next.is_empty()
-    possible[Int(visit.day)] = next
-  }
-}
-
-// Each answer that was believed is certified, and is the order's. A request that was sent after it
-// comes later in that order.
-fn expect_truthful(visits: [Visit], plan: Plan, outcome: Outcome) {
-  expect_modeled(visits, plan.hold, outcome)
-  order = numbers(outcome)
-  for at, exchange in outcome.exchanges {
-    some(receipt) = exchange.receipt else continue
-    expect receipt.certificate.statement.request.number == at + 1
-    expect receipt.certificate.is_from(timing(exchange).2)
-
-    position = order.find(at + 1) else panic("it wasn't committed")
-    for number in order[..position] {
-      expect outcome.exchanges[number - 1].sent_at is some(sent_at) and sent_at < receipt.at
-    }
-  }
-}
-
 test "with any passing faults and one liar per site, every client is told the truth" (
   last_site: SiteIndex,
   visits: Visits,
-  faults: List<Fault>,
+  faults: List<PassingFault>,
   seed: Int,
 ) {
   set_time_limit(120s)
-  plan = with_visits(visits, plan_with(last_site + 1, faults, seed))
+  plan = with_visits(visits, with_passing_faults(last_site + 1, faults, seed))
   outcome = run(plan)
   expect_complete(Plan { ..plan, requests: visits.size }, outcome)
   expect_truthful(visits, plan, outcome)
@@ -626,12 +460,12 @@ test "a client that can reach a working majority is answered, though other sites
   lost: (SiteIndex, SiteIndex),
   from: Millis,
   visits: Visits,
-  faults: List<Fault>,
+  faults: List<PassingFault>,
   seed: Int,
 ) {
   set_time_limit(120s)
   period = Period { from: 1ms * from }
-  base = plan_with(5, faults, seed)
+  base = with_passing_faults(5, faults, seed)
   plan = Plan {
     ..with_visits(visits, base),
     cuts: base.cuts + [Cut { sites: [lost.0], period }],
@@ -657,7 +491,7 @@ test "however many liars there are, a run that reports no broken rule has fooled
   seed: Int,
 ) {
   set_time_limit(120s)
-  liars = List.filled_by(gang.size, seat => liar(gang.site % 3, seat, gang.strategy))
+  liars = gang.liars(3)
   plan = with_visits(visits, Plan { liars, patience: 3s, seed })
   outcome = run(plan)
   if outcome.ending is :broken(_) {
@@ -700,10 +534,6 @@ fn run_backdated(plan: Plan, seat: Seat) -> Outcome {
   simulation.outcome(:finished)
 }
 
-fn answers(outcome: Outcome) -> List<Text> {
-  outcome.exchanges.filter_map(each => "{try each.receipt?.certificate.statement.answer}")
-}
-
 test "a liar that backdates its steps neither cuts a hold short nor keeps it standing" {
   // The heartbeats at about 1s and 1.5s are all that would move the site's clock otherwise.
   text = "1.2s ann 1 hold mon\n1.35s bob 1 who mon\n1.45s bob 1 who mon"
@@ -715,11 +545,11 @@ test "with a liar that backdates its steps in every site, every client is told t
   last_site: SiteIndex,
   seat: Seat,
   visits: Visits,
-  faults: List<Fault>,
+  faults: List<PassingFault>,
   seed: Int,
 ) {
   set_time_limit(120s)
-  plan = with_visits(visits, Plan { ..plan_with(last_site + 1, faults, seed), liars: [] })
+  plan = with_visits(visits, Plan { ..with_passing_faults(last_site + 1, faults, seed), liars: [] })
   expect_truthful(visits, plan, run_backdated(plan, seat))
 }
 
@@ -783,11 +613,11 @@ fn had_majority(plan: Plan, from: Duration, until: Duration) -> Bool {
 
 test "with no liars, a hold's time starts only when a majority has just been within reach" (
   last_site: SiteIndex,
-  faults: List<Fault>,
+  faults: List<PassingFault>,
   seed: Int,
 ) {
   set_time_limit(120s)
-  base = Plan { ..plan_with(last_site + 1, faults, seed), liars: [] }
+  base = Plan { ..with_passing_faults(last_site + 1, faults, seed), liars: [] }
   lines = List.filled_by(16, at => "{at * 450}ms c{at} {at % base.sites + 1} hold a{at}")
   plan = scripted(lines.join("\n"), base)
   var simulation = Simulation(plan)
@@ -885,11 +715,11 @@ test "with no majority, a run costs no more as its waiting requests pile up" (
   last_site: SiteIndex,
   is_cut: Bool,
   from: Millis,
-  faults: List<Fault>,
+  faults: List<PassingFault>,
   seed: Int,
 ) {
   set_time_limit(120s)
-  base = plan_with(max(last_site + 1, 2), faults, seed)
+  base = with_passing_faults(max(last_site + 1, 2), faults, seed)
   period = Period { from: 1ms * from }
   half = List.filled_by((base.sites + 1) / 2, site => Size(site))
   plan = if is_cut {
