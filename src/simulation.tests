@@ -72,7 +72,7 @@ test "a site or a server that comes back catches up" {
   expect outcome.servers.all(each => each.committed == 6)
 }
 
-test "a site that's down misses a request, so its client has to try the next site" {
+test "a site that's down misses a generated request, which then goes to the next site" {
   outage = Outage { site: 0, period: Period { until: 1ms } }
   outcome = run(Plan { requests: 1, outages: [outage] })
   expect outcome.order is [only] and 2s < only.at < 2200ms
@@ -86,12 +86,11 @@ test "a site does nothing while it's down, and picks up its work as soon as it's
   expect outcome.departures is [first, ..] and 300ms < first.at < 305ms
 }
 
-test "a client stops trying once its request is committed" {
-  var simulation = Simulation(Plan { requests: 2, interval: 10s })
-  expect simulation.run_to_end() is :finished
-  first = Request.issue(1)
-  asked = simulation.nodes.filter(node => node.server.replica.site.has_seen(:request(first)))
-  expect asked.map(node => node.server.id().site) == [0, 0, 0, 0]
+test "a generated request isn't sent again once it's committed" {
+  (outcome, servers) = run_and_inspect(Plan { requests: 2, interval: 10s })
+  expect outcome.ending is :finished
+  asked = servers.filter(server => server.replica.site.has_seen(:request(Request.issue(1))))
+  expect asked.map(server => server.id().site) == [0, 0, 0, 0]
 }
 
 // The first of these attempts that finds each server running, where the first goes to site 1.
@@ -236,25 +235,35 @@ fn brings_input(message: Message) -> Bool {
 
 // With one server down, each of its site's steps needs the liar's vote. The liar here is server
 // 1.1. It backs no step that has news from another site, so its site goes on talking but stops
-// listening.
-fn Simulation.handle_or_censor(edit self, deaf_from: Duration) {
-  is_ignored = @queue.peek() is some(next)
-    and next.at >= deaf_from
-    and next.event is :arrival(_, packet)
-    and packet.to == ServerId { site: 0, seat: 0 }
-    and brings_input(packet.message)
+// listening. That site never catches up, so this only waits for every commit and answer.
+pub fn run_deafened(plan: Plan, deaf_from: Duration) -> Outcome {
+  var simulation = Simulation(plan)
+  while simulation.audit.order.size < plan.request_count()
+      or simulation.answered < simulation.exchanges.size {
+    expect simulation.now < 60s
+    is_ignored = simulation.queue.peek() is some(next)
+      and next.at >= deaf_from
+      and next.event is :arrival(_, packet)
+      and packet.to == ServerId { site: 0, seat: 0 }
+      and brings_input(packet.message)
 
-  if is_ignored { _ = @queue.pop(is_earlier) } else { @handle_next_event() }
+    if is_ignored { _ = simulation.queue.pop(is_earlier) } else { simulation.handle_next_event() }
+  }
+
+  simulation.outcome(:finished)
+}
+
+// Also returns the servers, as they stood at the end.
+pub fn run_and_inspect(plan: Plan) -> (Outcome, List<Server>) {
+  var simulation = Simulation(plan)
+  ending = simulation.run_to_end() catch breach { Ending.broken(breach) }
+  (simulation.outcome(ending), simulation.nodes.map(node => node.server))
 }
 
 test "a site that a liar has made deaf doesn't hold up the others" {
   deaf_from = each(0s, 300ms)  // Before it's elected, and after.
-  var simulation = Simulation(Plan { outages: [Outage { site: 0, seat: 3 }] })
-  while simulation.audit.order.size < 6 and simulation.now < 60s {
-    simulation.handle_or_censor(deaf_from)
-  }
-
-  expect simulation.audit.order.size == 6
+  plan = Plan { outages: [Outage { site: 0, seat: 3 }] }
+  expect run_deafened(plan, deaf_from).order.size == 6
 }
 
 test "with any passing faults and one liar per site, every request is committed in one order" (
@@ -320,14 +329,14 @@ test "a trace has every dispatch that a site acts on, and none without a true ce
   set_time_limit(120s)
   base = with_passing_faults(3, faults, seed)
   liars = gang.liars(3) + base.liars.filter(each => each.server.site != gang.site % 3)
-  var simulation = Simulation(Plan { ..base, requests: 3, liars, patience: 2s, trace: true })
-  ending = simulation.run_to_end() catch breach { Ending.broken(breach) }
+  (outcome, servers) =
+    run_and_inspect(Plan { ..base, requests: 3, liars, patience: 2s, trace: true })
 
-  traced = simulation.outcome(ending).departures.map(each => each.certificate)
+  traced = outcome.departures.map(each => each.certificate)
   expect traced.all(each => each.is_from(each.statement.from))
-  for node in simulation.nodes {
-    for input in node.server.agreement.endorser.log.flat_map(each => each.statement.step.inputs) {
-      if input is :dispatch(certificate) and node.server.replica.site.is_genuine(input) {
+  for server in servers {
+    for input in server.agreement.endorser.log.flat_map(each => each.statement.step.inputs) {
+      if input is :dispatch(certificate) and server.replica.site.is_genuine(input) {
         expect traced.any(each => each.statement == certificate.statement)
       }
     }
@@ -361,7 +370,7 @@ test "a client tries the next site every 2 s, and stays with the one that it bel
     and second < 20300ms
 }
 
-test "a client goes on asking after its request is committed, and waits for a late answer" {
+test "a client from a file goes on asking until it's answered, even once its request is committed" {
   // Its home is cut off once it has forwarded the request, and hears of the commit at the next
   // heartbeat after 4.1s. By then the client has turned to site 3, which is down.
   cut = Cut { sites: [1], period: Period { from: 2110ms, until: 4100ms } }
@@ -505,15 +514,12 @@ test "a client is answered even if a liar has made its home deaf" {
   deaf_from = each(0s, 300ms)
   plan =
     scripted("1s ann 1 book mon\n1s ann 1 who mon", Plan { outages: [Outage { site: 0, seat: 3 }] })
-  var simulation = Simulation(plan)
-  while simulation.answered < 2 and simulation.now < 60s { simulation.handle_or_censor(deaf_from) }
-  expect simulation.exchanges.map(each => each.receipt?.certificate.statement.answer)
-    == [some(:booked), some(:held_by("ann"))]
+  expect answers(run_deafened(plan, deaf_from)) == ["booked", "held by ann"]
 }
 
 // The server in this seat of each site offers its true inputs, but dates each step at 0s. None of
 // the command's own liars does that.
-fn run_backdated(plan: Plan, seat: Seat) -> Outcome {
+pub fn run_backdated(plan: Plan, seat: Seat) -> Outcome {
   var simulation = Simulation(plan)
   while not simulation.is_finished() {
     expect simulation.now < 5m
@@ -578,7 +584,7 @@ test "a hold that a new leader carries on with has the same time at every site" 
 }
 
 test "a hold that waits for a cut to end has its whole time afterward" {
-  home = each(0..2)  // The first site is the leader, and proposes the hold while it's cut off.
+  home = each(0..2)  // The first site is the leader, whose roll calls the cut keeps unanswered.
   text = "2s ann {home + 1} hold mon\n29s bob 1 who mon\n33s bob 1 who mon"
   cut = Cut { sites: [home], period: Period { from: 1s, until: 20s } }
   plan = scripted(text, Plan { sites: each(2, 3, 5), cuts: [cut] })
@@ -620,13 +626,13 @@ test "with no liars, a hold's time starts only when a majority has just been wit
   base = Plan { ..with_passing_faults(last_site + 1, faults, seed), liars: [] }
   lines = List.filled_by(16, at => "{at * 450}ms c{at} {at % base.sites + 1} hold a{at}")
   plan = scripted(lines.join("\n"), base)
-  var simulation = Simulation(plan)
-  expect simulation.run_to_end() is :finished
+  (outcome, servers) = run_and_inspect(plan)
+  expect outcome.ending is :finished
 
-  for decision in simulation.nodes[0].server.decisions() {
+  for decision in servers[0].decisions() {
     batch = decision.proposal.batch
     for request in batch.requests {
-      sent_at = simulation.exchanges[request.number - 1].sent_at else panic("it wasn't sent")
+      sent_at = outcome.exchanges[request.number - 1].sent_at else panic("it wasn't sent")
       expect had_majority(plan, max(sent_at, batch.time - 500ms), batch.time)
     }
   }
@@ -674,15 +680,19 @@ fn work_in(event: Event) -> Int {
   }
 }
 
-// Runs on until this time, and returns a measure of the cost that no machine affects.
-fn Simulation.work_until(edit self, end: Duration) -> Int {
-  var work = 0
-  while @queue.peek() is some(next) and next.at < end {
-    work += work_in(next.event)
-    @handle_next_event()
-  }
+// Runs the plan to each of these times in turn, and returns the work that each stretch took. That's
+// a measure of the cost that no machine affects.
+pub fn work_until(plan: Plan, ends: [Duration]) -> List<Int> {
+  var simulation = Simulation(plan)
+  ends.map(end => {
+    var work = 0
+    while simulation.queue.peek() is some(next) and next.at < end {
+      work += work_in(next.event)
+      simulation.handle_next_event()
+    }
 
-  work
+    work
+  })
 }
 
 type Withholder = Strategy where it is :silent | :staller
@@ -707,8 +717,7 @@ test "a site with two working servers costs about what losing it does" (
     Plan { ..whole, outages: [stop, Outage { ..stop, seat: other }] }
   }
 
-  var crippled = Simulation(plan), lost = Simulation(whole)
-  expect crippled.work_until(105s) <= 3 * lost.work_until(105s)
+  expect work_until(plan, [105s])[0] <= 3 * work_until(whole, [105s])[0]
 }
 
 test "with no majority, a run costs no more as its waiting requests pile up" (
@@ -728,7 +737,6 @@ test "with no majority, a run costs no more as its waiting requests pile up" (
     Plan { ..base, outages: base.outages + half.map(site => Outage { site, period }) }
   }
 
-  var simulation = Simulation(Plan { ..plan, requests: 1000, interval: 200ms })
-  work = [40s, 70s, 100s, 130s].map(end => simulation.work_until(end))
+  work = work_until(Plan { ..plan, requests: 1000, interval: 200ms }, [40s, 70s, 100s, 130s])
   expect 2 * work[3] <= 3 * work[1]
 }
