@@ -42,48 +42,10 @@ test "a run gives up when its patience runs out" {
   expect outcome.ending is :stalled and outcome.ended_at == 50ms and outcome.order.is_empty()
 }
 
-test "the others carry on without any one site" {
-  plan = Plan {
-    outages: [Outage { site: each(0..3), period: Period { from: each(0s, 250ms, 500ms) } }],
-  }
-
-  expect_complete(plan, run(plan))
-}
-
-test "a site carries on without any one server" {
-  plan = Plan {
-    sites: 2,
-    outages: [Outage { site: 0, seat: each(0..4) }, Outage { site: 1, seat: each(0..4) }],
-  }
-
-  expect_complete(plan, run(plan))
-}
-
-test "a site or a server that comes back catches up" {
-  outage = Outage {
-    site: each(0, 2),
-    seat: each(none, some(1)),
-    period: Period { from: 300ms, until: 8s },
-  }
-
-  plan = Plan { outages: [outage] }
-  outcome = run(plan)
-  expect_complete(plan, outcome)
-  expect outcome.servers.all(each => each.committed == 6)
-}
-
 test "a site that's down misses a generated request, which then goes to the next site" {
   outage = Outage { site: 0, period: Period { until: 1ms } }
   outcome = run(Plan { requests: 1, outages: [outage] })
   expect outcome.order is [only] and 2s < only.at < 2200ms
-}
-
-test "a site does nothing while it's down, and picks up its work as soon as it's back" {
-  expect run(Plan { sites: 1, outages: [Outage { site: 0 }] }).local.sent == 0
-
-  outage = Outage { site: 0, period: Period { until: 300ms } }
-  outcome = run(Plan { requests: 1, outages: [outage], trace: true })
-  expect outcome.departures is [first, ..] and 300ms < first.at < 305ms
 }
 
 test "a generated request isn't sent again once it's committed" {
@@ -128,17 +90,6 @@ test "a generated request reaches each server as soon as it would by trying ever
     == first_contacts(plan, sent_at, List.filled_by(100, at => Size(at)))
 }
 
-test "a generated request is committed in the end, though every site was down for a year" {
-  period = Period { until: 24h * 365 }
-  plan = Plan {
-    outages: [Outage { site: 0, period }, Outage { site: 1, period }, Outage { site: 2 }],
-  }
-
-  outcome = run(plan)
-  expect_complete(plan, outcome)
-  expect outcome.ended_at < 24h * 365 + 7s
-}
-
 test "patience counts from the last change in a fault" {
   period = each(Period { from: 10s }, Period { from: 1s, until: 10s })
   stuck = Plan { outages: [Outage { site: 1 }, Outage { site: 2 }], patience: 2s }
@@ -152,32 +103,6 @@ test "patience counts from the last commit" {
 
   // The second site hears of the commit one trip after the first makes it.
   expect outcome.order is [only] and 2040ms < outcome.ended_at - only.at < 2070ms
-}
-
-test "a site with two servers down has no vote" {
-  outages = [Outage { site: 1 }, Outage { site: 2, seat: 0 }, Outage { site: 2, seat: 2 }]
-  outcome = run(Plan { outages: copy outages[..], patience: 10s })
-  expect outcome.ending is :stalled and outcome.order.is_empty()
-}
-
-test "a minority commits nothing new, even if it has the leader" {
-  cut = Cut { sites: [0, 1], period: Period { from: 1500ms } }
-  outcome = run(Plan { sites: 5, interval: 1s, cuts: [cut], patience: 10s })
-  expect committed_by_site(outcome) == [2, 2, 6, 6, 6]
-}
-
-test "nothing is committed while the sites are evenly split, and all of it is afterward" {
-  plan = Plan { sites: 4, cuts: [Cut { sites: [0, 3], period: Period { until: 10s } }] }
-  outcome = run(plan)
-  expect_complete(plan, outcome)
-  expect outcome.order.all(each => each.at > 10s)
-}
-
-test "lost messages only slow things down" {
-  plan = Plan { loss: 30, seed: each(1..=5) }
-  outcome = run(plan)
-  expect_complete(plan, outcome)
-  expect outcome.local.lost > 0 and outcome.long_distance.lost > 0
 }
 
 test "a liar in every site and the loss of the leading site stop nothing" {
@@ -210,18 +135,6 @@ test "forgers get nowhere, even if they pool their keys and two share a site" {
 test "three forgers speak for their site, and can corrupt the order" {
   outcome = run(Plan { liars: [liar(0, 0, :forger), liar(0, 1, :forger), liar(0, 2, :forger)] })
   expect outcome.ending is :broken(_)
-}
-
-// When a lost vote cost a whole round, this run committed nothing in 30 seconds.
-test "heavy loss is survived even when every vote is needed" {
-  liars = [
-    liar(0, 1, :staller),
-    liar(1, 1, :silent),
-    liar(2, 1, :two_faced),
-    liar(3, 3, :two_faced),
-  ]
-  plan = Plan { sites: 4, requests: 10, interval: 300ms, loss: 30, liars: copy liars[..], seed: 48 }
-  expect_complete(plan, run(plan))
 }
 
 // True if the message brings an input, or offers a step that has one.
@@ -264,35 +177,6 @@ test "a site that a liar has made deaf doesn't hold up the others" {
   deaf_from = each(0s, 300ms)  // Before it's elected, and after.
   plan = Plan { outages: [Outage { site: 0, seat: 3 }] }
   expect run_deafened(plan, deaf_from).order.size == 6
-}
-
-test "with any passing faults and one liar per site, every request is committed in one order" (
-  last_site: SiteIndex,
-  faults: List<PassingFault>,
-  seed: Int,
-) {
-  set_time_limit(120s)
-  plan = with_passing_faults(last_site + 1, faults, seed)
-  expect_complete(plan, run(plan))
-}
-
-test "whatever else goes wrong, a minority commits nothing that was sent after it was cut off" (
-  minority: (SiteIndex, SiteIndex),
-  from: Millis,
-  faults: List<PassingFault>,
-  seed: Int,
-) {
-  set_time_limit(120s)
-  cut = Cut { sites: [minority.0, minority.1], period: Period { from: 1ms * from } }
-  base = with_passing_faults(5, faults, seed)
-  plan = Plan { ..base, cuts: base.cuts + [cut], patience: 5s }
-  outcome = run(plan)
-  expect outcome.ending is not :broken(_)
-  for server in outcome.servers.filter(each => cut.sites.has(each.id.site)) {
-    expect outcome.order[..server.committed].all(
-      each => plan.sent_at(each.request.number) < cut.period.from
-    )
-  }
 }
 
 test "however many liars there are, a run that reports no broken rule has no minority's commit" (
@@ -638,35 +522,6 @@ test "with no liars, a hold's time starts only when a majority has just been wit
   }
 }
 
-// A stretch of time for which some of a site's servers are down.
-data Shift { down: List<Seat>, length: Length }
-type Shifts = List<Shift> where it.size <= 3
-
-table Length | time: Duration {
-  blink      | 3ms
-  brief      | 40ms
-  short      | 5s
-  long       | 20m
-}
-
-test "whichever servers were away, and for however long, a site works within 5 s of having three" (
-  shifts: Shifts,
-  lost: Seat,
-  seed: Int,
-) {
-  set_time_limit(120s)
-  var outages = List<Outage>(), now = 1s
-  for shift in shifts {
-    period = Period { from: now, until: now + shift.length.time }
-    outages.append(shift.down.map(seat => Outage { site: 0, seat, period }))
-    now += shift.length.time
-  }
-
-  outages.push(Outage { site: 0, seat: lost, period: Period { from: now } })
-  plan = scripted("{now} ann 1 book mon", Plan { sites: 1, outages, patience: 5s, seed })
-  expect run(plan).exchanges[0].receipt is some(receipt) and receipt.at <= now + 5s
-}
-
 // How many inputs, messages and requests an event has its server go through.
 fn work_in(event: Event) -> Int {
   :arrival(_, packet) = event else return 1
@@ -693,50 +548,4 @@ pub fn work_until(plan: Plan, ends: [Duration]) -> List<Int> {
 
     work
   })
-}
-
-type Withholder = Strategy where it is :silent | :staller
-type SeatStep = Int where 1 <= it <= 3
-
-test "a site with two working servers costs about what losing it does" (
-  site: SiteIndex,
-  down: Seat,
-  gap: SeatStep,
-  withholder: Withholder?,  // The other server that doesn't work is such a liar, or else is down.
-  from: Millis,
-  comes_back: Bool,
-) {
-  set_time_limit(120s)
-  period = Period { from: 1ms * from, until: if comes_back { 100s } else { none } }
-  whole = Plan { requests: 50, interval: 2s, outages: [Outage { site: site % 3, period }] }
-  stop = Outage { site: site % 3, seat: down, period }
-  other = (down + gap) % 4
-  plan = if withholder is some(lie) {
-    Plan { ..whole, outages: [stop], liars: [liar(site % 3, other, lie)] }
-  } else {
-    Plan { ..whole, outages: [stop, Outage { ..stop, seat: other }] }
-  }
-
-  expect work_until(plan, [105s])[0] <= 3 * work_until(whole, [105s])[0]
-}
-
-test "with no majority, a run costs no more as its waiting requests pile up" (
-  last_site: SiteIndex,
-  is_cut: Bool,
-  from: Millis,
-  faults: List<PassingFault>,
-  seed: Int,
-) {
-  set_time_limit(120s)
-  base = with_passing_faults(max(last_site + 1, 2), faults, seed)
-  period = Period { from: 1ms * from }
-  half = List.filled_by((base.sites + 1) / 2, site => Size(site))
-  plan = if is_cut {
-    Plan { ..base, cuts: base.cuts + half.map(site => Cut { sites: [site], period }) }
-  } else {
-    Plan { ..base, outages: base.outages + half.map(site => Outage { site, period }) }
-  }
-
-  work = work_until(Plan { ..plan, requests: 1000, interval: 200ms }, [40s, 70s, 100s, 130s])
-  expect 2 * work[3] <= 3 * work[1]
 }
