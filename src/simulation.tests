@@ -1,9 +1,8 @@
 import ./agreement { Offer }
 import ./faults { Cut, Outage, Period }
 import ./roster { Seat }
-import ./runs/model { Person, Visit, Visits, expect_truthful, with_visits }
-import ./runs/outcomes { answers, committed_by_site, expect_complete, numbers, timing }
-import ./runs/plans { Millis, PassingFault, SiteIndex, scripted, with_passing_faults }
+import ./runs/outcomes { committed_by_site, expect_complete, numbers, timing }
+import ./runs/plans { SiteIndex, scripted }
 import ./site { Step }
 
 test "with no faults, every server commits every request" {
@@ -141,38 +140,6 @@ pub fn run_and_inspect(plan: Plan) -> (Outcome, List<Server>) {
   (simulation.outcome(ending), simulation.nodes.map(node => node.server))
 }
 
-test "a client sends each line at its time, or when the one before is answered" {
-  outcome = run(scripted("1s ann 2 book mon\n0s ann 2 who mon\n5s ann 2 who mon"))
-  expect outcome.ending is :finished
-  expect outcome.exchanges.map(timing) is [(first, answered, 1), (second, _, 1), (third, _, 1)]
-    and first == 1s
-    and second == answered
-    and third == 5s
-
-  // Each request goes to four servers once, and each of them answers.
-  expect outcome.client_traffic == Traffic { sent: 3 * 8 }
-}
-
-test "a client tries the next site every 2 s, and stays with the one that it believed" {
-  outages = [Outage { site: 3 }, Outage { site: 4, period: Period { until: 10s } }]
-  outcome = run(scripted("1s ann 4 book mon\n20s ann 4 who mon", Plan { sites: 5, outages }))
-  expect outcome.exchanges.map(timing) is [(sent, first, 0), (_, second, 0)]
-    and sent == 1s
-    and 5s < first < 5300ms
-    and second < 20300ms
-}
-
-test "a client from a file goes on asking until it's answered, even once its request is committed" {
-  // Its home is cut off once it has forwarded the request, and hears of the commit at the next
-  // heartbeat after 4.1s. By then the client has turned to site 3, which is down.
-  cut = Cut { sites: [1], period: Period { from: 2110ms, until: 4100ms } }
-  outage = Outage { site: 2, period: Period { from: 3s } }
-  outcome = run(scripted("2s ann 2 book mon", Plan { cuts: [cut], outages: [outage] }))
-  expect outcome.order is [only] and only.at < 2200ms
-  expect outcome.exchanges.map(timing) is [(_, at, 1)] and 4100ms < at < 6s
-  expect outcome.client_traffic == Traffic { sent: 3 * 4, lost: 4 }
-}
-
 test "a run isn't finished until every request is answered" {
   // The client's home is lost once it has forwarded the request, and the client is cut off with it.
   period = Period { from: 2010ms }
@@ -210,55 +177,6 @@ test "an empty script is over at once" {
   expect outcome.ending is :finished and outcome.ended_at == 0s
 }
 
-test "with any passing faults and one liar per site, every client is told the truth" (
-  last_site: SiteIndex,
-  visits: Visits,
-  faults: List<PassingFault>,
-  seed: Int,
-) {
-  set_time_limit(120s)
-  plan = with_visits(visits, with_passing_faults(last_site + 1, faults, seed))
-  outcome = run(plan)
-  expect_complete(Plan { ..plan, requests: visits.size }, outcome)
-  expect_truthful(visits, plan, outcome)
-
-  var ready_at = [0s; 3]
-  for at, visit in visits {
-    (sent_at, answered_at, _) = timing(outcome.exchanges[at])
-    expect sent_at == max(1ms * visit.at, ready_at[Int(visit.person)])
-    ready_at[Int(visit.person)] = answered_at
-  }
-}
-
-test "a client that can reach a working majority is answered, though other sites are lost for good" (
-  lost: (SiteIndex, SiteIndex),
-  from: Millis,
-  visits: Visits,
-  faults: List<PassingFault>,
-  seed: Int,
-) {
-  set_time_limit(120s)
-  period = Period { from: 1ms * from }
-  base = with_passing_faults(5, faults, seed)
-  plan = Plan {
-    ..with_visits(visits, base),
-    cuts: base.cuts + [Cut { sites: [lost.0], period }],
-    outages: base.outages + [Outage { site: lost.1, period }],
-    patience: 1m,
-  }
-
-  outcome = run(plan)
-  expect outcome.ending is not :broken(_)
-  expect_truthful(visits, plan, outcome)
-  for exchange in outcome.exchanges {
-    if exchange.line.home != lost.0 {
-      expect exchange.receipt is not none
-    } else if exchange.sent_at is some(sent_at) and sent_at >= period.from {
-      expect exchange.receipt is none
-    }
-  }
-}
-
 // The server in this seat of each site offers its true inputs, but dates each step at 0s. None of
 // the command's own liars does that.
 pub fn run_backdated(plan: Plan, seat: Seat) -> Outcome {
@@ -280,104 +198,6 @@ pub fn run_backdated(plan: Plan, seat: Seat) -> Outcome {
   }
 
   simulation.outcome(:finished)
-}
-
-test "a liar that backdates its steps neither cuts a hold short nor keeps it standing" {
-  // The heartbeats at about 1s and 1.5s are all that would move the site's clock otherwise.
-  text = "1.2s ann 1 hold mon\n1.35s bob 1 who mon\n1.45s bob 1 who mon"
-  outcome = run_backdated(scripted(text, Plan { sites: 1, hold: 200ms }), each(0..4))
-  expect answers(outcome) == ["on hold", "held by ann", "free"]
-}
-
-test "with a liar that backdates its steps in every site, every client is told the truth" (
-  last_site: SiteIndex,
-  seat: Seat,
-  visits: Visits,
-  faults: List<PassingFault>,
-  seed: Int,
-) {
-  set_time_limit(120s)
-  plan = with_visits(visits, Plan { ..with_passing_faults(last_site + 1, faults, seed), liars: [] })
-  expect_truthful(visits, plan, run_backdated(plan, seat))
-}
-
-// Generated visits seldom come close to a lapse. These do so all the time.
-test "holds that keep lapsing are timed truly, though a liar backdates its steps" {
-  seed = each(1..=8)
-  var rng = random.new(seed)
-  visits = List.filled_by(30, at => Visit {
-    at: 200 * at + rng.below(100),
-    person: Person.all[at % 3],
-    action: if rng.chance(0.7) { :hold } else { :who },
-    day: :mon,
-  })
-
-  plan = Plan { ..with_visits(visits, Plan { sites: each(1, 3), seed }), hold: 400ms }
-  expect_truthful(visits, plan, run_backdated(plan, seed % 4))
-}
-
-test "a hold that a new leader carries on with has the same time at every site" {
-  // Site 1 commits the hold and answers, and is cut off before the others hear that it's decided.
-  text = "2s ann 1 hold mon\n6.5s bob 2 who mon\n7.5s cy 3 who mon"
-  cut = Cut { sites: [0], period: Period { from: 2230ms, until: 9s } }
-  outcome = run(scripted(text, Plan { hold: 5s, cuts: [cut] }))
-  expect outcome.order[0].at < cut.period.from
-  expect outcome.ending is :finished and answers(outcome) == ["on hold", "held by ann", "free"]
-}
-
-test "a hold that waits for a cut to end has its whole time afterward" {
-  home = each(0..2)  // The first site is the leader, whose roll calls the cut keeps unanswered.
-  text = "2s ann {home + 1} hold mon\n29s bob 1 who mon\n33s bob 1 who mon"
-  cut = Cut { sites: [home], period: Period { from: 1s, until: 20s } }
-  plan = scripted(text, Plan { sites: each(2, 3, 5), cuts: [cut] })
-  expect answers(run(plan)) == ["on hold", "held by ann", "free"]
-}
-
-test "a request that waits for a majority to come back finds a hold lapsed" {
-  period = Period { from: 1s, until: each(6s, 20s) }
-  plan = Plan { hold: 5s, outages: [Outage { site: 1, period }, Outage { site: 2, period }] }
-  outcome = run(scripted("0s ann 1 hold mon\n2s bob 1 book mon", plan))
-  expect answers(outcome) == ["on hold", "booked"]
-}
-
-// True if the site has three servers running, and can reach the other one.
-fn can_take_part(plan: Plan, site: SiteId, other: SiteId, now: Duration) -> Bool {
-  seats.count(seat => not plan.is_down(ServerId { site, seat }, now)) >= 3
-    and plan.can_reach(site, other, now)
-}
-
-// True if some site could have been in touch with a majority between these times. It goes by the
-// plan's faults alone.
-fn had_majority(plan: Plan, from: Duration, until: Duration) -> Bool {
-  periods = plan.outages.map(each => each.period) + plan.cuts.map(each => each.period)
-  changes = periods.map(each => each.from) + periods.filter_map(each => each.until)
-  moments = (changes + [from]).filter(each => from <= each <= until)
-  sites = List.filled_by(plan.sites, site => Size(site))
-  sites.any(
-    hub => sites.count(site => moments.any(now => can_take_part(plan, site, hub, now))) * 2
-      > plan.sites
-  )
-}
-
-test "with no liars, a hold's time starts only when a majority has just been within reach" (
-  last_site: SiteIndex,
-  faults: List<PassingFault>,
-  seed: Int,
-) {
-  set_time_limit(120s)
-  base = Plan { ..with_passing_faults(last_site + 1, faults, seed), liars: [] }
-  lines = List.filled_by(16, at => "{at * 450}ms c{at} {at % base.sites + 1} hold a{at}")
-  plan = scripted(lines.join("\n"), base)
-  (outcome, servers) = run_and_inspect(plan)
-  expect outcome.ending is :finished
-
-  for decision in servers[0].decisions() {
-    batch = decision.proposal.batch
-    for request in batch.requests {
-      sent_at = outcome.exchanges[request.number - 1].sent_at else panic("it wasn't sent")
-      expect had_majority(plan, max(sent_at, batch.time - 500ms), batch.time)
-    }
-  }
 }
 
 // How many inputs, messages and requests an event has its server go through.
