@@ -1,107 +1,15 @@
+// Ways to run a plan that reach inside the simulator. The tests in runs/ use them.
 import ./agreement { Offer }
-import ./faults { Cut, Outage, Period }
+import ./faults { Outage, Period }
 import ./roster { Seat }
-import ./runs/outcomes { committed_by_site, expect_complete, numbers, timing }
-import ./runs/plans { SiteIndex, scripted }
+import ./runs/plans { SiteIndex }
 import ./site { Step }
 
-test "with no faults, every server commits every request" {
-  plan = Plan { sites: each(1..=5), interval: each(0s, 30ms, 3s) }
-  outcome = run(plan)
-  expect_complete(plan, outcome)
-  expect outcome.servers.size == plan.sites * 4
-  expect outcome.servers.all(each => each.committed == 6)
-}
-
-test "requests that are far apart keep their order" {
-  expect numbers(run(Plan { interval: 1s })) == [1, 2, 3, 4, 5, 6]
-}
-
-test "a seed gives the same run each time, and another seed gives another" {
-  expect run(Plan { seed: 5 }) == run(Plan { seed: 5 })
-  expect run(Plan { seed: 5 }) != run(Plan { seed: 6 })
-}
-
-test "one site alone sends nothing long-distance" {
-  outcome = run(Plan { sites: 1, requests: 1 })
-  expect outcome.long_distance.sent == 0
-
-  // It takes a step to elect itself and a step to commit. Each has an offer to 3 peers, and two
-  // votes from each of 4 servers to 3 peers.
-  expect outcome.local.sent == 2 * (3 + 2 * 4 * 3)
-}
-
-test "a run with no requests is over at once" {
-  outcome = run(Plan { requests: 0 })
-  expect outcome.ending is :finished and outcome.ended_at == 0s
-}
-
-test "a run gives up when its patience runs out" {
-  outcome = run(Plan { requests: 1, patience: 50ms })
-  expect outcome.ending is :stalled and outcome.ended_at == 50ms and outcome.order.is_empty()
-}
-
-test "a site that's down misses a generated request, which then goes to the next site" {
-  outage = Outage { site: 0, period: Period { until: 1ms } }
-  outcome = run(Plan { requests: 1, outages: [outage] })
-  expect outcome.order is [only] and 2s < only.at < 2200ms
-}
-
-test "a generated request isn't sent again once it's committed" {
-  (outcome, servers) = run_and_inspect(Plan { requests: 2, interval: 10s })
-  expect outcome.ending is :finished
-  asked = servers.filter(server => server.replica.site.has_seen(:request(Request.issue(1))))
-  expect asked.map(server => server.id().site) == [0, 0, 0, 0]
-}
-
-// The first of these attempts that finds each server running, where the first goes to site 1.
-fn first_contacts(plan: Plan, sent_at: Duration, attempts: [Size]) -> Map<ServerId, Size> {
-  var contacts = Map<ServerId, Size>()
-  for attempt in attempts {
-    for seat in seats {
-      id = ServerId { site: attempt % plan.sites, seat }
-      if not plan.is_down(id, sent_at + 2s * attempt) { _ = contacts.get_or_insert(id, attempt) }
-    }
-  }
-
-  contacts
-}
-
-test "a generated request reaches each server as soon as it would by trying every 2 s" (
-  last_site: SiteIndex,
-  stops: List<(SiteIndex, Seat?, u8, u8)>,
-  start: u8,
-) {
-  sites = last_site + 1
-  outages = stops.map(((site, seat, from, length)) => Outage {
-    site: site % sites,
-    seat,
-    period: Period { from: 500ms * (from % 16), until: 500ms * (Int(from % 16) + length + 1) },
-  })
-
-  plan = Plan { sites, outages }
-  sent_at = 500ms * start
-  var made: List<Size> = [0]
-  while next_attempt(plan, sent_at, made[made.size - 1]) is some(next) { made.push(next) }
-
-  expect made.size <= sites * (outages.size + 1)
-  expect first_contacts(plan, sent_at, made)
-    == first_contacts(plan, sent_at, List.filled_by(100, at => Size(at)))
-}
-
-test "patience counts from the last change in a fault" {
-  period = each(Period { from: 10s }, Period { from: 1s, until: 10s })
-  stuck = Plan { outages: [Outage { site: 1 }, Outage { site: 2 }], patience: 2s }
-  expect run(Plan { ..stuck, cuts: [Cut { sites: [0], period }] }).ended_at == 12s
-  expect run(Plan { ..stuck, outages: stuck.outages + [Outage { site: 0, period }] }).ended_at
-    == 12s
-}
-
-test "patience counts from the last commit" {
-  outcome = run(Plan { requests: 1, cuts: [Cut { sites: [2] }], patience: 2s })
-
-  // The second site hears of the commit one trip after the first makes it.
-  expect outcome.order is [only] and 2040ms < outcome.ended_at - only.at < 2070ms
+// Also returns the servers, as they stood at the end.
+pub fn run_and_inspect(plan: Plan) -> (Outcome, List<Server>) {
+  var simulation = Simulation(plan)
+  ending = simulation.run_to_end() catch breach { Ending.broken(breach) }
+  (simulation.outcome(ending), simulation.nodes.map(node => node.server))
 }
 
 // True if the message brings an input, or offers a step that has one.
@@ -131,50 +39,6 @@ pub fn run_deafened(plan: Plan, deaf_from: Duration) -> Outcome {
   }
 
   simulation.outcome(:finished)
-}
-
-// Also returns the servers, as they stood at the end.
-pub fn run_and_inspect(plan: Plan) -> (Outcome, List<Server>) {
-  var simulation = Simulation(plan)
-  ending = simulation.run_to_end() catch breach { Ending.broken(breach) }
-  (simulation.outcome(ending), simulation.nodes.map(node => node.server))
-}
-
-test "a run isn't finished until every request is answered" {
-  // The client's home is lost once it has forwarded the request, and the client is cut off with it.
-  period = Period { from: 2010ms }
-  stranded = Plan {
-    outages: [Outage { site: 1, period }],
-    cuts: [Cut { sites: [1], period: Period { from: 2110ms } }],
-    patience: 5s,
-  }
-
-  outcome = run(scripted("2s ann 2 book mon", stranded))
-  expect outcome.ending is :stalled and committed_by_site(outcome) == [1, 0, 1]
-}
-
-test "patience counts from the latest time in the script, even if that line is never sent" {
-  stuck = Plan { cuts: [Cut { sites: [0] }], patience: 2s }
-  expect run(scripted("0s ann 1 who mon", stuck)).ended_at == 2s
-  expect run(scripted("0s ann 1 who mon\n9s ann 1 who mon\n1s ann 1 who mon", stuck)).ended_at
-    == 11s
-}
-
-test "patience counts from the last answer" {
-  // Only site 2 gives the client an answer, and site 3 never catches up.
-  faults = Plan {
-    outages: [Outage { site: 0, period: Period { until: 1ms } }],
-    cuts: [Cut { sites: [2] }],
-    patience: 3s,
-  }
-
-  outcome = run(scripted("0s ann 1 who mon", faults))
-  expect outcome.exchanges.map(timing) is [(_, at, 1)] and outcome.ended_at == at + 3s
-}
-
-test "an empty script is over at once" {
-  outcome = run(scripted(""))
-  expect outcome.ending is :finished and outcome.ended_at == 0s
 }
 
 // The server in this seat of each site offers its true inputs, but dates each step at 0s. None of
@@ -226,4 +90,39 @@ pub fn work_until(plan: Plan, ends: [Duration]) -> List<Int> {
 
     work
   })
+}
+
+// The first of these attempts that finds each server running, where the first goes to site 1.
+fn first_contacts(plan: Plan, sent_at: Duration, attempts: [Size]) -> Map<ServerId, Size> {
+  var contacts = Map<ServerId, Size>()
+  for attempt in attempts {
+    for seat in seats {
+      id = ServerId { site: attempt % plan.sites, seat }
+      if not plan.is_down(id, sent_at + 2s * attempt) { _ = contacts.get_or_insert(id, attempt) }
+    }
+  }
+
+  contacts
+}
+
+test "a generated request reaches each server as soon as it would by trying every 2 s" (
+  last_site: SiteIndex,
+  stops: List<(SiteIndex, Seat?, u8, u8)>,
+  start: u8,
+) {
+  sites = last_site + 1
+  outages = stops.map(((site, seat, from, length)) => Outage {
+    site: site % sites,
+    seat,
+    period: Period { from: 500ms * (from % 16), until: 500ms * (Int(from % 16) + length + 1) },
+  })
+
+  plan = Plan { sites, outages }
+  sent_at = 500ms * start
+  var made: List<Size> = [0]
+  while next_attempt(plan, sent_at, made[made.size - 1]) is some(next) { made.push(next) }
+
+  expect made.size <= sites * (outages.size + 1)
+  expect first_contacts(plan, sent_at, made)
+    == first_contacts(plan, sent_at, List.filled_by(100, at => Size(at)))
 }
