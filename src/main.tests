@@ -1,11 +1,7 @@
-// These tests run the real main on a simulated machine.
+// Ways to run the real main on a simulated machine. The tests in command/ use them.
 import server/scenarios { CommandResult, run_command, write_file }
 
-fn with_tool(scene: fn()) { scenarios.run(main, autostart: false, scene) }
-
-fn usage_error(message: Str) -> CommandResult {
-  CommandResult { exit_code: 2, stderr: "sitevote: {message} (see --help)\n" }
-}
+pub fn with_tool(scene: fn()) { scenarios.run(main, autostart: false, scene) }
 
 const three_requests = """
   position  request    sent  committed  accepted by sites
@@ -26,9 +22,7 @@ const three_requests = """
   """
 
 test "it prints the order, each server's progress and the message counts" with scenarios {
-  with_tool(() => {
-    expect run_command("--requests 3") == CommandResult { stdout: "{three_requests}\n" }
-  })
+  with_tool(() => { expect_printed(run_command("--requests 3"), three_requests) })
 }
 
 // This is the run that README.md shows.
@@ -58,34 +52,7 @@ test "it marks the liars and the servers that are down, and counts what was lost
     with scenarios {
   with_tool(() => {
     options = "--liar 1.1=two-faced --liar 2.3=forger --liar 3.2=staller --outage 1@500ms.."
-    expect run_command(options) == CommandResult { stdout: "{liars_and_an_outage}\n" }
-  })
-}
-
-test "--interval spaces out the generated requests" with scenarios {
-  with_tool(() => {
-    expect run_command("--requests 2 --interval 3s").stdout.contains("#2  3.000s")
-  })
-}
-
-test "it refuses a run with no sites" with scenarios {
-  with_tool(() => {
-    expect run_command("--sites 0") == usage_error("--sites must be at least 1, and not too large")
-  })
-}
-
-test "it refuses a fault at a site that doesn't exist" with scenarios {
-  with_tool(() => {
-    expect run_command("--outage 4.1") == usage_error("--outage names a site that doesn't exist")
-    expect run_command("--liar 4.1=silent") == usage_error("--liar names a site that doesn't exist")
-    expect run_command("--cut 1,4") == usage_error("--cut names a site that doesn't exist")
-  })
-}
-
-test "it refuses two strategies for one liar" with scenarios {
-  with_tool(() => {
-    expect run_command("--liar 1.1=silent --liar 1.1=two-faced")
-      == usage_error("--liar names a server twice")
+    expect_printed(run_command(options), liars_and_an_outage)
   })
 }
 
@@ -105,47 +72,6 @@ test "it exits with 1 if forgers get a cut-off minority to commit" with scenario
   })
 }
 
-const trace_with_forger = """
-    time  sites  endorsed by  says
-  0.002s  1 > 2  1.1 1.3 1.4  campaign for ballot 1/1
-  0.055s  2 > 1  2.1 2.2 2.3  promise ballot 1/1
-  0.100s  1 > 2  1.1 1.3 1.4  heartbeat, propose #1 for slot 1
-  0.154s  2 > 1  2.1 2.2 2.3  accept slot 1
-  0.198s  1 > 2  1.1 1.3 1.4  slot 1 is decided
-  """
-
-test "a trace shows each certificate once, with who endorsed it" with scenarios {
-  with_tool(() => {
-    printed = run_command("--trace --sites 2 --requests 1 --liar 1.2=forger").stdout
-    expect printed.cut_text("\n\n").0 == trace_with_forger
-  })
-}
-
-test "a trace shows a true certificate even if only a liar carries it" with scenarios {
-  with_tool(() => {
-    options = "--trace --sites 2 --requests 1 --liar 1.1=two-faced --outage 1.2 --seed 2"
-    printed = run_command(options).stdout
-    expect printed.contains("campaign for ballot 1/1") and printed.contains("propose #1 for slot 1")
-  })
-}
-
-test "a trace names the turn of a ballot that has one" with scenarios {
-  with_tool(() => {
-    printed = run_command("--trace --sites 2 --requests 1 --cut 2@..11s").stdout
-    expect printed.contains("campaign for ballot 1/1\n") and printed.contains("/1 of turn 3\n")
-  })
-}
-
-test "a trace shows the roll call that comes before a hold" with scenarios {
-  with_tool(() => {
-    expect run_clients("1.2s ann 1 hold mon", "--trace --sites 2").stdout.contains("""
-      1.202s  1 > 2  1.2 1.3 1.4  roll call
-      1.258s  2 > 1  2.1 2.2 2.4  present
-      1.304s  1 > 2  1.1 1.3 1.4  propose #1 for slot 1
-      """)
-  })
-}
-
 test "a run that can't finish says how far it got, and isn't an error" with scenarios {
   with_tool(() => {
     stuck = run_command("--outage 2 --outage 3 --patience 2s")
@@ -158,7 +84,8 @@ test "a run that can't finish says how far it got, and isn't an error" with scen
   })
 }
 
-fn run_clients(file: [u8], options: Str = "") -> CommandResult {
+// Runs it with a file of clients that holds these bytes.
+pub fn run_clients(file: [u8], options: Str = "") -> CommandResult {
   write_file("day.txt", file)
   run_command("--clients day.txt {options}")
 }
@@ -204,7 +131,7 @@ const clinic_with_a_cut = """
 
 test "with clients, it also prints their answers, their waits and their messages" with scenarios {
   with_tool(() => {
-    expect run_clients(clinic, "--cut 3@2s..") == CommandResult { stdout: "{clinic_with_a_cut}\n" }
+    expect_printed(run_clients(clinic, "--cut 3@2s.."), clinic_with_a_cut)
   })
 }
 
@@ -224,40 +151,8 @@ test "the verdict tells a missing answer from a server that's behind" with scena
   })
 }
 
-test "it names the first bad line of a file of clients" with scenarios {
-  with_tool(() => {
-    two_homes = "# Two homes\n0s ann 1 book mon-9\n\n1s ann 2 who mon-9\n2s bob 4 who mon-9\n"
-    expect run_clients(two_homes) == CommandResult {
-      exit_code: 2,
-      stderr: "sitevote: --clients: line 4: HOME has to be the same on all of a client's lines\n",
-    }
-
-    not_text = run_clients(concat(["# caf", [0xe9], "\n0s ann 1 who caf", [0xe9]]))
-    expect not_text.exit_code == 2 and not_text.stderr.contains("line 2: APPOINTMENT")
-  })
-}
-
-test "it refuses a file of clients that it can't read" with scenarios {
-  with_tool(() => {
-    expect run_command("--clients day.txt") == CommandResult {
-      exit_code: 2,
-      stderr: "sitevote: --clients: \"day.txt\": no such file or folder\n",
-    }
-  })
-}
-
-test "it refuses clients with an option for generated requests, even at its default"
-    with scenarios {
-  with_tool(() => {
-    expect run_clients("0s ann 1 book mon-9\n", "--requests 6")
-      == usage_error("--clients can't be used with --requests")
-    expect run_clients("0s ann 1 book mon-9\n", "--interval 200ms")
-      == usage_error("--clients can't be used with --interval")
-  })
-}
-
-fn expect_answers(file: Str, options: Str, answers: Str) {
-  expect run_clients(file, "--answers {options}") == CommandResult { stdout: "{answers}\n" }
+pub fn expect_answers(file: Str, options: Str, answers: Str) {
+  expect_printed(run_clients(file, "--answers {options}"), answers)
 }
 
 test "each request gets its answer, whatever the order of the file's times" with scenarios {
@@ -401,14 +296,6 @@ test "with --answers, a broken rule goes to standard error" with scenarios {
   })
 }
 
-test "it refuses --answers without clients, or with a trace" with scenarios {
-  with_tool(() => {
-    expect run_command("--answers") == usage_error("--answers needs --clients")
-    expect run_clients(clinic, "--answers --trace")
-      == usage_error("--answers can't be used with --trace")
-  })
-}
-
 test "a hold keeps the appointment for 10 s, and then it's free again" with scenarios {
   file = """
     0s ann 1 hold mon-9
@@ -542,16 +429,6 @@ test "a hold can be long, and one site is enough" with scenarios {
   with_tool(() => expect_answers(file, "--hold 90s --sites 1", answers))
 }
 
-test "it refuses a hold of no length, or without clients" with scenarios {
-  with_tool(() => {
-    file = "0s ann 1 hold mon-9\n"
-    expect run_clients(file, "--hold 0s") == usage_error("--hold must be more than 0s")
-    expect run_clients(file, "--hold -1s")
-      == usage_error("--hold has to be a length of time, such as 250ms, 30s or 1h30m")
-    expect run_command("--hold {each("5s", "10s")}") == usage_error("--hold needs --clients")
-  })
-}
-
 test "the report shows a hold like any other request, and a lapse takes no position"
     with scenarios {
   with_tool(() => {
@@ -658,7 +535,7 @@ test "it points to --patience only if a waiting request could reach a working ma
     ("--outage 1 --cut 2 --patience 0s", false),
     ("--sites 4 --cut 1,2", false),
     ("--liar 1.1=two-faced --liar 1.2=two-faced --requests 30", false),  // A rule breaks.
-    ("--patience 0s", false),  // A run with no hold or fault prints what it always has.
+    ("--patience 0s", false),  // With no hold or fault, nothing is holding it up.
   )
 
   with_tool(() => {
@@ -676,8 +553,9 @@ test "a client's request waits until it's answered, even once it's committed" wi
   })
 }
 
-fn expect_report(ran: CommandResult, report: Str) {
-  expect ran == CommandResult { stdout: "{report}\n" }
+// The command succeeded, and printed just these lines.
+pub fn expect_printed(ran: CommandResult, lines: Str) {
+  expect ran == CommandResult { stdout: "{lines}\n" }
 }
 
 test "a lone site commits a request with no long-distance messages" with scenarios {
@@ -695,7 +573,7 @@ test "a lone site commits a request with no long-distance messages" with scenari
     Finished at 0.003s, with 1 of 1 request committed. The honest servers agree.
     """
 
-  with_tool(() => expect_report(run_command("--sites 1 --requests 1"), report))
+  with_tool(() => expect_printed(run_command("--sites 1 --requests 1"), report))
 }
 
 test "a run that nothing holds up doesn't point to --patience when it gives up" with scenarios {
@@ -714,7 +592,7 @@ test "a run that nothing holds up doesn't point to --patience when it gives up" 
     Gave up at 0.050s, with 0 of 1 request committed. No honest servers disagree.
     """
 
-  with_tool(() => expect_report(run_command("--requests 1 --patience 50ms"), report))
+  with_tool(() => expect_printed(run_command("--requests 1 --patience 50ms"), report))
 }
 
 test "a run with a fault points to --patience just above its verdict" with scenarios {
@@ -734,7 +612,7 @@ test "a run with a fault points to --patience just above its verdict" with scena
     Gave up at 0.050s, with 0 of 1 request committed. No honest servers disagree.
     """
 
-  with_tool(() => expect_report(run_command("--requests 1 --patience 50ms --outage 3"), report))
+  with_tool(() => expect_printed(run_command("--requests 1 --patience 50ms --outage 3"), report))
 }
 
 test "generated requests wait an hour for a majority, and are then committed" with scenarios {
@@ -756,46 +634,7 @@ test "generated requests wait an hour for a majority, and are then committed" wi
     """
 
   options = "--requests 2 --interval 1s --outage 1@..1h --outage 2@..1h --outage 3"
-  with_tool(() => expect_report(run_command(options), report))
-}
-
-test "a hold waits for a roll call, and the booking after it doesn't" with scenarios {
-  report = """
-      time  sites  endorsed by  says
-    0.002s  1 > 2  1.1 1.2 1.3  campaign for ballot 1/1
-    0.046s  2 > 1  2.2 2.3 2.4  promise ballot 1/1
-    0.098s  1 > 2  1.2 1.3 1.4  heartbeat, roll call
-    0.151s  2 > 1  2.1 2.3 2.4  present
-    0.205s  1 > 2  1.1 1.3 1.4  propose #1 for slot 1
-    0.251s  2 > 1  2.1 2.2 2.3  accept slot 1
-    0.298s  1 > 2  1.1 1.2 1.3  slot 1 is decided
-    0.300s  1 > 2  1.1 1.2 1.3  propose #2 for slot 2
-    0.357s  2 > 1  2.1 2.2 2.4  accept slot 2
-    0.401s  1 > 2  1.1 1.2 1.4  slot 2 is decided
-
-    position  request    sent  committed  accepted by sites
-           1       #1  0.000s     0.297s  1 2
-           2       #2  0.298s     0.400s  1 2
-
-    request  client  action  appointment  answer     sent  answered  endorsed by
-         #1  ann     hold    mon-9        on hold  0.000s    0.298s  1.1 1.2 1.4
-         #2  ann     book    mon-9        booked   0.298s    0.401s  1.1 1.2 1.4
-    The median wait was 0.103s, and the longest was 0.298s.
-
-    requests committed by  server 1  server 2  server 3  server 4
-    site 1                        2         2         2         2
-    site 2                        2         2         2         2
-
-    messages       sent  lost
-    local           471     0
-    long-distance    30     0
-    client           16     0
-
-    Finished at 0.452s, with 2 of 2 requests committed, and 2 answered. The honest servers agree.
-    """
-
-  file = "0s ann 1 hold mon-9\n0s ann 1 book mon-9\n"
-  with_tool(() => expect_report(run_clients(file, "--trace --sites 2"), report))
+  with_tool(() => expect_printed(run_command(options), report))
 }
 
 test "a hold that a lone site was stuck on has its whole time once the site works again"
@@ -824,19 +663,5 @@ test "it exits with 1 if three forgers give a false answer to a hold" with scena
     ran = run_clients("1s cy 3 hold tue-9\n1s cy 3 book tue-9\n", "--answers {forgers}")
     expect ran.stdout == "#1 cy hold tue-9: taken by cy\n#2 cy book tue-9: not sent\n"
     expect ran.exit_code == 1 and ran.stderr.contains("wrong answer")
-  })
-}
-
-test "a file of clients may have odd spacing, and names that are also the program's words"
-    with scenarios {
-  file = "\u{feff}# Monday\r\n \t\r\n  # Early\r\n 0s\tfree  1 hold hold \r\n1.5s bob 2 who hold"
-  answers = "#1 free hold hold: on hold\n#2 bob who hold: held by free"
-  with_tool(() => expect_answers(file, "", answers))
-}
-
-test "a second --clients replaces the first" with scenarios {
-  with_tool(() => {
-    write_file("later.txt", "0s bob 2 who tue-9")
-    expect_answers("0s ann 1 book mon-9", "--clients later.txt", "#1 bob who tue-9: free")
   })
 }
