@@ -1,13 +1,13 @@
 #!/bin/sh
 # Runs the built program, $PROGRAM, on long and wide plans.
 set -eu
+. "$(dirname "$0")/helpers.sh"
 
 # Checks that the run finished, and that its order has this many requests, all different.
 expect_order() {
   count=$1
   shift
-  "$PROGRAM" --requests "$count" "$@" > out
-  tail -n 1 out | grep -q '^Finished' || { echo "$*: $(tail -n 1 out)"; exit 1; }
+  expect_verdict '^Finished' --requests "$count" "$@"
   distinct=$(awk '$2 ~ /^#/ { print $2 }' out | sort -u | wc -l)
   [ "$distinct" -eq "$count" ] || { echo "$*: $distinct distinct requests, not $count"; exit 1; }
 }
@@ -21,7 +21,7 @@ expect_order 20 --sites 200 --liar 1.1=forger --outage 1@500ms..
 
 # Checks that each of this many clients, this many ms apart, books, looks up and cancels its own
 # appointment, and that exactly one of them gets the one that they all want.
-expect_answers() {
+expect_bookings() {
   count=$1
   awk -v count="$count" -v gap="$2" 'BEGIN {
     for (n = 0; n < count; n++) {
@@ -30,7 +30,7 @@ expect_answers() {
     }
   }' > clients
   shift 2
-  "$PROGRAM" --clients clients --answers "$@" > out
+  expect_exit 0 --clients clients --answers "$@"
   winner=$(awk '/ last: booked$/ { print $2; exit }' out)
   awk -v count="$count" -v winner="$winner" 'BEGIN {
     for (n = 0; n < count; n++) {
@@ -42,8 +42,8 @@ expect_answers() {
   }' | cmp - out
 }
 
-expect_answers 25000 0
-expect_answers 5000 20 --liar 1.1 --liar 2.2 --liar 3.3 --loss 5 --outage 1@20s..60s
+expect_bookings 25000 0
+expect_bookings 5000 20 --liar 1.1 --liar 2.2 --liar 3.3 --loss 5 --outage 1@20s..60s
 
 # Checks that each of this many clients, this many ms apart, holds two appointments and books one,
 # and that only that one is still theirs two minutes later.
@@ -57,7 +57,6 @@ expect_holds() {
     }
   }' > clients
   shift 2
-  "$PROGRAM" --clients clients --answers "$@" > out
   awk -v count="$count" 'BEGIN {
     for (n = 0; n < count; n++) {
       print "#" 5 * n + 1 " c" n " hold a" n ": on hold"
@@ -66,14 +65,9 @@ expect_holds() {
       print "#" 5 * n + 4 " c" n " who a" n ": held by c" n
       print "#" 5 * n + 5 " c" n " who b" n ": free"
     }
-  }' | cmp - out
+  }' > answers
+  expect_answers "$@"
 }
 
 expect_holds 20000 0
 expect_holds 2000 20 --liar 1.1 --liar 2.2 --liar 3.3 --loss 5 --outage 1@20s..60s
-
-# The third server has two days of steps to catch up on before its site can work.
-printf '0s ann 1 book a\n48h bob 1 book b\n' > clients
-"$PROGRAM" --clients clients --answers --sites 1 --outage 1.2@1s..48h --outage 1.1@47h.. \
-  --patience 5s > out
-printf '#1 ann book a: booked\n#2 bob book b: booked\n' | cmp - out

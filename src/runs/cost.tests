@@ -1,4 +1,4 @@
-// How much work a run takes when servers or sites are lost. test/lost.sh times the built program.
+// How much work a run takes when servers or sites are lost. Scripts in test/ time longer runs.
 import /src/faults { Cut, Outage, Period, Strategy }
 import /src/plan { Plan }
 import /src/roster { Seat }
