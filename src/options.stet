@@ -3,11 +3,12 @@ import cli
 import io
 import ./diary { HoldLength }
 import ./faults { Corruption, Cut, Outage }
-import ./plan { Percent, Plan, Span }
+import ./plan { Percent, Plan, Series, Span, Workload }
 import ./roster { SiteCount }
 import ./script
 
 const usual = Plan {}
+const usual_series = Series {}
 
 // Simulates sites of four servers that agree on an order of requests, and prints that order.
 pub data Options {
@@ -45,13 +46,22 @@ pub Options is cli.Cli {
   loss as "--loss PERCENT"
 }
 
+fn Options.workload(self) -> Workload {
+  if @clients is some(file) {
+    return :scripted(script.parse(io.read(file.path()).utf8_lossy(), @sites))
+  }
+
+  :generated(Series {
+    count: @requests else usual_series.count,
+    interval: @interval else usual_series.interval,
+  })
+}
+
 // Reads the file of clients, if there is one.
 pub fn Options.plan(self) -> Plan {
   Plan {
     sites: @sites,
-    requests: @requests else usual.requests,
-    interval: @interval else usual.interval,
-    script: @clients.map(file => script.parse(io.read(file.path()).utf8_lossy(), @sites)),
+    workload: @workload(),
     hold: @hold else usual.hold,
     liars: @liars,
     outages: @outages,

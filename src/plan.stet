@@ -1,18 +1,47 @@
 // What happens in a simulated run, apart from what's left to chance.
 import ./diary { HoldLength }
 import ./faults { Corruption, Cut, Outage, Period }
+import ./request { Request }
 import ./roster { ServerId, SiteCount, SiteId, quorum, seats }
 import ./script { Line }
 
 pub type Span = Duration where it >= 0s
 pub type Percent = Int where 0 <= it <= 100
 
+// Generated requests, which are numbered from 1. They ask for nothing, and get no answer.
+pub data Series { count: Size = 6, interval: Span = 200ms }
+
+pub fn Series.sent_at(self, number: Size) -> Duration { @interval * (number - 1) }
+
+// A run's requests are either generated, or sent by the clients in a file, which is its script.
+pub type Workload = generated(Series) | scripted(List<Line>)
+
+pub fn Workload.request_count(self) -> Size {
+  match self {
+    :generated(series) => series.count
+    :scripted(lines) => lines.size
+  }
+}
+
+pub fn Workload.first_sent_at(self, request: Request) -> Duration {
+  match self {
+    :generated(series) => series.sent_at(request.number)
+    :scripted(_) => request.operation?.sent_at else panic("no request is made up")
+  }
+}
+
+// The latest time at which a request is due.
+fn Workload.last_due(self) -> Duration {
+  match self {
+    :generated(series) => series.sent_at(max(series.count, 1))
+    :scripted(lines) => lines.map(line => line.at).max() else 0s
+  }
+}
+
 // options.stet says what each of these means, and refuses a command line that breaks the `where`.
 pub data Plan {
   sites: SiteCount = 3,
-  requests: Size = 6,
-  interval: Span = 200ms,
-  script: List<Line>? = none,  // Real clients' requests, in place of `requests` and `interval`.
+  workload: Workload = :generated(Series {}),
   hold: HoldLength = 10s,
   liars: List<Corruption> = [],
   outages: List<Outage> = [],
@@ -27,19 +56,9 @@ pub data Plan {
     outages.all(outage => outage.site < sites),
     cuts.all(cut => cut.sites.all(site => site < sites))
 
-pub fn Plan.request_count(self) -> Size { @script?.size else @requests }
-
-// When a generated request is sent. Requests are numbered from 1.
-pub fn Plan.sent_at(self, number: Size) -> Duration { @interval * (number - 1) }
-
 // The time of the last thing that the plan brings about.
 pub fn Plan.last_change(self) -> Duration {
-  var last = if @script is some(lines) {
-    lines.map(line => line.at).max() else 0s
-  } else {
-    @sent_at(max(@requests, 1))
-  }
-
+  var last = @workload.last_due()
   for outage in @outages { last = max(last, outage.period.last_change()) }
   for cut in @cuts { last = max(last, cut.period.last_change()) }
   last
@@ -47,7 +66,7 @@ pub fn Plan.last_change(self) -> Duration {
 
 // True if it has no hold, liar, outage, cut or loss.
 pub fn Plan.is_plain(self) -> Bool {
-  has_hold = @script is some(lines) and lines.any(line => line.operation.action is :hold)
+  has_hold = @workload is :scripted(lines) and lines.any(line => line.operation.action is :hold)
   not has_hold and @liars.is_empty() and @outages.is_empty() and @cuts.is_empty() and @loss == 0
 }
 

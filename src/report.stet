@@ -15,7 +15,7 @@ pub fn of(plan: Plan, outcome: Outcome) -> Text {
   var parts = List<Text>()
   if not outcome.departures.is_empty() { parts.push(departures(outcome.departures)) }
   parts.push(order(plan, outcome))
-  if plan.script is not none { parts.push(exchanges(outcome.exchanges)) }
+  if plan.workload is :scripted(_) { parts.push(exchanges(outcome.exchanges)) }
   hint = if is_short_of_patience(plan, outcome) { "{patience_hint}\n" } else { "" }
   parts.append([standings(outcome), traffic(plan, outcome), "{hint}{verdict(plan, outcome)}\n"])
   parts.join("\n")
@@ -84,22 +84,16 @@ fn order(plan: Plan, outcome: Outcome) -> Text {
 
   var rows: List<List<Text>> = [["position", "request", "sent", "committed", "accepted by sites"]]
   for position, commit in outcome.order {
-    number = commit.request.number
     rows.push([
       "{position + 1}",
-      "#{number}",
-      seconds(first_sent_at(plan, outcome, number)),
+      "#{commit.request.number}",
+      seconds(plan.workload.first_sent_at(commit.request)),
       seconds(commit.at),
       site_list(commit.accepted_by),
     ])
   }
 
   unicode.format_table(rows, [:right, :right, :right, :right, :left])
-}
-
-fn first_sent_at(plan: Plan, outcome: Outcome, number: Size) -> Duration {
-  if plan.script is none { return plan.sent_at(number) }
-  outcome.exchanges[number - 1].sent_at else panic("no request is made up")
 }
 
 fn answer(exchange: Exchange) -> Text {
@@ -166,7 +160,7 @@ fn traffic(plan: Plan, outcome: Outcome) -> Text {
     traffic_row("local", outcome.local),
     traffic_row("long-distance", outcome.long_distance),
   ]
-  if plan.script is not none { rows.push(traffic_row("client", outcome.client_traffic)) }
+  if plan.workload is :scripted(_) { rows.push(traffic_row("client", outcome.client_traffic)) }
 
   counts = unicode.format_table(rows, [:left, :right, :right])
   if outcome.forgeries_refused == 0 { return counts }
@@ -178,17 +172,25 @@ fn traffic(plan: Plan, outcome: Outcome) -> Text {
 pub fn is_short_of_patience(plan: Plan, outcome: Outcome) -> Bool {
   if outcome.ending is not :stalled or plan.loss == 100 or plan.is_plain() { return false }
   homes = Set.of(plan.sites_near_majority(outcome.ended_at))
-  if plan.script is none { return outcome.order.size < plan.requests and homes.size > 0 }
+  if plan.workload is :generated(series) {
+    return outcome.order.size < series.count and homes.size > 0
+  }
+
   outcome.exchanges.any(each => each.receipt is none and homes.has(each.line.home))
 }
 
 pub fn verdict(plan: Plan, outcome: Outcome) -> Text {
   at = seconds(outcome.ended_at)
-  total = plan.request_count()
+  total = plan.workload.request_count()
   committed =
     "{outcome.order.size.with_commas()} of {total.with_noun("request", "requests")} committed"
   answered = outcome.exchanges.count(each => each.receipt is not none)
-  answers = if plan.script is none { "" } else { ", and {answered.with_commas()} answered" }
+  answers = if plan.workload is :generated(_) {
+    ""
+  } else {
+    ", and {answered.with_commas()} answered"
+  }
+
   match outcome.ending {
     :finished => "Finished at {at}, with {committed}{answers}. The honest servers agree."
     :stalled => {

@@ -7,7 +7,7 @@ import ./endorsement { Certificate, Endorsement, Key }
 import ./faults { Strategy }
 import ./liar { Liar }
 import ./network { Network, Traffic }
-import ./plan { Plan }
+import ./plan { Plan, Series }
 import ./request { Operation, Request }
 import ./roster { ServerId, SiteId, seats, servers_per_site }
 import ./script { Line }
@@ -36,7 +36,7 @@ pub data Outcome {
   ending: Ending,
   ended_at: Duration,
   order: List<Commit>,
-  exchanges: List<Exchange>,  // Empty unless the plan has a script.
+  exchanges: List<Exchange>,  // Empty unless the requests are scripted.
   servers: List<Standing>,
   departures: List<Departure>,  // Empty unless the plan asks for a trace.
   local: Traffic,
@@ -46,8 +46,8 @@ pub data Outcome {
 }
 
 type Event =
-  | new_request(number: Size)
-  | retry(Request, attempt: Size)
+  | new_request(Series, number: Size)
+  | retry(Series, Request, attempt: Size)
   | line_due(number: Size)
   | timeout(Request)
   | question(to: ServerId, Request)
@@ -131,10 +131,9 @@ fn Simulation.new(plan: Plan) -> Simulation {
     if outage.period.until is some(end) { simulation.schedule(end, :outage_ends(outage.site)) }
   }
 
-  if plan.script is some(lines) {
-    simulation.add_clients(lines)
-  } else if plan.requests > 0 {
-    simulation.schedule(0s, :new_request(1))
+  match plan.workload {
+    :generated(series) => if series.count > 0 { simulation.schedule(0s, :new_request(series, 1)) }
+    :scripted(lines) => simulation.add_clients(lines)
   }
 
   simulation
@@ -169,7 +168,7 @@ fn Simulation.run_to_end(edit self) -> Ending {
 // True once every request is committed, by every honest server that isn't down for good, and each
 // one in the script is answered.
 fn Simulation.is_finished(edit self) -> Bool {
-  total = @plan.request_count()
+  total = @plan.workload.request_count()
   if @audit.order.size < total or @answered < @exchanges.size { return false }
   while @nodes.get(@nodes_done) is some(node) {
     id = node.server.id()
@@ -197,14 +196,16 @@ fn Simulation.handle_next_event(edit self) {
   next = @queue.pop(is_earlier) else panic("no event is due")
   @now = next.at
   match next.event {
-    :new_request(number) => {
-      if number < @plan.requests {
-        @schedule(@plan.sent_at(number + 1), :new_request(number + 1))
+    :new_request(series, number) => {
+      if number < series.count {
+        @schedule(series.sent_at(number + 1), :new_request(series, number + 1))
       }
 
-      @submit(Request.issue(number), 0)
+      @submit(series, Request.issue(number), 0)
     }
-    :retry(request, attempt) => if not @audit.is_committed(request) { @submit(request, attempt) }
+    :retry(series, request, attempt) => if not @audit.is_committed(request) {
+      @submit(series, request, attempt)
+    }
     :line_due(number) => @begin(number)
     :timeout(request) => @ask_next_site(request)
     :question(id, request) => @hand_over(id, request)
@@ -224,10 +225,10 @@ fn Simulation.handle_next_event(edit self) {
 }
 
 // A client hands its request to all four servers, since it can't tell which might be a liar.
-fn Simulation.submit(edit self, request: Request, attempt: Size) {
-  sent_at = @plan.sent_at(request.number)
+fn Simulation.submit(edit self, series: Series, request: Request, attempt: Size) {
+  sent_at = series.sent_at(request.number)
   if next_attempt(@plan, sent_at, attempt) is some(next) {
-    @schedule(sent_at + client_timeout * next, :retry(request, next))
+    @schedule(sent_at + client_timeout * next, :retry(series, request, next))
   }
 
   site = (request.number - 1 + attempt) % @plan.sites

@@ -26,7 +26,7 @@ fn brings_input(message: Message) -> Bool {
 // listening. That site never catches up, so this only waits for every commit and answer.
 pub fn run_deafened(plan: Plan, deaf_from: Duration) -> Outcome {
   var simulation = Simulation(plan)
-  while simulation.audit.order.size < plan.request_count()
+  while simulation.audit.order.size < plan.workload.request_count()
       or simulation.answered < simulation.exchanges.size {
     expect simulation.now < 60s
     is_ignored = simulation.queue.peek() is some(next)

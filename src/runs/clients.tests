@@ -48,7 +48,7 @@ test "with any passing faults and one liar per site, every client is told the tr
   set_time_limit(120s)
   plan = with_visits(visits, with_passing_faults(last_site + 1, faults, seed))
   outcome = run(plan)
-  expect_complete(Plan { ..plan, requests: visits.size }, outcome)
+  expect_complete(plan, outcome)
   expect_truthful(visits, plan, outcome)
 
   var ready_at = [0s; 3]

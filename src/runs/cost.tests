@@ -3,7 +3,7 @@ import /src/faults { Cut, Outage, Period, Strategy }
 import /src/plan { Plan }
 import /src/roster { Seat }
 import /src/simulation { work_until }
-import ./plans { Millis, PassingFault, SiteIndex, liar, with_passing_faults }
+import ./plans { Millis, PassingFault, SiteIndex, generated, liar, with_passing_faults }
 
 type Withholder = Strategy where it is :silent | :staller
 type SeatStep = Int where 1 <= it <= 3
@@ -18,7 +18,7 @@ test "a site with two working servers costs about what losing it does" (
 ) {
   set_time_limit(120s)
   period = Period { from: 1ms * from, until: if comes_back { 100s } else { none } }
-  whole = Plan { requests: 50, interval: 2s, outages: [Outage { site: site % 3, period }] }
+  whole = Plan { workload: generated(50, 2s), outages: [Outage { site: site % 3, period }] }
   stop = Outage { site: site % 3, seat: down, period }
   other = (down + gap) % 4
   plan = if withholder is some(lie) {
@@ -47,6 +47,6 @@ test "with no majority, a run costs no more as its waiting requests pile up" (
     Plan { ..base, outages: base.outages + half.map(site => Outage { site, period }) }
   }
 
-  work = work_until(Plan { ..plan, requests: 1000, interval: 200ms }, [40s, 70s, 100s, 130s])
+  work = work_until(Plan { ..plan, workload: generated(1000, 200ms) }, [40s, 70s, 100s, 130s])
   expect 2 * work[3] <= 3 * work[1]
 }

@@ -2,13 +2,12 @@
 import /src/faults { Cut, Outage, Period }
 import /src/plan { Plan }
 import /src/report
-import /src/script
 import /src/simulation { Outcome, run }
 import ./outcomes { committed_by_site, timing }
-import ./plans { LastingFault, SiteIndex, scripted, with_lasting_faults }
+import ./plans { LastingFault, SiteIndex, generated, scripted, with_lasting_faults }
 
 test "a run with no requests is over at once" {
-  outcome = run(Plan { requests: 0 })
+  outcome = run(Plan { workload: generated(0) })
   expect outcome.ending is :finished and outcome.ended_at == 0s
 }
 
@@ -31,7 +30,7 @@ test "a run isn't finished until every request is answered" {
 }
 
 test "a run gives up when its patience runs out" {
-  outcome = run(Plan { requests: 1, patience: 50ms })
+  outcome = run(Plan { workload: generated(1), patience: 50ms })
   expect outcome.ending is :stalled and outcome.ended_at == 50ms and outcome.order.is_empty()
 }
 
@@ -44,7 +43,7 @@ test "patience counts from the last change in a fault" {
 }
 
 test "patience counts from the last commit" {
-  outcome = run(Plan { requests: 1, cuts: [Cut { sites: [2] }], patience: 2s })
+  outcome = run(Plan { workload: generated(1), cuts: [Cut { sites: [2] }], patience: 2s })
 
   // The second site hears of the commit one trip after the first makes it.
   expect outcome.order is [only] and 2040ms < outcome.ended_at - only.at < 2070ms
@@ -71,7 +70,7 @@ test "patience counts from the last answer" {
 
 // How many requests are no longer waiting.
 fn settled(plan: Plan, outcome: Outcome) -> Int {
-  if plan.script is none { return outcome.order.size }
+  if plan.workload is :generated(_) { return outcome.order.size }
   outcome.exchanges.count(each => each.receipt is not none)
 }
 
@@ -83,10 +82,11 @@ test "a report points to --patience just when more of it would settle another re
 ) {
   set_time_limit(120s)
   sites = last_site + 1
-  base = Plan { ..with_lasting_faults(sites, [first] + others), requests: 2, interval: 2s }
-  plan = Plan {
-    ..base,
-    script: home.map(site => script.parse("2s ann {site % sites + 1} book mon", sites)),
+  base = Plan { ..with_lasting_faults(sites, [first] + others), workload: generated(2, 2s) }
+  plan = if home is some(site) {
+    scripted("2s ann {site % sites + 1} book mon", base)
+  } else {
+    base
   }
 
   // The last request is sent at 2s, and this doesn't give it time to get anywhere.

@@ -3,7 +3,7 @@ import /src/faults { Cut, Outage, Period }
 import /src/plan { Plan }
 import /src/simulation { run }
 import ./outcomes { committed_by_site, expect_complete }
-import ./plans { Millis, PassingFault, SiteIndex, liar, with_passing_faults }
+import ./plans { Millis, PassingFault, SiteIndex, generated, liar, with_passing_faults }
 
 test "the others carry on without any one site" {
   plan = Plan {
@@ -26,7 +26,7 @@ test "a site does nothing while it's down, and picks up its work as soon as it's
   expect run(Plan { sites: 1, outages: [Outage { site: 0 }] }).local.sent == 0
 
   outage = Outage { site: 0, period: Period { until: 300ms } }
-  outcome = run(Plan { requests: 1, outages: [outage], trace: true })
+  outcome = run(Plan { workload: generated(1), outages: [outage], trace: true })
   expect outcome.departures is [first, ..] and 300ms < first.at < 305ms
 }
 
@@ -38,7 +38,7 @@ test "a site with two servers down has no vote" {
 
 test "a minority commits nothing new, even if it has the leader" {
   cut = Cut { sites: [0, 1], period: Period { from: 1500ms } }
-  outcome = run(Plan { sites: 5, interval: 1s, cuts: [cut], patience: 10s })
+  outcome = run(Plan { sites: 5, workload: generated(interval: 1s), cuts: [cut], patience: 10s })
   expect committed_by_site(outcome) == [2, 2, 6, 6, 6]
 }
 
@@ -64,7 +64,14 @@ test "heavy loss is survived even when every vote is needed" {
     liar(2, 1, :two_faced),
     liar(3, 3, :two_faced),
   ]
-  plan = Plan { sites: 4, requests: 10, interval: 300ms, loss: 30, liars: copy liars[..], seed: 48 }
+  plan = Plan {
+    sites: 4,
+    workload: generated(10, 300ms),
+    loss: 30,
+    liars: copy liars[..],
+    seed: 48,
+  }
+
   expect_complete(plan, run(plan))
 }
 
@@ -92,7 +99,7 @@ test "whatever else goes wrong, a minority commits nothing that was sent after i
   expect outcome.ending is not :broken(_)
   for server in outcome.servers.filter(each => cut.sites.has(each.id.site)) {
     expect outcome.order[..server.committed].all(
-      each => plan.sent_at(each.request.number) < cut.period.from
+      each => plan.workload.first_sent_at(each.request) < cut.period.from
     )
   }
 }

@@ -5,7 +5,7 @@ import /src/roster { ServerId }
 import /src/simulation { run, run_deafened }
 import ./model { Visits, expect_truthful, with_visits }
 import ./outcomes { answers, expect_complete, numbers, timing }
-import ./plans { Gang, SiteIndex, liar, scripted }
+import ./plans { Gang, SiteIndex, generated, liar, scripted }
 
 test "a liar in every site and the loss of the leading site stop nothing" {
   strategy = each(Strategy.all)
@@ -20,7 +20,8 @@ test "a liar in every site and the loss of the leading site stop nothing" {
 
 // This shows that the liars are dangerous, and that the audit would see a failure.
 test "two liars in one site can split it" {
-  outcome = run(Plan { liars: [liar(0, 0, :two_faced), liar(0, 1, :two_faced)], requests: 30 })
+  outcome =
+    run(Plan { liars: [liar(0, 0, :two_faced), liar(0, 1, :two_faced)], workload: generated(30) })
   expect outcome.ending is :broken(:different_steps(_, _, _))
 }
 
@@ -53,7 +54,7 @@ test "however many liars there are, a run that reports no broken rule has no min
   set_time_limit(120s)
   cut = Cut { sites: [minority.0, minority.1] }
   liars = gang.liars(5)
-  plan = Plan { sites: 5, requests: each(1, 2), liars, cuts: [cut], patience: 5s, seed }
+  plan = Plan { sites: 5, workload: generated(each(1, 2)), liars, cuts: [cut], patience: 5s, seed }
   outcome = run(plan)
   if outcome.ending is :broken(_) {
     expect gang.size > 1
@@ -66,7 +67,8 @@ test "however many liars there are, a run that reports no broken rule has no min
 
 test "a forged commit is reported even if the majority has committed the same request" {
   liars = List.filled_by(4, seat => liar(0, seat, :erratic))
-  outcome = run(Plan { sites: 5, requests: 1, liars, cuts: [Cut { sites: [0, 4] }], seed: 4 })
+  outcome =
+    run(Plan { sites: 5, workload: generated(1), liars, cuts: [Cut { sites: [0, 4] }], seed: 4 })
   expect numbers(outcome) == [1]
   expect outcome.ending is :broken(:no_majority(_, ServerId { site: 4, .. }))
 }

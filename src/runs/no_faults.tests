@@ -2,9 +2,10 @@
 import /src/plan { Plan }
 import /src/simulation { run }
 import ./outcomes { expect_complete }
+import ./plans { generated }
 
 test "with no faults, every server commits every request" {
-  plan = Plan { sites: each(1..=5), interval: each(0s, 30ms, 3s) }
+  plan = Plan { sites: each(1..=5), workload: generated(interval: each(0s, 30ms, 3s)) }
   outcome = run(plan)
   expect_complete(plan, outcome)
   expect outcome.servers.size == plan.sites * 4
@@ -17,7 +18,7 @@ test "a seed gives the same run each time, and another seed gives another" {
 }
 
 test "one site alone sends nothing long-distance" {
-  outcome = run(Plan { sites: 1, requests: 1 })
+  outcome = run(Plan { sites: 1, workload: generated(1) })
   expect outcome.long_distance.sent == 0
 
   // It takes a step to elect itself and a step to commit. Each has an offer to 3 peers, and two

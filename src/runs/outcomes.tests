@@ -23,7 +23,12 @@ pub fn answers(outcome: Outcome) -> List<Text> {
 
 // Every request was committed once, by a majority of sites, and no rule was broken.
 pub fn expect_complete(plan: Plan, outcome: Outcome) {
+  count = match plan.workload {
+    :generated(series) => series.count
+    :scripted(lines) => lines.size
+  }
+
   expect outcome.ending is :finished
-  expect numbers(outcome).sorted() == List.filled_by(plan.requests, at => Size(at + 1))
+  expect numbers(outcome).sorted() == List.filled_by(count, at => Size(at + 1))
   expect outcome.order.all(each => Set.of(each.accepted_by).size * 2 > plan.sites)
 }

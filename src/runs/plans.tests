@@ -1,12 +1,16 @@
 // Plans for the tests of whole runs, written by hand or generated.
 import random
 import /src/faults { Corruption, Cut, Outage, Period, Strategy }
-import /src/plan { Plan }
+import /src/plan { Plan, Series, Workload }
 import /src/roster { Seat, ServerId, SiteCount, SiteId }
 import /src/script
 
+pub fn generated(count: Size = 6, interval: Duration = 200ms) -> Workload {
+  :generated(Series { count, interval })
+}
+
 pub fn scripted(text: Str, plan: Plan = Plan {}) -> Plan {
-  Plan { ..plan, script: script.parse(text, plan.sites) }
+  Plan { ..plan, workload: :scripted(script.parse(text, plan.sites)) }
 }
 
 pub fn liar(site: SiteId, seat: Seat, strategy: Strategy) -> Corruption {
@@ -31,8 +35,7 @@ pub fn with_passing_faults(sites: SiteCount, faults: [PassingFault], seed: Int) 
   var rng = random.new(seed)
   var plan = Plan {
     sites,
-    requests: 12,
-    interval: 1ms * rng.below(500),
+    workload: generated(12, 1ms * rng.below(500)),
     loss: 10 * rng.below(3),
     patience: 5m,
     seed,
