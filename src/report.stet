@@ -2,11 +2,13 @@
 import unicode
 import ./endorsement { Certificate }
 import ./network { Traffic }
+import ./outcome { Outcome, Standing }
 import ./paxos { Ballot }
 import ./plan { Plan }
 import ./request { Request }
 import ./roster { SiteId, servers_per_site }
-import ./simulation { Departure, Exchange, Outcome, Standing }
+import ./trace { Departure }
+import ./transcript { Exchange }
 import ./voter { Message }
 
 pub const patience_hint = "A majority of sites was still working, so a longer --patience may help."
@@ -15,7 +17,7 @@ pub fn of(plan: Plan, outcome: Outcome) -> Text {
   var parts = List<Text>()
   if not outcome.departures.is_empty() { parts.push(departures(outcome.departures)) }
   parts.push(order(plan, outcome))
-  if plan.workload is :scripted(_) { parts.push(exchanges(outcome.exchanges)) }
+  if plan.workload is :scripted(_) { parts.push(exchanges(outcome.transcript.exchanges)) }
   hint = if is_short_of_patience(plan, outcome) { "{patience_hint}\n" } else { "" }
   parts.append([standings(outcome), traffic(plan, outcome), "{hint}{verdict(plan, outcome)}\n"])
   parts.join("\n")
@@ -23,7 +25,7 @@ pub fn of(plan: Plan, outcome: Outcome) -> Text {
 
 pub fn answers_only(outcome: Outcome) -> Text {
   var lines = ""
-  for at, exchange in outcome.exchanges {
+  for at, exchange in outcome.transcript.exchanges {
     asked = exchange.line.operation
     lines.add(
       "#{at + 1} {asked.client} {asked.action.name} {asked.appointment}: {answer(exchange)}\n"
@@ -176,7 +178,7 @@ pub fn is_short_of_patience(plan: Plan, outcome: Outcome) -> Bool {
     return outcome.order.size < series.count and homes.size > 0
   }
 
-  outcome.exchanges.any(each => each.receipt is none and homes.has(each.line.home))
+  outcome.transcript.exchanges.any(each => each.receipt is none and homes.has(each.line.home))
 }
 
 pub fn verdict(plan: Plan, outcome: Outcome) -> Text {
@@ -184,7 +186,7 @@ pub fn verdict(plan: Plan, outcome: Outcome) -> Text {
   total = plan.workload.request_count()
   committed =
     "{outcome.order.size.with_commas()} of {total.with_noun("request", "requests")} committed"
-  answered = outcome.exchanges.count(each => each.receipt is not none)
+  answered = outcome.transcript.answered
   answers = if plan.workload is :generated(_) {
     ""
   } else {
@@ -195,7 +197,7 @@ pub fn verdict(plan: Plan, outcome: Outcome) -> Text {
     :finished => "Finished at {at}, with {committed}{answers}. The honest servers agree."
     :stalled => {
       // A run can also give up just for want of an answer.
-      is_uneven = answered == outcome.exchanges.size
+      is_uneven = answered == outcome.transcript.exchanges.size
         or outcome.servers.any(
           each => each.liar is none and not each.is_down and each.committed < total
         )

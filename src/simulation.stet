@@ -1,49 +1,23 @@
 // Runs a plan: the clients, the servers and the network between them, one event at a time.
 import random
-import ./audit { Audit, Breach, Commit }
+import ./audit { Audit }
 import ./client { Client }
 import ./diary { Reply }
-import ./endorsement { Certificate, Endorsement, Key }
-import ./faults { Strategy }
+import ./endorsement { Endorsement, Key }
 import ./liar { Liar }
-import ./network { Network, Traffic }
+import ./network { Network }
+import ./outcome { Ending, Outcome, Standing }
 import ./plan { Plan, Series }
 import ./request { Operation, Request }
 import ./roster { ServerId, SiteId, seats, servers_per_site }
 import ./script { Line }
-import ./server { Message, Packet, Server }
-import ./site { Dispatch }
+import ./server { Packet, Server }
+import ./trace { Trace }
+import ./transcript { Transcript }
 
 // A client tries the next site after this long with no answer, or for a generated request, no
 // commit.
 const client_timeout = 2s
-
-pub type Ending = finished | stalled | broken(Breach)
-
-// How one server stood at the end.
-pub data Standing { id: ServerId, committed: Size, is_down: Bool, liar: Strategy? }
-
-// The first time that any server, even a liar, sent a dispatch with a true certificate.
-pub data Departure { at: Duration, certificate: Certificate<Frozen<Dispatch>> }
-
-// The answer that a client believed, and when.
-pub data Receipt { at: Duration, certificate: Certificate<Reply> }
-
-// What became of one line of the script. `sent_at` is when its client first sent it.
-pub data Exchange { line: Line, sent_at: Duration? = none, receipt: Receipt? = none }
-
-pub data Outcome {
-  ending: Ending,
-  ended_at: Duration,
-  order: List<Commit>,
-  exchanges: List<Exchange>,  // Empty unless the requests are scripted.
-  servers: List<Standing>,
-  departures: List<Departure>,  // Empty unless the plan asks for a trace.
-  local: Traffic,
-  long_distance: Traffic,
-  client_traffic: Traffic,
-  forgeries_refused: Size,  // Dispatches that reached an honest server without a true certificate.
-}
 
 type Event =
   | new_request(Series, number: Size)
@@ -75,13 +49,11 @@ type Simulation {
   network: Network,
   audit: Audit,
   callers: Map<Text, Caller> = Map(),
-  exchanges: List<Exchange> = [],
-  answered: Size = 0,
-  last_answer_at: Duration = 0s,
+  transcript: Transcript = Transcript([]),
   now: Duration = 0s,
   queue: Heap<Scheduled> = Heap(),
   scheduled: Size = 0,
-  departures: Map<Dispatch, Departure> = Map(),
+  trace: Trace = Trace(),
   nodes_done: Size = 0,  // The run no longer waits for any node before this one.
 }
   // Each server has its own key, and knows how many sites there are and how long a hold stands, as
@@ -140,10 +112,10 @@ fn Simulation.new(plan: Plan) -> Simulation {
 }
 
 fn Simulation.add_clients(edit self, lines: [Line]) {
-  for line in lines {
-    @exchanges.push(Exchange { line })
+  @transcript = Transcript(lines)
+  for at, line in lines {
     newcomer = Caller { client: Client(line.home, @plan.sites) }
-    @callers.get_or_insert(line.operation.client, newcomer).remaining.push_back(@exchanges.size)
+    @callers.get_or_insert(line.operation.client, newcomer).remaining.push_back(at + 1)
   }
 
   for name in @callers.keys() { @schedule_next_line(name) }
@@ -152,7 +124,8 @@ fn Simulation.add_clients(edit self, lines: [Line]) {
 fn Simulation.run_to_end(edit self) -> Ending {
   last_change = @plan.last_change()
   while not @is_finished() {
-    give_up_at = max(last_change, max(@audit.last_commit_at, @last_answer_at)) + @plan.patience
+    give_up_at =
+      max(last_change, max(@audit.last_commit_at, @transcript.last_answer_at)) + @plan.patience
     if @queue.peek() is some(next) and next.at <= give_up_at {
       @handle_next_event()
     } else {
@@ -169,7 +142,7 @@ fn Simulation.run_to_end(edit self) -> Ending {
 // one in the script is answered.
 fn Simulation.is_finished(edit self) -> Bool {
   total = @plan.workload.request_count()
-  if @audit.order.size < total or @answered < @exchanges.size { return false }
+  if @audit.order.size < total or not @transcript.is_all_answered() { return false }
   while @nodes.get(@nodes_done) is some(node) {
     id = node.server.id()
     is_behind = node.liar is none and @audit.progress_of(id).requests < total
@@ -261,13 +234,12 @@ fn Simulation.sender_of(self, request: Request) -> edit Client { @callers[reques
 
 fn Simulation.schedule_next_line(edit self, name: Str) {
   number = @callers[name].remaining.pop_front() else return
-  @schedule(max(@now, @exchanges[number - 1].line.at), :line_due(number))
+  @schedule(max(@now, @transcript.line(number).at), :line_due(number))
 }
 
 fn Simulation.begin(edit self, number: Size) {
-  edit exchange = @exchanges[number - 1]
-  exchange.sent_at = @now
-  operation = Operation { ..exchange.line.operation.value, sent_at: @now }
+  @transcript.note_sent(number, @now)
+  operation = Operation { ..@transcript.line(number).operation.value, sent_at: @now }
   request = Request.issue(number, Frozen.of(operation))
   @sender_of(request).begin(request)
   @ask(request)
@@ -295,9 +267,7 @@ fn Simulation.ask_next_site(edit self, request: Request) {
 fn Simulation.deliver(edit self, endorsement: Endorsement<Reply>) {
   request = endorsement.statement.request
   certificate = @sender_of(request).hear(endorsement) else return
-  @exchanges[request.number - 1].receipt = Receipt { at: @now, certificate }
-  @answered += 1
-  @last_answer_at = @now
+  @transcript.note_answer(certificate, @now)
   @audit.check_answer(certificate.statement, @now)
   @schedule_next_line(request.client())
 }
@@ -322,29 +292,13 @@ fn Simulation.act(edit self, id: ServerId) {
 
   @set_alarm(id, node.server.deadline())
   for packet in take packets {
-    if @plan.trace { @note_departures(packet.message) }
+    if @plan.trace { @trace.note_sent(packet.message, @now) }
     if @network.send(id, packet.to, @now) is some(at) { @schedule(at, :arrival(id, packet)) }
   }
 
   for answer in take answers {
     home = @sender_of(answer.statement.request).home
     if @network.send_to_client(id, home, @now) is some(at) { @schedule(at, :answer(answer)) }
-  }
-}
-
-// Liars with three of a site's keys needn't carry a certificate. They can slip it into an offer.
-fn Simulation.note_departures(edit self, message: Message) {
-  if message is :carry(certificate) { @note_departure(certificate) }
-  :agreement(:offer(offer)) = message else return
-  for input in offer.step.inputs {
-    if input is :dispatch(certificate) { @note_departure(certificate) }
-  }
-}
-
-fn Simulation.note_departure(edit self, certificate: Certificate<Frozen<Dispatch>>) {
-  dispatch = certificate.statement.value
-  if certificate.is_from(dispatch.from) and not @departures.has(dispatch) {
-    @departures[dispatch] = Departure { at: @now, certificate }
   }
 }
 
@@ -372,9 +326,9 @@ fn Simulation.outcome(self, ending: Ending) -> Outcome {
     ending,
     ended_at: @now,
     order: @audit.order,
-    exchanges: @exchanges,
+    transcript: @transcript,
     servers: @nodes.map(node => @standing(node.server.id())),
-    departures: @departures.values(),
+    departures: @trace.departures(),
     local: @network.traffic_on(:local),
     long_distance: @network.traffic_on(:long_distance),
     client_traffic: @network.client_traffic,

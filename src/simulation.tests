@@ -3,6 +3,7 @@ import ./agreement { Offer }
 import ./faults { Outage, Period }
 import ./roster { Seat }
 import ./runs/plans { SiteIndex }
+import ./server { Message }
 import ./site { Step }
 
 // Also returns the servers, as they stood at the end.
@@ -27,7 +28,7 @@ fn brings_input(message: Message) -> Bool {
 pub fn run_deafened(plan: Plan, deaf_from: Duration) -> Outcome {
   var simulation = Simulation(plan)
   while simulation.audit.order.size < plan.workload.request_count()
-      or simulation.answered < simulation.exchanges.size {
+      or not simulation.transcript.is_all_answered() {
     expect simulation.now < 60s
     is_ignored = simulation.queue.peek() is some(next)
       and next.at >= deaf_from

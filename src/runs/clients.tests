@@ -10,7 +10,8 @@ import ./plans { Millis, PassingFault, SiteIndex, scripted, with_passing_faults 
 test "a client sends each line at its time, or when the one before is answered" {
   outcome = run(scripted("1s ann 2 book mon\n0s ann 2 who mon\n5s ann 2 who mon"))
   expect outcome.ending is :finished
-  expect outcome.exchanges.map(timing) is [(first, answered, 1), (second, _, 1), (third, _, 1)]
+  expect outcome.transcript.exchanges.map(timing)
+      is [(first, answered, 1), (second, _, 1), (third, _, 1)]
     and first == 1s
     and second == answered
     and third == 5s
@@ -22,7 +23,7 @@ test "a client sends each line at its time, or when the one before is answered" 
 test "a client tries the next site every 2 s, and stays with the one that it believed" {
   outages = [Outage { site: 3 }, Outage { site: 4, period: Period { until: 10s } }]
   outcome = run(scripted("1s ann 4 book mon\n20s ann 4 who mon", Plan { sites: 5, outages }))
-  expect outcome.exchanges.map(timing) is [(sent, first, 0), (_, second, 0)]
+  expect outcome.transcript.exchanges.map(timing) is [(sent, first, 0), (_, second, 0)]
     and sent == 1s
     and 5s < first < 5300ms
     and second < 20300ms
@@ -35,7 +36,7 @@ test "a client from a file goes on asking until it's answered, even once its req
   outage = Outage { site: 2, period: Period { from: 3s } }
   outcome = run(scripted("2s ann 2 book mon", Plan { cuts: [cut], outages: [outage] }))
   expect outcome.order is [only] and only.at < 2200ms
-  expect outcome.exchanges.map(timing) is [(_, at, 1)] and 4100ms < at < 6s
+  expect outcome.transcript.exchanges.map(timing) is [(_, at, 1)] and 4100ms < at < 6s
   expect outcome.client_traffic == Traffic { sent: 3 * 4, lost: 4 }
 }
 
@@ -53,7 +54,7 @@ test "with any passing faults and one liar per site, every client is told the tr
 
   var ready_at = [0s; 3]
   for at, visit in visits {
-    (sent_at, answered_at, _) = timing(outcome.exchanges[at])
+    (sent_at, answered_at, _) = timing(outcome.transcript.exchanges[at])
     expect sent_at == max(1ms * visit.at, ready_at[Int(visit.person)])
     ready_at[Int(visit.person)] = answered_at
   }
@@ -79,7 +80,7 @@ test "a client that can reach a working majority is answered, though other sites
   outcome = run(plan)
   expect outcome.ending is not :broken(_)
   expect_truthful(visits, plan, outcome)
-  for exchange in outcome.exchanges {
+  for exchange in outcome.transcript.exchanges {
     if exchange.line.home != lost.0 {
       expect exchange.receipt is not none
     } else if exchange.sent_at is some(sent_at) and sent_at >= period.from {

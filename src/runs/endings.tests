@@ -1,8 +1,9 @@
 // When a run finishes or gives up, and what it says about --patience.
 import /src/faults { Cut, Outage, Period }
+import /src/outcome { Outcome }
 import /src/plan { Plan }
 import /src/report
-import /src/simulation { Outcome, run }
+import /src/simulation { run }
 import ./outcomes { committed_by_site, timing }
 import ./plans { LastingFault, SiteIndex, generated, scripted, with_lasting_faults }
 
@@ -65,13 +66,13 @@ test "patience counts from the last answer" {
   }
 
   outcome = run(scripted("0s ann 1 who mon", faults))
-  expect outcome.exchanges.map(timing) is [(_, at, 1)] and outcome.ended_at == at + 3s
+  expect outcome.transcript.exchanges.map(timing) is [(_, at, 1)] and outcome.ended_at == at + 3s
 }
 
 // How many requests are no longer waiting.
 fn settled(plan: Plan, outcome: Outcome) -> Int {
   if plan.workload is :generated(_) { return outcome.order.size }
-  outcome.exchanges.count(each => each.receipt is not none)
+  outcome.transcript.exchanges.count(each => each.receipt is not none)
 }
 
 test "a report points to --patience just when more of it would settle another request" (

@@ -66,7 +66,8 @@ test "with no liars, a hold's time starts only when a majority has just been wit
   for decision in servers[0].decisions() {
     batch = decision.proposal.batch
     for request in batch.requests {
-      sent_at = outcome.exchanges[request.number - 1].sent_at else panic("it wasn't sent")
+      sent_at =
+        outcome.transcript.exchanges[request.number - 1].sent_at else panic("it wasn't sent")
       expect had_majority(plan, max(sent_at, batch.time - 500ms), batch.time)
     }
   }

@@ -78,7 +78,7 @@ test "three forgers in one site make a client believe a wrong answer, and the ru
   liars = List.filled_by(3, seat => liar(site, seat, :forger))
   outcome = run(scripted("0s ann {site + 1} book mon", Plan { liars }))
   expect outcome.ending is :broken(:wrong_answer(reply)) and reply.answer == :taken_by("ann")
-  expect outcome.exchanges.map(timing) is [(_, at, _)] and at == outcome.ended_at
+  expect outcome.transcript.exchanges.map(timing) is [(_, at, _)] and at == outcome.ended_at
 }
 
 test "forgers in three sites, or two in one, fool no client" {
@@ -89,7 +89,7 @@ test "forgers in three sites, or two in one, fool no client" {
 
   outcome = run(scripted("0s ann 2 book mon", Plan { liars }))
   expect outcome.ending is :finished
-  expect outcome.exchanges[0].receipt?.certificate.statement.answer == :booked
+  expect outcome.transcript.exchanges[0].receipt?.certificate.statement.answer == :booked
 }
 
 test "a true answer from liars that no honest server has caught up with breaks no rule" {
@@ -97,7 +97,7 @@ test "a true answer from liars that no honest server has caught up with breaks n
   liars = List.filled_by(4, seat => liar(0, seat, :erratic))
   outcome = run(scripted("0s ann 1 book mon", Plan { sites: 2, liars, seed: 91 }))
   expect outcome.ending is :finished
-  expect outcome.exchanges.map(timing) is [(_, at, 0)] and at < outcome.order[0].at
+  expect outcome.transcript.exchanges.map(timing) is [(_, at, 0)] and at < outcome.order[0].at
 }
 
 test "a client is answered even if a liar has made its home deaf" {

@@ -1,8 +1,8 @@
 // Random visits from clients, and a slow model of what they should be told. The model shares no
 // code with diary.stet.
+import /src/outcome { Outcome }
 import /src/plan { Plan }
 import /src/request { Action }
-import /src/simulation { Outcome }
 import ./outcomes { numbers, timing }
 import ./plans { Millis, scripted }
 
@@ -41,7 +41,7 @@ fn model_step(before: Tenancy, visit: Visit, number: Size) -> (Text, Tenancy) {
 
 // When a committed request was first sent, and when it was answered or else the run ended.
 fn span(outcome: Outcome, number: Size) -> (Duration, Duration) {
-  exchange = outcome.exchanges[number - 1]
+  exchange = outcome.transcript.exchanges[number - 1]
   (exchange.sent_at else panic("it wasn't sent"), exchange.receipt?.at else outcome.ended_at)
 }
 
@@ -61,7 +61,7 @@ fn expect_modeled(visits: [Visit], length: Duration, outcome: Outcome) {
   var possible = List.filled(2, Set.of([Tenancy {}]))
   for number in numbers(outcome) {
     visit = visits[number - 1]
-    receipt = outcome.exchanges[number - 1].receipt
+    receipt = outcome.transcript.exchanges[number - 1].receipt
     var next = Set<Tenancy>()
     for before in possible[Int(visit.day)] {
       for found in may_find(before, length, outcome, number) {
@@ -81,14 +81,15 @@ fn expect_modeled(visits: [Visit], length: Duration, outcome: Outcome) {
 pub fn expect_truthful(visits: [Visit], plan: Plan, outcome: Outcome) {
   expect_modeled(visits, plan.hold, outcome)
   order = numbers(outcome)
-  for at, exchange in outcome.exchanges {
+  for at, exchange in outcome.transcript.exchanges {
     some(receipt) = exchange.receipt else continue
     expect receipt.certificate.statement.request.number == at + 1
     expect receipt.certificate.is_from(timing(exchange).2)
 
     position = order.find(at + 1) else panic("it wasn't committed")
     for number in order[..position] {
-      expect outcome.exchanges[number - 1].sent_at is some(sent_at) and sent_at < receipt.at
+      expect outcome.transcript.exchanges[number - 1].sent_at is some(sent_at)
+        and sent_at < receipt.at
     }
   }
 }

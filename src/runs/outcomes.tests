@@ -1,7 +1,8 @@
 // What the tests of whole runs read from an outcome.
+import /src/outcome { Outcome }
 import /src/plan { Plan }
 import /src/roster { SiteId }
-import /src/simulation { Exchange, Outcome }
+import /src/transcript { Exchange }
 
 pub fn numbers(outcome: Outcome) -> List<Size> { outcome.order.map(each => each.request.number) }
 
@@ -18,7 +19,9 @@ pub fn timing(exchange: Exchange) -> (Duration, Duration, SiteId) {
 }
 
 pub fn answers(outcome: Outcome) -> List<Text> {
-  outcome.exchanges.filter_map(each => "{try each.receipt?.certificate.statement.answer}")
+  outcome.transcript.exchanges.filter_map(
+    each => "{try each.receipt?.certificate.statement.answer}"
+  )
 }
 
 // Every request was committed once, by a majority of sites, and no rule was broken.

@@ -56,5 +56,5 @@ test "whichever servers were away, and for however long, a site works within 5 s
 
   outages.push(Outage { site: 0, seat: lost, period: Period { from: now } })
   plan = scripted("{now} ann 1 book mon", Plan { sites: 1, outages, patience: 5s, seed })
-  expect run(plan).exchanges[0].receipt is some(receipt) and receipt.at <= now + 5s
+  expect run(plan).transcript.exchanges[0].receipt is some(receipt) and receipt.at <= now + 5s
 }
