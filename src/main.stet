@@ -48,9 +48,9 @@ fn main() -> u8 {
     Log.line(report.patience_hint)
   }
 
-  if outcome.ending is not :broken(_) { return 0 }
+  :broken(breach) = outcome.ending else return 0
   if options.answers {
-    Log.line("sitevote: {system.unquoted_line(report.verdict(plan, outcome))}")
+    Log.line("sitevote: {system.unquoted_line(report.broken_rule(breach, outcome.ended_at))}")
   }
 
   broken_rule_code

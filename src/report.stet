@@ -1,5 +1,6 @@
 // What the command prints about a run.
 import unicode
+import ./audit { Breach }
 import ./endorsement { Certificate }
 import ./network { Traffic }
 import ./outcome { Outcome, Standing }
@@ -14,13 +15,30 @@ import ./voter { Message }
 pub const patience_hint = "A majority of sites was still working, so a longer --patience may help."
 
 pub fn of(plan: Plan, outcome: Outcome) -> Text {
+  clients = match plan.workload {
+    :generated(_) => ClientParts {}
+    :scripted(_) => client_parts(outcome)
+  }
+
   var parts = List<Text>()
   if not outcome.departures.is_empty() { parts.push(departures(outcome.departures)) }
   parts.push(order(plan, outcome))
-  if plan.workload is :scripted(_) { parts.push(exchanges(outcome.transcript.exchanges)) }
+  if clients.listing is some(listing) { parts.push(listing) }
+  parts.append([standings(outcome), traffic(outcome, clients.traffic_row)])
   hint = if is_short_of_patience(plan, outcome) { "{patience_hint}\n" } else { "" }
-  parts.append([standings(outcome), traffic(plan, outcome), "{hint}{verdict(plan, outcome)}\n"])
+  parts.push("{hint}{verdict(plan, outcome, clients.answered)}\n")
   parts.join("\n")
+}
+
+// What clients from a file add to a report.
+data ClientParts { listing: Text? = none, traffic_row: List<Text>? = none, answered: Text = "" }
+
+fn client_parts(outcome: Outcome) -> ClientParts {
+  ClientParts {
+    listing: exchanges(outcome.transcript.exchanges),
+    traffic_row: traffic_row("client", outcome.client_traffic),
+    answered: ", and {outcome.transcript.answered.with_commas()} answered",
+  }
 }
 
 pub fn answers_only(outcome: Outcome) -> Text {
@@ -156,13 +174,13 @@ fn traffic_row(name: Str, counts: Traffic) -> List<Text> {
   [name, counts.sent.with_commas(), counts.lost.with_commas()]
 }
 
-fn traffic(plan: Plan, outcome: Outcome) -> Text {
+fn traffic(outcome: Outcome, client_row: List<Text>?) -> Text {
   var rows: List<List<Text>> = [
     ["messages", "sent", "lost"],
     traffic_row("local", outcome.local),
     traffic_row("long-distance", outcome.long_distance),
   ]
-  if plan.workload is :scripted(_) { rows.push(traffic_row("client", outcome.client_traffic)) }
+  if client_row is some(row) { rows.push(row) }
 
   counts = unicode.format_table(rows, [:left, :right, :right])
   if outcome.forgeries_refused == 0 { return counts }
@@ -181,29 +199,26 @@ pub fn is_short_of_patience(plan: Plan, outcome: Outcome) -> Bool {
   outcome.transcript.exchanges.any(each => each.receipt is none and homes.has(each.line.home))
 }
 
-pub fn verdict(plan: Plan, outcome: Outcome) -> Text {
+fn verdict(plan: Plan, outcome: Outcome, answers: Str) -> Text {
   at = seconds(outcome.ended_at)
   total = plan.workload.request_count()
   committed =
     "{outcome.order.size.with_commas()} of {total.with_noun("request", "requests")} committed"
-  answered = outcome.transcript.answered
-  answers = if plan.workload is :generated(_) {
-    ""
-  } else {
-    ", and {answered.with_commas()} answered"
-  }
-
   match outcome.ending {
     :finished => "Finished at {at}, with {committed}{answers}. The honest servers agree."
     :stalled => {
       // A run can also give up just for want of an answer.
-      is_uneven = answered == outcome.transcript.exchanges.size
+      is_uneven = outcome.transcript.is_all_answered()
         or outcome.servers.any(
           each => each.liar is none and not each.is_down and each.committed < total
         )
       caveat = if outcome.order.size == total and is_uneven { ", but not everywhere" } else { "" }
       "Gave up at {at}, with {committed}{caveat}{answers}. No honest servers disagree."
     }
-    :broken(breach) => "A rule broke at {at}: {breach}."
+    :broken(breach) => broken_rule(breach, outcome.ended_at)
   }
+}
+
+pub fn broken_rule(breach: Breach, at: Duration) -> Text {
+  "A rule broke at {seconds(at)}: {breach}."
 }

@@ -1,4 +1,7 @@
-// Runs a plan: the clients, the servers and the network between them, one event at a time.
+// Runs a plan, one event at a time. This file has the queue of events and the servers, and each of
+// the two kinds of workload has a part of its own.
+part simulation/generated, simulation/scripted
+
 import random
 import ./audit { Audit }
 import ./client { Client }
@@ -15,17 +18,12 @@ import ./server { Packet, Server }
 import ./trace { Trace }
 import ./transcript { Transcript }
 
-// A client tries the next site after this long with no answer, or for a generated request, no
-// commit.
-const client_timeout = 2s
+// A request of either kind is tried at the next site after this long.
+const retry_interval = 2s
 
 type Event =
-  | new_request(Series, number: Size)
-  | retry(Series, Request, attempt: Size)
-  | line_due(number: Size)
-  | timeout(Request)
-  | question(to: ServerId, Request)
-  | answer(Endorsement<Reply>)
+  | generated(Series, GeneratedEvent)
+  | scripted(ScriptedEvent)
   | arrival(from: ServerId, Packet)
   | alarm(ServerId)
   | outage_ends(SiteId)
@@ -40,15 +38,12 @@ fn is_earlier(one: Scheduled, other: Scheduled) -> Bool {
 // `alarm` is the earliest time for which it has an alarm in the queue.
 data Node { server: Server, liar: Liar? = none, alarm: Duration? = none }
 
-// A client of the script, and the numbers of the requests that it hasn't come to yet.
-data Caller { client: Client, remaining: Deque<Size> = Deque() }
-
 type Simulation {
   plan: Plan,
   nodes: List<Node>,
   network: Network,
   audit: Audit,
-  callers: Map<Text, Caller> = Map(),
+  scripted_clients: Map<Text, ScriptedClient> = Map(),
   transcript: Transcript = Transcript([]),
   now: Duration = 0s,
   queue: Heap<Scheduled> = Heap(),
@@ -104,21 +99,11 @@ fn Simulation.new(plan: Plan) -> Simulation {
   }
 
   match plan.workload {
-    :generated(series) => if series.count > 0 { simulation.schedule(0s, :new_request(series, 1)) }
-    :scripted(lines) => simulation.add_clients(lines)
+    :generated(series) => simulation.start_generated(series)
+    :scripted(lines) => simulation.start_scripted(lines)
   }
 
   simulation
-}
-
-fn Simulation.add_clients(edit self, lines: [Line]) {
-  @transcript = Transcript(lines)
-  for at, line in lines {
-    newcomer = Caller { client: Client(line.home, @plan.sites) }
-    @callers.get_or_insert(line.operation.client, newcomer).remaining.push_back(at + 1)
-  }
-
-  for name in @callers.keys() { @schedule_next_line(name) }
 }
 
 fn Simulation.run_to_end(edit self) -> Ending {
@@ -169,20 +154,8 @@ fn Simulation.handle_next_event(edit self) {
   next = @queue.pop(is_earlier) else panic("no event is due")
   @now = next.at
   match next.event {
-    :new_request(series, number) => {
-      if number < series.count {
-        @schedule(series.sent_at(number + 1), :new_request(series, number + 1))
-      }
-
-      @submit(series, Request.issue(number), 0)
-    }
-    :retry(series, request, attempt) => if not @audit.is_committed(request) {
-      @submit(series, request, attempt)
-    }
-    :line_due(number) => @begin(number)
-    :timeout(request) => @ask_next_site(request)
-    :question(id, request) => @hand_over(id, request)
-    :answer(endorsement) => @deliver(endorsement)
+    :generated(series, event) => @handle_generated(series, event)
+    :scripted(event) => @handle_scripted(event)
     :arrival(from, packet) => {
       edit node = @nodes[index_of(packet.to)]
       if edit node.liar is some(liar) { liar.overhear(from, packet.message) }
@@ -197,79 +170,12 @@ fn Simulation.handle_next_event(edit self) {
   }
 }
 
-// A client hands its request to all four servers, since it can't tell which might be a liar.
-fn Simulation.submit(edit self, series: Series, request: Request, attempt: Size) {
-  sent_at = series.sent_at(request.number)
-  if next_attempt(@plan, sent_at, attempt) is some(next) {
-    @schedule(sent_at + client_timeout * next, :retry(series, request, next))
-  }
-
-  site = (request.number - 1 + attempt) % @plan.sites
-  for seat in seats {
-    id = ServerId { site, seat }
-    if not @plan.is_down(id, @now) { @hand_over(id, request) }
-  }
-}
-
-// A generated request's attempts count from 0, and go round the sites. But a server keeps what it's
-// handed, so a second visit to a site is skipped unless an outage has ended since the one before.
-fn next_attempt(plan: Plan, sent_at: Duration, attempt: Size) -> Size? {
-  next = attempt + 1
-  if next < plan.sites { return next }
-
-  last_visit = sent_at + client_timeout * (next - plan.sites)
-  ends = plan.outages.filter_map(outage => outage.period.until)
-  comeback = try ends.filter(end => end > last_visit).min()
-  max(next, (comeback - sent_at).micros().ceil_div(client_timeout.micros()))
-}
-
+// Gives a server a request of either kind.
 fn Simulation.hand_over(edit self, id: ServerId, request: Request) {
   edit node = @nodes[index_of(id)]
   if edit node.liar is some(liar) { liar.overhear_request(request) }
   node.server.submit(request)
   @act(id)
-}
-
-fn Simulation.sender_of(self, request: Request) -> edit Client { @callers[request.client()].client }
-
-fn Simulation.schedule_next_line(edit self, name: Str) {
-  number = @callers[name].remaining.pop_front() else return
-  @schedule(max(@now, @transcript.line(number).at), :line_due(number))
-}
-
-fn Simulation.begin(edit self, number: Size) {
-  @transcript.note_sent(number, @now)
-  operation = Operation { ..@transcript.line(number).operation.value, sent_at: @now }
-  request = Request.issue(number, Frozen.of(operation))
-  @sender_of(request).begin(request)
-  @ask(request)
-}
-
-fn Simulation.ask(edit self, request: Request) {
-  home = @sender_of(request).home
-  site = @sender_of(request).site
-  @schedule(@now + client_timeout, :timeout(request))
-  for seat in seats {
-    id = ServerId { site, seat }
-    if @network.send_from_client(home, id, @now) is some(at) {
-      @schedule(at, :question(id, request))
-    }
-  }
-}
-
-fn Simulation.ask_next_site(edit self, request: Request) {
-  edit client = @sender_of(request)
-  if client.open != request { return }
-  client.turn_to_next_site()
-  @ask(request)
-}
-
-fn Simulation.deliver(edit self, endorsement: Endorsement<Reply>) {
-  request = endorsement.statement.request
-  certificate = @sender_of(request).hear(endorsement) else return
-  @transcript.note_answer(certificate, @now)
-  @audit.check_answer(certificate.statement, @now)
-  @schedule_next_line(request.client())
 }
 
 fn Simulation.act(edit self, id: ServerId) {
@@ -296,10 +202,7 @@ fn Simulation.act(edit self, id: ServerId) {
     if @network.send(id, packet.to, @now) is some(at) { @schedule(at, :arrival(id, packet)) }
   }
 
-  for answer in take answers {
-    home = @sender_of(answer.statement.request).home
-    if @network.send_to_client(id, home, @now) is some(at) { @schedule(at, :answer(answer)) }
-  }
+  for answer in take answers { @send_answer(id, answer) }
 }
 
 // Shows the audit whatever the server has done since it last looked.

@@ -1,8 +1,6 @@
-// Ways to run a plan that reach inside the simulator. The tests in runs/ use them.
+// Helpers that reach inside the simulator, for the tests in runs/.
 import ./agreement { Offer }
-import ./faults { Outage, Period }
 import ./roster { Seat }
-import ./runs/plans { SiteIndex }
 import ./server { Message }
 import ./site { Step }
 
@@ -93,37 +91,9 @@ pub fn work_until(plan: Plan, ends: [Duration]) -> List<Int> {
   })
 }
 
-// The first of these attempts that finds each server running, where the first goes to site 1.
-fn first_contacts(plan: Plan, sent_at: Duration, attempts: [Size]) -> Map<ServerId, Size> {
-  var contacts = Map<ServerId, Size>()
-  for attempt in attempts {
-    for seat in seats {
-      id = ServerId { site: attempt % plan.sites, seat }
-      if not plan.is_down(id, sent_at + 2s * attempt) { _ = contacts.get_or_insert(id, attempt) }
-    }
-  }
-
-  contacts
-}
-
-test "a generated request reaches each server as soon as it would by trying every 2 s" (
-  last_site: SiteIndex,
-  stops: List<(SiteIndex, Seat?, u8, u8)>,
-  start: u8,
-) {
-  sites = last_site + 1
-  outages = stops.map(((site, seat, from, length)) => Outage {
-    site: site % sites,
-    seat,
-    period: Period { from: 500ms * (from % 16), until: 500ms * (Int(from % 16) + length + 1) },
-  })
-
-  plan = Plan { sites, outages }
-  sent_at = 500ms * start
+// The attempts that are made to hand over a generated request which is never committed.
+pub fn attempts_made(plan: Plan, sent_at: Duration) -> List<Size> {
   var made: List<Size> = [0]
   while next_attempt(plan, sent_at, made[made.size - 1]) is some(next) { made.push(next) }
-
-  expect made.size <= sites * (outages.size + 1)
-  expect first_contacts(plan, sent_at, made)
-    == first_contacts(plan, sent_at, List.filled_by(100, at => Size(at)))
+  made
 }
