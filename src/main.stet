@@ -7,6 +7,7 @@ import ./endorsement { Key }
 import ./endorser { Endorser }
 import ./liar { Liar }
 import ./options { Options }
+import ./outcome { Outcome }
 import ./replica { Replica }
 import ./report
 import ./script { BadLine }
@@ -44,14 +45,16 @@ fn main() -> u8 {
     return io.report(lost_output_code, "sitevote: the output is incomplete: {e}")
   }
 
-  if options.answers and report.is_short_of_patience(plan, outcome) {
-    Log.line(report.patience_hint)
-  }
+  if options.answers { log_ending(outcome) }
+  if outcome.ending is :broken(_) { broken_rule_code } else { 0 }
+}
 
-  :broken(breach) = outcome.ending else return 0
-  if options.answers {
-    Log.line("sitevote: {system.unquoted_line(report.broken_rule(breach, outcome.ended_at))}")
+// With --answers there's no verdict, so what matters of it goes to standard error.
+fn log_ending(outcome: Outcome) {
+  match outcome.ending {
+    :finished => {}
+    :stalled(stall) => if stall.is_short_of_patience { Log.line(report.patience_hint) }
+    :broken(breach) =>
+      Log.line("sitevote: {system.unquoted_line(report.broken_rule(breach, outcome.ended_at))}")
   }
-
-  broken_rule_code
 }

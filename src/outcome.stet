@@ -1,12 +1,11 @@
 // What came of a run, which is all that the report is made from, apart from the plan.
-import ./audit { Breach, Commit }
+import ./audit { Commit }
+import ./ending { Ending }
 import ./faults { Strategy }
 import ./network { Traffic }
 import ./roster { ServerId }
 import ./trace { Departure }
 import ./transcript { Transcript }
-
-pub type Ending = finished | stalled | broken(Breach)
 
 // How one server stood at the end.
 pub data Standing { id: ServerId, committed: Size, is_down: Bool, liar: Strategy? }

@@ -2,7 +2,7 @@
 import ./diary { HoldLength }
 import ./faults { Corruption, Cut, Outage, Period }
 import ./request { Request }
-import ./roster { ServerId, SiteCount, SiteId, quorum, seats }
+import ./roster { ServerId, SiteCount, SiteId }
 import ./script { Line }
 
 pub type Span = Duration where it >= 0s
@@ -64,12 +64,6 @@ pub fn Plan.last_change(self) -> Duration {
   last
 }
 
-// True if it has no hold, liar, outage, cut or loss.
-pub fn Plan.is_plain(self) -> Bool {
-  has_hold = @workload is :scripted(lines) and lines.any(line => line.operation.action is :hold)
-  not has_hold and @liars.is_empty() and @outages.is_empty() and @cuts.is_empty() and @loss == 0
-}
-
 // These say what a plan's faults mean, without the code that applies them.
 spec fn is_during(period: Period, now: Duration) -> Bool {
   now >= period.from and not (period.until is some(end) and now >= end)
@@ -103,17 +97,4 @@ pub fn Plan.can_reach(self, from: SiteId, to: SiteId, now: Duration) -> Bool {
   claim result == not is_cut_off(self, from, to, now)
 
   not @cuts.any(cut => cut.separates(from, to, now))
-}
-
-// The sites from which a working majority can be reached. Those that one site can reach can also
-// reach each other, since they're on its side of every cut.
-pub fn Plan.sites_near_majority(self, now: Duration) -> List<SiteId> {
-  all = List.filled_by(@sites, site => SiteId(site))
-  working = all.filter(site => @is_working(site, now))
-  all.filter(from => working.count(to => @can_reach(from, to, now)) * 2 > @sites)
-}
-
-fn Plan.is_working(self, site: SiteId, now: Duration) -> Bool {
-  servers = seats[..].map(seat => ServerId { site, seat })
-  servers.count(id => not @is_down(id, now) and not @liars.any(liar => liar.server == id)) >= quorum
 }

@@ -25,8 +25,7 @@ pub fn of(plan: Plan, outcome: Outcome) -> Text {
   parts.push(order(plan, outcome))
   if clients.listing is some(listing) { parts.push(listing) }
   parts.append([standings(outcome), traffic(outcome, clients.traffic_row)])
-  hint = if is_short_of_patience(plan, outcome) { "{patience_hint}\n" } else { "" }
-  parts.push("{hint}{verdict(plan, outcome, clients.answered)}\n")
+  parts.push("{verdict(plan, outcome, clients.answered)}\n")
   parts.join("\n")
 }
 
@@ -187,18 +186,6 @@ fn traffic(outcome: Outcome, client_row: List<Text>?) -> Text {
   "{counts}Honest servers refused {outcome.forgeries_refused.with_noun("bad certificate", "bad certificates")}.\n"
 }
 
-// True if the run gave up on a request whose client could reach a working majority. A plain run is
-// left out, since its output has to stay as it was (see NOTES.md).
-pub fn is_short_of_patience(plan: Plan, outcome: Outcome) -> Bool {
-  if outcome.ending is not :stalled or plan.loss == 100 or plan.is_plain() { return false }
-  homes = Set.of(plan.sites_near_majority(outcome.ended_at))
-  if plan.workload is :generated(series) {
-    return outcome.order.size < series.count and homes.size > 0
-  }
-
-  outcome.transcript.exchanges.any(each => each.receipt is none and homes.has(each.line.home))
-}
-
 fn verdict(plan: Plan, outcome: Outcome, answers: Str) -> Text {
   at = seconds(outcome.ended_at)
   total = plan.workload.request_count()
@@ -206,14 +193,10 @@ fn verdict(plan: Plan, outcome: Outcome, answers: Str) -> Text {
     "{outcome.order.size.with_commas()} of {total.with_noun("request", "requests")} committed"
   match outcome.ending {
     :finished => "Finished at {at}, with {committed}{answers}. The honest servers agree."
-    :stalled => {
-      // A run can also give up just for want of an answer.
-      is_uneven = outcome.transcript.is_all_answered()
-        or outcome.servers.any(
-          each => each.liar is none and not each.is_down and each.committed < total
-        )
-      caveat = if outcome.order.size == total and is_uneven { ", but not everywhere" } else { "" }
-      "Gave up at {at}, with {committed}{caveat}{answers}. No honest servers disagree."
+    :stalled(stall) => {
+      hint = if stall.is_short_of_patience { "{patience_hint}\n" } else { "" }
+      caveat = if stall.undone is :catching_up { ", but not everywhere" } else { "" }
+      "{hint}Gave up at {at}, with {committed}{caveat}{answers}. No honest servers disagree."
     }
     :broken(breach) => broken_rule(breach, outcome.ended_at)
   }

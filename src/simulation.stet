@@ -6,10 +6,11 @@ import random
 import ./audit { Audit }
 import ./client { Client }
 import ./diary { Reply }
+import ./ending { Ending, Umpire }
 import ./endorsement { Endorsement, Key }
 import ./liar { Liar }
 import ./network { Network }
-import ./outcome { Ending, Outcome, Standing }
+import ./outcome { Outcome, Standing }
 import ./plan { Plan, Series }
 import ./request { Operation, Request }
 import ./roster { ServerId, SiteId, seats, servers_per_site }
@@ -43,13 +44,13 @@ type Simulation {
   nodes: List<Node>,
   network: Network,
   audit: Audit,
+  umpire: Umpire,
   scripted_clients: Map<Text, ScriptedClient> = Map(),
   transcript: Transcript = Transcript([]),
   now: Duration = 0s,
   queue: Heap<Scheduled> = Heap(),
   scheduled: Size = 0,
   trace: Trace = Trace(),
-  nodes_done: Size = 0,  // The run no longer waits for any node before this one.
 }
   // Each server has its own key, and knows how many sites there are and how long a hold stands, as
   // safety.stet requires.
@@ -73,6 +74,7 @@ fn Simulation.new(plan: Plan) -> Simulation {
     nodes: [],
     network: Network(plan),
     audit: Audit(plan.sites, plan.hold),
+    umpire: Umpire(plan),
   }
 
   for site in 0..plan.sites {
@@ -107,35 +109,22 @@ fn Simulation.new(plan: Plan) -> Simulation {
 }
 
 fn Simulation.run_to_end(edit self) -> Ending {
-  last_change = @plan.last_change()
   while not @is_finished() {
-    give_up_at =
-      max(last_change, max(@audit.last_commit_at, @transcript.last_answer_at)) + @plan.patience
+    give_up_at = @umpire.gives_up_at(@plan, @audit, @transcript)
     if @queue.peek() is some(next) and next.at <= give_up_at {
       @handle_next_event()
     } else {
       @now = give_up_at
       @audit.check_end()
-      return :stalled
+      return :stalled(@umpire.stall(@plan, @audit, @transcript, @now))
     }
   }
 
   :finished
 }
 
-// True once every request is committed, by every honest server that isn't down for good, and each
-// one in the script is answered.
 fn Simulation.is_finished(edit self) -> Bool {
-  total = @plan.workload.request_count()
-  if @audit.order.size < total or not @transcript.is_all_answered() { return false }
-  while @nodes.get(@nodes_done) is some(node) {
-    id = node.server.id()
-    is_behind = node.liar is none and @audit.progress_of(id).requests < total
-    if is_behind and not @plan.is_down_for_good(id, @now) { return false }
-    @nodes_done += 1
-  }
-
-  true
+  @umpire.undone(@plan, @audit, @transcript, @now) is none
 }
 
 fn Simulation.schedule(edit self, at: Duration, take event: Event) {

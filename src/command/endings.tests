@@ -30,6 +30,19 @@ test "the verdict tells a missing answer from a server that's behind" with scena
   })
 }
 
+test "a run gives up on a server that's behind, even if that goes down for good at the last moment"
+    with scenarios {
+  with_tool(() => {
+    faults = "--cut 3 --outage 3@4.99s.. --patience 0s"
+    expect run_command(faults).stdout
+      .contains("4.990s, with 6 of 6 requests committed, but not everywhere.")
+    expect run_clients(
+      "2s ann 2 book mon-9",
+      "--cut 2@2110ms.. --outage 2@5s.. --patience 0s",
+    ).stdout.contains("5.000s, with 1 of 1 request committed, and 0 answered.")
+  })
+}
+
 const advice = "A majority of sites was still working, so a longer --patience may help.\n"
 
 test "a run with a fault points to --patience just above its verdict" with scenarios {

@@ -27,12 +27,12 @@ test "a run isn't finished until every request is answered" {
   }
 
   outcome = run(scripted("2s ann 2 book mon", stranded))
-  expect outcome.ending is :stalled and committed_by_site(outcome) == [1, 0, 1]
+  expect outcome.ending is :stalled(_) and committed_by_site(outcome) == [1, 0, 1]
 }
 
 test "a run gives up when its patience runs out" {
   outcome = run(Plan { workload: generated(1), patience: 50ms })
-  expect outcome.ending is :stalled and outcome.ended_at == 50ms and outcome.order.is_empty()
+  expect outcome.ending is :stalled(_) and outcome.ended_at == 50ms and outcome.order.is_empty()
 }
 
 test "patience counts from the last change in a fault" {

@@ -33,7 +33,7 @@ test "a site does nothing while it's down, and picks up its work as soon as it's
 test "a site with two servers down has no vote" {
   outages = [Outage { site: 1 }, Outage { site: 2, seat: 0 }, Outage { site: 2, seat: 2 }]
   outcome = run(Plan { outages: copy outages[..], patience: 10s })
-  expect outcome.ending is :stalled and outcome.order.is_empty()
+  expect outcome.ending is :stalled(_) and outcome.order.is_empty()
 }
 
 test "a minority commits nothing new, even if it has the leader" {
