@@ -10,17 +10,24 @@ import ./roster { Seat, quorum, seats, servers_per_site }
 import ./site { Step }
 
 // While a step is undecided, a server repeats itself at every tick, in case anything was lost.
-// After a few ticks it gives up on the round, and from then on its ticks are longer by this much.
+// After a few ticks it gives up on the round. Each time that it does, its *backoff* grows by one,
+// which makes its ticks longer by this much.
 const base_tick = 4ms
 const ticks_per_round = 4
 
-// When a third server comes back, the others may take a tick to notice, and then a round or two to
-// find a leader that's running. These two limits keep that under 5 s.
+// A site has to work within 5 s of its third server's return. The other two may take their longest
+// tick to notice, and then two rounds to find a leader that's running. So a new round starts with
+// no more backoff than this, which keeps the round just under 1 s, at 4 ticks of 244 ms. That makes
+// 4 s in all, and leaves 1 s for catching up.
 const longest_tick = 2s
-const most_timeouts_carried = 60  // into a new round
+const most_backoff_carried = 60
 
-// This many take about 2 s, which is longer than other sites wait for a reply.
-const timeouts_until_stuck = 16
+// Backing off this far takes about 2 s, which is longer than other sites wait for a reply.
+const backoff_when_stuck = 16
+
+fn tick_length(backoff: Size) -> Duration { min(base_tick * (backoff + 1), longest_tick) }
+
+expect longest_tick + tick_length(most_backoff_carried) * ticks_per_round * 2 <= 4s
 
 // After a failed round, the leader waits this long for the last complaints. One of them may report
 // a lock, and its server would refuse any other step.
@@ -56,8 +63,8 @@ type Attempt {
   offer_at: Duration? = 0s,  // When this round's leader may make its offer, until it has.
   said: List<Message> = [],  // Its own offer and votes in this round.
   tick_at: Duration? = none,
-  ticks: Size = 0,     // in this round
-  timeouts: Size = 0,  // in this step
+  ticks: Size = 0,    // in this round
+  backoff: Size = 0,  // It grows with each timeout, and a new round may cut it.
 }
 
 // Only each server's latest offer and votes are kept. They may be for a step that we haven't
@@ -100,7 +107,7 @@ fn Agreement.seat(self) -> Seat { @endorser.key.owner.seat }
 pub fn Agreement.number(self) -> Size { @endorser.log.size }
 
 // True if the step has taken so long that the site probably lacks a third working server.
-pub fn Agreement.is_stuck(self) -> Bool { @attempt.timeouts >= timeouts_until_stuck }
+pub fn Agreement.is_stuck(self) -> Bool { @attempt.backoff >= backoff_when_stuck }
 
 fn Agreement.is_leader(self) -> Bool { leader(@number(), @attempt.round) == @seat() }
 
@@ -166,7 +173,7 @@ pub fn Agreement.check_timer(edit self, now: Duration) -> Bool {
   var wanted = @attempt.wanted[@seat()]
   @attempt.ticks += 1
   if @attempt.ticks % ticks_per_round == 0 {
-    @attempt.timeouts += 1
+    @attempt.backoff += 1
     wanted = max(wanted, @attempt.round + 1)
   }
 
@@ -200,7 +207,7 @@ fn Agreement.say(edit self, take message: Message) {
 }
 
 fn Agreement.start_timer(edit self, now: Duration) {
-  @attempt.tick_at = now + min(base_tick * (@attempt.timeouts + 1), longest_tick)
+  @attempt.tick_at = now + tick_length(@attempt.backoff)
 }
 
 fn Agreement.complain(edit self, round: Size) {
@@ -224,7 +231,7 @@ fn Agreement.follow_complaints(edit self, now: Duration) {
   @attempt.ticks = 0
 
   // The time that it spent waiting for a third server says nothing about how long a round needs.
-  @attempt.timeouts = min(@attempt.timeouts, min(round, most_timeouts_carried))
+  @attempt.backoff = min(@attempt.backoff, min(round, most_backoff_carried))
   @attempt.offer_at = now + complaint_grace
   @start_timer(now)
 }

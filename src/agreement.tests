@@ -103,7 +103,7 @@ test "however many rounds have failed, three servers decide a step within 5 s" {
   (down, failed_rounds) = (each(0..4), each(1, 2, 1000))
   for seat in seats {
     edit server = bench.servers[seat]
-    server.attempt = Attempt { round: failed_rounds, timeouts: 1_000_000 }
+    server.attempt = Attempt { round: failed_rounds, backoff: 1_000_000 }
     server.attempt.wanted[seat] = failed_rounds + 1
     server.start_timer(0s)
   }

@@ -33,8 +33,9 @@ data Title { client: Text, held_since: Duration? }
 
 pub spec fn sent_at(request: Request) -> Duration { request.operation?.sent_at else 0s }
 
-// When the service took up the last request. That's when it was proposed, but a liar can hold back
-// the leader's clock, so it's never before the request was sent, or before the one ahead of it.
+// When the service took up the last request. That's its entry's time, but that's 0s until there's a
+// hold, and a liar can hold back the leader's clock. So it's never before the request was sent, or
+// before the one ahead of it.
 pub spec fn moment_of(order: [Entry]) -> Duration {
   claim every entry in order { sent_at(entry.request) <= result }
   claim result == 0s

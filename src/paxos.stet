@@ -19,7 +19,8 @@ pub Ballot is Ordered
 pub const no_ballot = Ballot { number: 0, leader: 0 }
 
 // The time is agreed on with the requests, so that every site finds the same holds lapsed. A leader
-// that carries on with an earlier ballot's batch keeps its time.
+// that carries on with an earlier ballot's batch keeps its time. timekeeper.stet says how it's
+// chosen.
 pub data Batch { time: Duration, requests: List<Request> }
 
 pub spec fn Batch.entries(self) -> [Entry] {

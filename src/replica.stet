@@ -17,8 +17,8 @@ pub type Replica {
   claim @site.id == @key.owner.site and @site.steps_taken == @steps.size
 
   // Its copy of the site is what its steps make of a new one.
-  claim replay(@site.id, @site.voter.member.site_count, @steps) is some(turn)
-    and identical(turn.site, @site)
+  claim replay(@site.id, @site.voter.member.site_count, @steps) is some(snapshot)
+    and identical(snapshot.site, @site)
 
   // It endorses all that its site says in those steps, and nothing else.
   claim every dispatch: Dispatch {
@@ -49,40 +49,40 @@ pub fn Replica.take_step(edit self, step: Step) -> List<Endorsement<Frozen<Dispa
 }
 
 // A site just after a step, and what it said in that step.
-pub data Turn { site: Site, dispatches: List<Dispatch> }
+pub data Snapshot { site: Site, dispatches: List<Dispatch> }
 
 // Proofs call the real code through these two. To a proof, each is none if that code doesn't
 // return.
-fn opening_turn(id: SiteId, site_count: SiteCount) -> Turn? {
-  Turn { site: Site(id, site_count), dispatches: [] }
+fn first_snapshot(id: SiteId, site_count: SiteCount) -> Snapshot? {
+  Snapshot { site: Site(id, site_count), dispatches: [] }
 }
 
-fn next_turn(before: Site, step: Step) -> Turn? {
+fn next_snapshot(before: Site, step: Step) -> Snapshot? {
   var site = copy before
   dispatches = site.take_step(step)
-  Turn { site, dispatches }
+  Snapshot { site, dispatches }
 }
 
-// The last turn of a new site that takes these steps.
-pub spec fn replay(id: SiteId, site_count: SiteCount, steps: [Step]) -> Turn? {
-  last = steps.last() else return opening_turn(id, site_count)
+// A new site, just after it has taken these steps.
+pub spec fn replay(id: SiteId, site_count: SiteCount, steps: [Step]) -> Snapshot? {
+  last = steps.last() else return first_snapshot(id, site_count)
   before = try replay(id, site_count, steps[..steps.size - 1])
-  next_turn(before.site, last)
+  next_snapshot(before.site, last)
 }
 
 pub spec fn is_sent(id: SiteId, site_count: SiteCount, steps: [Step], dispatch: Dispatch) -> Bool {
   dispatch.step < steps.size
-    and replay(id, site_count, steps[..dispatch.step + 1]) is some(turn)
-    and turn.dispatches.has(dispatch)
+    and replay(id, site_count, steps[..dispatch.step + 1]) is some(snapshot)
+    and snapshot.dispatches.has(dispatch)
 }
 
 // A site's voter only ever adds to what it had said and committed after fewer steps.
 pub proof fn replay_continues(id: SiteId, site_count: SiteCount, steps: [Step], fewer: Int) {
   require replay(id, site_count, steps) is not none, 0 <= fewer <= steps.size
   decreases steps.size
-  claim replay(id, site_count, steps) is some(turn)
+  claim replay(id, site_count, steps) is some(snapshot)
     and replay(id, site_count, steps[..fewer]) is some(earlier)
-    and turn.site.voter.member.continues(earlier.site.voter.member)
+    and snapshot.site.voter.member.continues(earlier.site.voter.member)
 
   if fewer < steps.size {
     replay_continues(id, site_count, steps[..steps.size - 1], fewer)
@@ -90,16 +90,16 @@ pub proof fn replay_continues(id: SiteId, site_count: SiteCount, steps: [Step], 
 }
 
 // In a step, a site hears only certified messages, and says only what's true of it.
-pub proof fn last_turn_is_faithful(id: SiteId, site_count: SiteCount, steps: [Step]) {
+pub proof fn last_step_is_faithful(id: SiteId, site_count: SiteCount, steps: [Step]) {
   require replay(id, site_count, steps) is not none, steps.size > 0
-  claim replay(id, site_count, steps) is some(turn)
+  claim replay(id, site_count, steps) is some(snapshot)
     and replay(id, site_count, steps[..steps.size - 1]) is some(before)
-    and (every message in turn.site.voter.heard {
+    and (every message in snapshot.site.voter.heard {
       before.site.voter.heard.has(message) or delivers(steps[steps.size - 1], message)
     })
-    and has_one_per_destination(turn.dispatches)
-    and every dispatch in turn.dispatches {
-      is_truthful(dispatch, turn.site.voter.member, before.site.steps_taken)
+    and has_one_per_destination(snapshot.dispatches)
+    and every dispatch in snapshot.dispatches {
+      is_truthful(dispatch, snapshot.site.voter.member, before.site.steps_taken)
     }
 }
 
@@ -108,7 +108,7 @@ pub proof fn replay_is_past(id: SiteId, site_count: SiteCount, steps: [Step], no
   require replay(id, site_count, steps) is not none, now >= 0s
   require every step in steps { step.time <= now }
   decreases steps.size
-  claim replay(id, site_count, steps) is some(turn) and turn.site.voter.now <= now
+  claim replay(id, site_count, steps) is some(snapshot) and snapshot.site.voter.now <= now
 
   if steps.size > 0 { replay_is_past(id, site_count, steps[..steps.size - 1], now) }
 }

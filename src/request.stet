@@ -26,6 +26,6 @@ pub fn Request.client(self) -> Str {
 
 pub fn Request.is_hold(self) -> Bool { @operation?.action == :hold }
 
-// A position in the committed order. `time` is when its request was proposed, by the leader's
-// clock.
+// A position in the committed order. `time` is its batch's, which is when the leader proposed it,
+// or 0s if that leader hadn't yet heard of any hold (see timekeeper.stet).
 pub data Entry { request: Request, time: Duration }

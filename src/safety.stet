@@ -9,7 +9,7 @@ import ./diary { HoldLength, Reply, gives, gives_at, moment_of, sent_at }
 import ./endorsement { Certificate }
 import ./endorser { Endorser, is_site }
 import ./paxos { Decision, Member, Proposal, has_no_repeats, order_of }
-import ./replica { Turn, replay }
+import ./replica { Snapshot, replay }
 import ./request { Entry }
 import ./roster { Seat, ServerId, SiteCount, SiteId }
 import ./server { Server }
@@ -123,8 +123,8 @@ pub proof fn site_votes_as_one(
   }
 
   certified_dispatch_was_sent(run, certificate, time)
-  shares_the_turn(run, id, certificate.statement.step + 1)
-  replica.last_turn_is_faithful(
+  shares_the_snapshot(run, id, certificate.statement.step + 1)
+  replica.last_step_is_faithful(
     id.site,
     run.site_count,
     run.server(id).replica.steps[..certificate.statement.step + 1],

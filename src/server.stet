@@ -101,13 +101,13 @@ pub fn Server.act(edit self, now: Duration) -> List<Packet> {
 
   // The leader may have nothing to offer because it never got these inputs.
   if @agreement.check_timer(now) and not @inbox.is_empty() {
-    @tell_peers(:relay(oldest(@inbox, @share())))
+    @tell_peers(:relay(oldest(@inbox, @inputs_at_once())))
   }
 
   loop {
     has_work = not @inbox.is_empty() or now >= @replica.site.voter.deadline()
-    share = @share()
-    @agreement.advance(now, has_work, () => Step { time: now, inputs: oldest(@inbox, share) })
+    count = @inputs_at_once()
+    @agreement.advance(now, has_work, () => Step { time: now, inputs: oldest(@inbox, count) })
     if @agreement.number() == @replica.site.steps_taken { break }
     @take_steps()
   }
@@ -137,7 +137,7 @@ fn Server.tell_peers(edit self, message: Message) {
 }
 
 // How many of its inputs it relays or offers at once.
-fn Server.share(self) -> Size {
+fn Server.inputs_at_once(self) -> Size {
   if @agreement.is_stuck() { min(@inbox.size, inputs_while_stuck) } else { @inbox.size }
 }
 

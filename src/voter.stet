@@ -102,10 +102,13 @@ pub spec fn is_true_of(member: Member, message: Message) -> Bool {
 
 // The first site campaigns at once.
 pub fn Voter.new(site: SiteId, site_count: SiteCount) -> Voter {
-  Voter { member: Member(site, site_count), timer: if site == 0 { 0s } else { patience(site) } }
+  Voter {
+    member: Member(site, site_count),
+    timer: if site == 0 { 0s } else { election_delay(site) },
+  }
 }
 
-fn patience(site: SiteId) -> Duration { election_timeout + election_stagger * site }
+fn election_delay(site: SiteId) -> Duration { election_timeout + election_stagger * site }
 
 // Turns count from 1, so a ballot whose turn is 0 comes before them all.
 fn turn_at(time: Duration) -> Int { time / turn_length + 1 }
@@ -230,7 +233,7 @@ fn Voter.follow(edit self, ballot: Ballot) {
   if ballot < @highest { return }
   @highest = ballot
   @campaign = none
-  @timer = @now + patience(@member.site)
+  @timer = @now + election_delay(@member.site)
 }
 
 fn Voter.start_campaign(edit self, turn: Size) {
@@ -244,7 +247,7 @@ fn Voter.start_campaign(edit self, turn: Size) {
     timekeeper: Timekeeper(@member.site, @member.site_count),
   }
 
-  @timer = @now + patience(@member.site)
+  @timer = @now + election_delay(@member.site)
   @broadcast(:campaign(ballot, @member.log.size))
 }
 

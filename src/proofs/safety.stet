@@ -71,17 +71,17 @@ proof fn follows_the_front(run: Run, id: ServerId) {
   }
 }
 
-// What the site's one voter was, and said, at its turn after this many steps.
-spec fn Run.turn(self, site: SiteId, steps: Int) -> Turn? {
+// What the site's one voter was, and said, just after this many steps.
+spec fn Run.snapshot(self, site: SiteId, steps: Int) -> Snapshot? {
   all = (try @sites.get(site)).front().replica.steps
   if 0 <= steps <= all.size { replay(site, @site_count, all[..steps]) } else { none }
 }
 
-proof fn turn_is_in_the_past(run: Run, site: SiteId, steps: Int) {
+proof fn snapshot_is_in_the_past(run: Run, site: SiteId, steps: Int) {
   require run.is_unforged(), site < run.sites.size
   require 0 <= steps <= run.sites[site].front().replica.steps.size
-  claim run.turn(site, steps) is some(turn)
-    and run.members()[site].continues(turn.site.voter.member)
+  claim run.snapshot(site, steps) is some(snapshot)
+    and run.members()[site].continues(snapshot.site.voter.member)
   claim run.members()[site].site == site and run.members()[site].site_count == run.site_count
 
   follows_the_front(run, ServerId { site, seat: run.sites[site].front_seat() })
@@ -97,24 +97,24 @@ proof fn certified_dispatch_was_sent(
   require run.is_unforged(), run.was_endorsed_before(certificate, time)
   require certificate.speaks_for(certificate.statement.from)
   claim run.taken_at(certificate.statement.from, certificate.statement.step) < time
-  claim run.turn(certificate.statement.from, certificate.statement.step + 1) is some(turn)
-    and turn.dispatches.has(certificate.statement.value)
+  claim run.snapshot(certificate.statement.from, certificate.statement.step + 1) is some(snapshot)
+    and snapshot.dispatches.has(certificate.statement.value)
 
   dispatch = certificate.statement.value
   if range_list(0, 4).first_where(
     seat => certificate.is_backed_by(dispatch.from, seat)
       and run.is_honest(ServerId { site: dispatch.from, seat })
   ) is some(seat) {
-    shares_the_turn(run, ServerId { site: dispatch.from, seat }, dispatch.step + 1)
+    shares_the_snapshot(run, ServerId { site: dispatch.from, seat }, dispatch.step + 1)
   }
 }
 
-proof fn shares_the_turn(run: Run, id: ServerId, steps: Int) {
+proof fn shares_the_snapshot(run: Run, id: ServerId, steps: Int) {
   require run.is_unforged(), run.is_honest(id), 0 <= steps <= run.server(id).replica.steps.size
   claim run.server(id).replica.site.id == id.site
   claim member_of(run.server(id)).site_count == run.site_count
   claim identical(
-    run.turn(id.site, steps),
+    run.snapshot(id.site, steps),
     replay(id.site, run.site_count, run.server(id).replica.steps[..steps]),
   )
 
@@ -123,18 +123,19 @@ proof fn shares_the_turn(run: Run, id: ServerId, steps: Int) {
 
 // By induction on time: whatever a site hears was said earlier, by a site that had heard nothing
 // false.
-proof fn turn_is_well_informed(run: Run, site: SiteId, steps: Int) {
+proof fn snapshot_is_well_informed(run: Run, site: SiteId, steps: Int) {
   require run.is_unforged(), site < run.sites.size
   require 0 <= steps <= run.sites[site].front().replica.steps.size
   decreases (run.taken_at(site, steps - 1), steps)
-  claim run.turn(site, steps) is some(turn) and is_well_informed(run.members(), turn.site.voter)
+  claim run.snapshot(site, steps) is some(snapshot)
+    and is_well_informed(run.members(), snapshot.site.voter)
 
   all = run.sites[site].front().replica.steps
-  turn_is_in_the_past(run, site, steps)
+  snapshot_is_in_the_past(run, site, steps)
   if steps == 0 { return }
 
-  turn_is_well_informed(run, site, steps - 1)
-  replica.last_turn_is_faithful(site, run.site_count, all[..steps])
+  snapshot_is_well_informed(run, site, steps - 1)
+  replica.last_step_is_faithful(site, run.site_count, all[..steps])
   prove every input in all[steps - 1].inputs {
     if input is :dispatch(certificate) and certificate.speaks_for(certificate.statement.from) {
       every message in certificate.statement.messages { is_sound(run.members(), message) }
@@ -143,21 +144,21 @@ proof fn turn_is_well_informed(run: Run, site: SiteId, steps: Int) {
     if input is :dispatch(certificate) {
       dispatch = certificate.statement.value
       certified_dispatch_was_sent(run, certificate, run.taken_at(site, steps - 1))
-      turn_is_well_informed(run, dispatch.from, dispatch.step + 1)
-      informed_turn_tells_the_truth(run, dispatch)
+      snapshot_is_well_informed(run, dispatch.from, dispatch.step + 1)
+      informed_snapshot_tells_the_truth(run, dispatch)
     }
   }
 }
 
-proof fn informed_turn_tells_the_truth(run: Run, dispatch: Dispatch) {
-  require run.turn(dispatch.from, dispatch.step + 1) is some(turn)
-    and turn.dispatches.has(dispatch)
-    and is_well_informed(run.members(), turn.site.voter)
+proof fn informed_snapshot_tells_the_truth(run: Run, dispatch: Dispatch) {
+  require run.snapshot(dispatch.from, dispatch.step + 1) is some(snapshot)
+    and snapshot.dispatches.has(dispatch)
+    and is_well_informed(run.members(), snapshot.site.voter)
   claim every message in dispatch.messages { is_sound(run.members(), message) }
 
-  if run.turn(dispatch.from, dispatch.step + 1) is some(turn) {
+  if run.snapshot(dispatch.from, dispatch.step + 1) is some(snapshot) {
     prove every message in dispatch.messages { is_sound(run.members(), message) } by {
-      informed_voter_tells_the_truth(run.members(), turn.site.voter, message)
+      informed_voter_tells_the_truth(run.members(), snapshot.site.voter, message)
     }
   }
 }
@@ -173,7 +174,7 @@ proof fn log_is_genuine(run: Run, id: ServerId) {
 
   own = run.server(id).replica
   follows_the_front(run, id)
-  turn_is_well_informed(run, id.site, own.steps.size)
+  snapshot_is_well_informed(run, id.site, own.steps.size)
   informed_voter_is_sound(run.members(), own.site.voter)
 }
 
