@@ -73,8 +73,7 @@
 
 ### The end of a run, and its report
 - A run finishes when every honest server that isn't down for good has committed every request, and
-  with `--clients`, each is answered. It doesn't wait for holds to lapse. It stops at once if a rule
-  breaks.
+  with `--clients`, each is answered. It doesn't wait for holds to lapse.
 - `--patience` counts from the last commit, believed answer or change in a fault, or from the latest
   time that a request is due if that's later. It doesn't grow with the number of sites, so a run may
   give up before a client has worked its way round to a live site.

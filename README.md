@@ -1,16 +1,20 @@
 # sitevote
 
-A simulator of a service that survives both a corrupted server and the loss of a whole site.
+sitevote simulates a public service that has to survive both a corrupted server and the loss of a whole
+site. You choose which servers lie and what goes down, and it shows whether the service still put its
+requests in one order, how long that took and how many messages it needed. It can also book
+appointments for a file of clients, and show what each of them was told.
 
 Each site has four servers. They agree on every step that their site takes, which outvotes one liar,
-and three of them endorse each message that the site sends. The sites then run Paxos over slow links,
-each as a single voter. The command prints the order of the requests, how far each server got, and
-how many local and long-distance messages it took. Given a file of clients, it also books their
-appointments, and shows what each was told and how long it waited.
+and three of them endorse each message that the site sends. The sites then run a majority protocol,
+Paxos, over slow links, each as a single voter.
 
 ## Running it
-Build it with `stet release -o out/sitevote`. This run has a liar in every site, and loses the leading
-site after half a second:
+Build it with `stet build -o out/sitevote`. To check its proofs and tests as well, which takes a few
+minutes, use `stet release -o out/sitevote`.
+
+This run sends six requests to three sites. It has a liar in every site, and loses the leading site
+after half a second. In its options, `2.3` means the third server of site 2.
 
     $ out/sitevote --liar 1.1=two-faced --liar 2.3=forger --liar 3.2=staller --outage 1@500ms..
     position  request    sent  committed  accepted by sites
@@ -33,55 +37,37 @@ site after half a second:
 
     Finished at 2.808s, with 6 of 6 requests committed. The honest servers agree.
 
-Some others to try:
+The first table is the order that the sites agreed on. The second shows how many requests each server
+committed, and the third counts the messages within sites and between them. The last line is the
+verdict. The same options always give the same run, and `--help` lists them all.
+
+Here are some other runs to try:
 
     out/sitevote --trace --requests 2                      # each certificate, and who endorsed it
     out/sitevote --sites 5 --interval 1s --cut 1,2@1.5s..  # a minority stops, though it has the leader
     out/sitevote --loss 20 --outage 2.4@1s..3s --seed 7    # lost messages, and a server that comes back
     out/sitevote --requests 30 --liar 1.1=two-faced --liar 1.2=two-faced  # one liar too many
 
-`2.4` is the fourth server of site 2. A period is `FROM..UNTIL`, and either end, or the whole of it,
-may be left out. `--help` lists every option. The same options always give the same run.
+## Booking appointments
+`--clients FILE` takes the requests from a file, in place of the generated ones. Each line of the file
+is `TIME NAME HOME ACTION APPOINTMENT`, where HOME is the client's site. In this run, site 3 is cut off
+after two seconds, along with its client cy.
 
-| A liar that is | Does this |
-|-|-|
-| `silent` | sends nothing |
-| `two-faced` | offers its peers different steps, and backs each peer's vote to that peer alone. Half of its answers are false |
-| `forger` | sends made-up decisions, under certificates padded with repeated, foreign and stale endorsements, and false answers |
-| `staller` | offers empty steps, calls for far-off rounds and replays old messages and answers |
-| `erratic` | keeps switching among those and honesty. It's the default, as in `--liar 2.4` |
-
-A run gives up after `--patience`, 30s by default, with no commit or answer and nothing left to happen.
-With many sites or heavy loss that can be too soon, so this may come just above the verdict:
-
-    A majority of sites was still working, so a longer --patience may help.
-
-It means that a request was still waiting, that its client could reach a working majority, and that
-`--loss` is under 100. A working majority's sites can reach each other, and each has three honest
-servers running. A generated request waits until it's committed, and can reach every site. A client's
-waits until it's answered. A run with no hold, liar, outage, cut or loss never prints the line.
-
-It exits with 0 if no rule broke, even if faults kept requests from being committed. It exits with 1
-if a rule broke, 2 for a bad option or file, and 3 if the output couldn't be written. There's no limit
-on a run's size but memory, and running out of that exits with 102. 100,000 requests take under a
-minute and about 2 GB, and no more if servers, sites or the majority are lost. 1,000 sites take about 3
-seconds and 1 GB, and both grow with the square of the sites.
-
-## Clients
-`--clients FILE` replaces the generated requests, so it can't go with `--requests` or `--interval`.
-Each line is `TIME NAME HOME ACTION APPOINTMENT`. Names and appointments use a to z, digits and
-hyphens, and HOME is a site, the same on all of a client's lines. Blank lines and those that start with
-`#` are skipped.
-
-    $ cat day.txt
+    $ cat > day.txt <<EOF
     0s cy 3 book mon-9
     3s cy 3 book tue-9
     4s cy 3 cancel mon-9
     12s bob 2 book tue-9
     12s bob 2 who mon-9
     13s ann 1 book mon-9
+    EOF
     $ out/sitevote --clients day.txt --cut 3@2s..
-    …
+    position  request     sent  committed  accepted by sites
+           1       #1   0.000s     0.282s  1 3
+           2       #4  12.000s    12.138s  1 2
+           3       #5  12.182s    12.335s  1 2
+           4       #6  13.000s    13.100s  1 2
+
     request  client  action  appointment  answer          sent  answered  endorsed by
          #1  cy      book    mon-9        booked        0.000s    0.336s  3.2 3.3 3.4
          #2  cy      book    tue-9        no answer     3.000s
@@ -90,7 +76,18 @@ hyphens, and HOME is a site, the same on all of a client's lines. Blank lines an
          #5  bob     who     mon-9        held by cy   12.182s   12.378s  2.2 2.3 2.4
          #6  ann     book    mon-9        taken by cy  13.000s   13.101s  1.1 1.2 1.3
     The median wait was 0.182s, and the longest was 0.336s.
-    …
+
+    requests committed by  server 1  server 2  server 3  server 4
+    site 1                        4         4         4         4
+    site 2                        4         4         4         4
+    site 3                        1         1         1         1
+
+    messages        sent  lost
+    local          7,611     0
+    long-distance    741   396
+    client           116    56
+
+    Gave up at 43.146s, with 4 of 6 requests committed, and 4 answered. No honest servers disagree.
 
 | Action | Answer | Or else |
 |-|-|-|
@@ -99,41 +96,47 @@ hyphens, and HOME is a site, the same on all of a client's lines. Blank lines an
 | `cancel` | `cancelled`, if the client had booked it or had it on hold | `not yours` |
 | `who` | `free` | `held by NAME` |
 
-A hold that isn't booked or cancelled lapses after `--hold TIME`, which is 10s by default, has to be
-more than 0s, and needs `--clients`. Nobody is told, and a lapse takes no position in the order. A hold
-is granted, or found standing or lapsed, as of when the service takes the request up. That's when the
-leading site proposes it, and the sites agree on that time along with the order.
-
-Before it proposes a hold, the leader calls the roll, and waits for a majority of the sites to answer.
-So a hold takes one more round trip between sites, and with no liars, a minority never starts its time.
-But a liar, lost messages, or an outage or a cut that begins once the hold is on its way, can still hold
-up the answer while that time runs. A client may then be told `on hold` of a hold that has lapsed.
+A hold that isn't booked or cancelled lapses after `--hold TIME`, which is 10s by default and has to be
+more than 0s. Nobody is told, and a lapse takes no position in the order. A hold is granted, or found
+standing or lapsed, as of when the service takes the request up. That's when the leading site proposes
+it, and the sites agree on that time along with the order.
 
 A client sends its lines in order, each at its TIME, or when the one before is answered if that's
 later. It believes an answer only with three distinct endorsements from one site. It asks the site that
 it last believed, at first its home, and the next site after each 2 s without an answer. Its messages
-travel as if it were at its home, so they can be lost or cut off, but an outage never stops it.
+travel as if it were at its home, so they can be lost or cut off, but an outage never stops it. A wait
+counts from the first sending, and of two medians the report gives the lower.
 
-A request with `no answer` may still have been committed. A wait counts from the first sending, and of
-two medians the report gives the lower. `--answers` prints only a line for each request, such as
-`#1 cy book mon-9: booked`, and any broken rule or line about `--patience` goes to standard error. It
-can't go with `--trace`.
+Names and appointments use a to z, digits and hyphens, and all of a client's lines need the same HOME.
+Blank lines and those that start with `#` are skipped. A second `--clients` replaces the first.
+`--clients` can't go with `--requests` or `--interval`, and `--hold` and `--answers` both need it.
 
-Idle time is simulated too, since the leader keeps sending heartbeats. With three sites, each hour up to
-the latest TIME costs about half a second and 35 MB. A client that's waiting asks again every 2 s, so
-many that wait for hours are costly: 1,000 of them add 2 to 5 seconds for each hour.
+`--answers` prints only a line for each request, such as `#1 cy book mon-9: booked`. Any broken rule, or
+the line about `--patience`, then goes to standard error. It can't go with `--trace`.
 
-## How it's put together
-| | The rules that keep it safe | When to use them |
-|-|-|-|
-| Within a site | src/endorser.stet | src/agreement.stet |
-| Among sites | src/paxos.stet | src/voter.stet |
+## Choosing the faults
+`--outage` stops a site or a server, `--cut` cuts some sites off from the rest, and `--loss` drops a
+percentage of the messages. An outage or a cut lasts for the period after its `@`, which is written
+`FROM..UNTIL`. Either end of the period, or the whole of it, may be left out.
 
-src/site.stet feeds each agreed step to the site's voter, src/replica.stet endorses what comes of it,
-and src/server.stet joins the two layers. src/clerk.stet carries out the committed requests in a
-src/diary.stet and endorses the answers, and src/client.stet decides whether to believe them.
-src/simulation.stet runs the servers, the clients, the network and the liars. src/safety.stet states
-the rules of a whole run, and is only there to be proved.
+`--liar` corrupts a server. The service is built to survive one liar in each site, but you can add more
+to see it fail. You can repeat `--liar`, `--outage` and `--cut`.
+
+| A liar that is | Does this |
+|-|-|
+| `silent` | It sends nothing. |
+| `two-faced` | It offers its peers different steps, and backs each peer's vote to that peer alone. Half of its answers are false. |
+| `forger` | It sends false answers, and made-up decisions whose certificates are padded with repeated, foreign and stale endorsements. |
+| `staller` | It offers empty steps, calls for far-off rounds and replays old messages and answers. |
+| `erratic` | It keeps switching among those and honesty. This is the default, as in `--liar 2.4`. |
+
+## How a run ends
+A run finishes when its work is done, and stops early if a safety rule breaks. Otherwise it gives up
+after `--patience`, 30s by default, with no commit or answer and nothing left to happen.
+
+The command exits with 0 if no rule broke, even if faults kept requests from being committed. It exits
+with 1 if a rule broke, 2 for a bad option or file, 3 if the output couldn't be written, and 102 if it
+ran out of memory.
 
 ## What's proved
 A *step* is one thing that a site's servers agree to do, and a *dispatch* is all that the site says to
@@ -215,3 +218,61 @@ servers commit the same request at each position, that no request is committed t
 of sites really accepted each commit, that no commit has a time that's still to come, and that each
 answer a client believes is the one that the order gives. That's what notices the harm that two or more
 liars in one site can do.
+
+## Limits
+### A run can give up too soon
+With many sites or heavy loss, the default `--patience` can be too short, so this may come just above
+the verdict:
+
+    A majority of sites was still working, so a longer --patience may help.
+
+It means that a request was still waiting, that its client could reach a working majority, and that
+`--loss` is under 100. A working majority's sites can reach each other, and each has three honest
+servers running. A generated request waits until it's committed, and can reach every site. A client's
+waits until it's answered. A run with no hold, liar, outage, cut or loss doesn't print the line, since
+nothing is holding it up.
+
+### Holds
+- Before it proposes a hold, the leader calls the roll, and waits for a majority of the sites to answer.
+  So with no liars, a minority never starts a hold's time, but a hold takes one more round trip between
+  sites.
+- Under heavy loss with a bare majority, a hold takes longer than other requests.
+- A liar, lost messages, or an outage or a cut that begins once the hold is on its way, can still hold
+  up the answer while the hold's time runs. A client may then be told `on hold` of a hold that has
+  lapsed.
+
+### What the report leaves out
+- A request with `no answer` may still have been committed.
+- The count of bad certificates leaves out forgeries inside a site's own offers and decisions.
+
+### Time and memory
+There's no limit on a run's size but memory. These times vary with the machine.
+- 100,000 requests take under a minute and about 2 GB, and no more if servers, sites or the majority
+  are lost.
+- 1,000 sites take about 3 seconds and 1 GB, and both grow with the square of the sites.
+- Idle time is simulated too, since the leader keeps sending heartbeats. With three sites, each hour up
+  to the latest TIME costs about half a second and 35 MB.
+- A client that's waiting asks again every 2 s, so many that wait for hours are costly: 1,000 of them
+  add 2 to 5 seconds for each hour.
+- Two stallers in one site make long runs slow: 1,000 requests take about half a minute.
+
+## How it's put together
+| | The rules that keep it safe | When to use them |
+|-|-|-|
+| Within a site | src/endorser.stet | src/agreement.stet |
+| Among sites | src/paxos.stet | src/voter.stet |
+
+src/site.stet feeds each agreed step to the site's voter, src/replica.stet endorses what comes of it,
+and src/server.stet joins the two layers. A voter keeps its requests in a src/backlog.stet, and
+src/timekeeper.stet says how a hold gets its time. src/clerk.stet carries out the committed requests in
+a src/diary.stet and endorses the answers, and src/client.stet decides whether to believe them.
+src/safety.stet states the rules of a whole run, and is only there to be proved.
+
+src/simulation.stet runs the servers, the network and the liars, and its two parts in src/simulation/
+send the generated requests and the clients' lines. src/audit.stet watches for a broken rule,
+src/ending.stet works out how the run ended, and src/report.stet prints it.
+
+A module's own tests are beside it, and share src/fixtures.tests. The tests of whole runs are in
+src/runs/, and those of the command are in src/command/, with a file for each subject. The scripts in
+test/ and slow/ run the built program. To check a change, run `stet prove --thorough` and then
+`stet test --thorough --scripts`. NOTES.md has the rules that a change has to keep.
